@@ -1,0 +1,77 @@
+// The door keeps the rule that every sheet stays under exactly one magnet until it's taken down.
+import ./geometry { Spot }
+import ./pin { Pin }
+import ./sheets { Sheet }
+
+// The pins are in order from the back to the front.
+pub type Door { pub readonly pins: List<Pin>, next_magnet: Int }
+  // A sheet may drape over an earlier magnet, but no magnet stands on an earlier sheet.
+  claim every front in 0..@pins.size {
+    every back in 0..front { not @pins[front].footprint().overlaps(@pins[back].outline()) }
+  }
+  claim every front in 0..@pins.size {
+    every back in 0..front { @pins[front].magnet != @pins[back].magnet }
+  }
+  claim every pin in @pins { pin.is_within_door() and pin.magnet < @next_magnet }
+
+// A magnet presses on a sheet if it touches it from the front. The only one that does is its own.
+pub proof fn each_sheet_is_under_one_magnet(door: Door, sheet: Size, magnet: Size) {
+  require sheet < door.pins.size and magnet < door.pins.size
+
+  spec touches = door.pins[magnet].footprint().overlaps(door.pins[sheet].outline())
+  claim (magnet >= sheet and touches) == (magnet == sheet)
+}
+
+pub fn Door.new() -> Door { Door { pins: [], next_magnet: 0 } }
+
+pub fn Door.pin(self, magnet: Int) -> Pin? { @pins.first_where(pin => pin.magnet == magnet) }
+
+pub fn Door.find(self, sheet: Sheet) -> Pin? { @pins.first_where(pin => pin.sheet == sheet) }
+
+// A magnet only grips bare steel.
+pub fn Door.grips(self, pin: Pin) -> Bool {
+  if not pin.is_within_door() { return false }
+  footprint = pin.footprint()
+  @pins.all(other => other.magnet == pin.magnet or not footprint.overlaps(other.outline()))
+}
+
+// The pin that `put_up` would add.
+pub fn Door.new_pin(self, sheet: Sheet, at: Spot) -> Pin { Pin { magnet: @next_magnet, sheet, at } }
+
+pub fn Door.put_up(edit self, sheet: Sheet, at: Spot) -> Bool {
+  claim result == (old self).grips((old self).new_pin(sheet, at))
+  claim if result { @pins == old @pins + [(old self).new_pin(sheet, at)] }
+  claim if not result { identical(self, old self) }
+
+  pin = @new_pin(sheet, at)
+  if not @grips(pin) { return false }
+  @pins.push(pin)
+  @next_magnet += 1
+  true
+}
+
+// The magnet takes its sheet along, and ends up in front of the rest.
+pub fn Door.slide(edit self, magnet: Int, to: Spot) -> Bool {
+  claim result
+    == any pin in old @pins { pin.magnet == magnet and (old self).grips(pin.moved_to(to)) }
+  claim if not result { identical(self, old self) }
+  claim @pins.size == old @pins.size
+  claim every pin in old @pins {
+    @pins.has(if result and pin.magnet == magnet { pin.moved_to(to) } else { pin })
+  }
+
+  position = @pins.find_where(pin => pin.magnet == magnet) else return false
+  moved = @pins[position].moved_to(to)
+  if not @grips(moved) { return false }
+  _ = @pins.remove(position)
+  @pins.push(moved)
+  true
+}
+
+pub fn Door.take_down(edit self, magnet: Int) {
+  claim every pin in old @pins { @pins.has(pin) == (pin.magnet != magnet) }
+  claim every pin in @pins { (old @pins).has(pin) }
+
+  position = @pins.find_where(pin => pin.magnet == magnet) else return
+  _ = @pins.remove(position)
+}

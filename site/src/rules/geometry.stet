@@ -1,0 +1,23 @@
+// Points and boxes on the door. They are in whole units, and y grows downward.
+
+pub data Spot { x: Int, y: Int }
+pub data Area { left: Int, top: Int, right: Int, bottom: Int }
+
+// Distances are only ever compared, so they stay squared, and exact.
+pub fn Spot.squared_distance(self, other: Spot) -> Int {
+  (@x - other.x) * (@x - other.x) + (@y - other.y) * (@y - other.y)
+}
+
+pub fn Spot.plus(self, x: Int, y: Int) -> Spot { Spot { x: @x + x, y: @y + y } }
+
+// Areas that only share an edge don't overlap.
+pub fn Area.overlaps(self, other: Area) -> Bool {
+  @left < other.right and other.left < @right and @top < other.bottom and other.top < @bottom
+}
+
+pub fn Area.has(self, spot: Spot) -> Bool { @left <= spot.x < @right and @top <= spot.y < @bottom }
+
+// The rules about covering all rest on `overlaps`, so this checks that it misses nothing.
+pub proof fn sharing_a_spot_is_overlapping(first: Area, second: Area, spot: Spot) {
+  claim if first.has(spot) and second.has(spot) { first.overlaps(second) }
+}
