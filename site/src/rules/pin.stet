@@ -47,6 +47,9 @@ pub fn Pin.writing(self) -> Area {
 
 pub fn Pin.center(self) -> Spot { @at.plus(0, @sheet.stock().height / 2 - magnet_radius) }
 
+// Sheets are as near to each other as their centers are.
+pub fn Pin.squared_distance(self, other: Pin) -> Int { @center().squared_distance(other.center()) }
+
 pub fn Pin.is_within_door(self) -> Bool {
   // This comes first so that a wild number from a damaged save can't overflow.
   if not (0 <= @at.x <= door_width and 0 <= @at.y <= door_height) { return false }

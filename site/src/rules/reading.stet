@@ -1,0 +1,150 @@
+// What a person can read on the door, and which paper they take each note to mean.
+import ./door { Door }
+import ./family { Reader }
+import ./pin { Pin }
+import ./sheets { Note, Paper, Verb, makes_sense }
+
+// Only this file can make an Errand, so nobody acts except by the rules here.
+pub type Errand {
+  pub readonly reader: Reader,
+  pub readonly note: Note,
+  pub readonly paper: Paper,
+  pub readonly note_pin: Pin,
+  pub readonly paper_pin: Pin,
+}
+  claim @note_pin.sheet == :note(@note) and @paper_pin.sheet == :paper(@paper)
+  claim makes_sense(@note.verb, @paper)
+
+// Writing is covered as soon as any part of it is.
+pub fn is_covered(door: Door, position: Size) -> Bool {
+  require position < door.pins.size
+
+  writing = door.pins[position].writing()
+  for front in position + 1..door.pins.size {
+    if door.pins[front].outline().overlaps(writing) { return true }
+  }
+
+  false
+}
+
+pub fn can_read(door: Door, reader: Reader, position: Size) -> Bool {
+  require position < door.pins.size
+  claim result == is_legible(door, reader, position)
+
+  reader.has_in_view(door.pins[position].writing()) and not is_covered(door, position)
+}
+
+fn nearest_paper(door: Door, reader: Reader, verb: Verb, note: Pin) -> Size? {
+  claim is_nearest_among(door, reader, verb, note, result, door.pins.size)
+
+  var nearest: Size? = none
+  for position, pin in door.pins {
+    invariant is_nearest_among(door, reader, verb, note, nearest, position)
+
+    :paper(paper) = pin.sheet else continue
+    if not makes_sense(verb, paper) or not can_read(door, reader, position) { continue }
+
+    // A tie goes to the paper that's further to the front.
+    if nearest is some(rival)
+        and note.squared_distance(door.pins[rival]) < note.squared_distance(pin) {
+      continue
+    }
+
+    nearest = position
+  }
+
+  nearest
+}
+
+fn errand_for(door: Door, reader: Reader, position: Size) -> Errand? {
+  require position < door.pins.size
+  claim if result is some(errand) { is_fair(door, reader, errand) }
+  claim (result is none) == not is_actionable(door, reader, position)
+
+  note_pin = door.pins[position]
+  :note(note) = note_pin.sheet else return none
+  if not can_read(door, reader, position) { return none }
+  paper_pin = door.pins[try nearest_paper(door, reader, note.verb, note_pin)]
+  :paper(paper) = paper_pin.sheet else panic("only a paper can be the nearest")
+  Errand { reader, note, paper, note_pin, paper_pin }
+}
+
+// A person starts with the highest note that they can act on.
+pub fn next_errand(door: Door, reader: Reader) -> Errand? {
+  claim if result is some(errand) { is_fair(door, reader, errand) }
+  claim (result is none)
+    == every note in 0..door.pins.size { not is_actionable(door, reader, note) }
+
+  var highest: Errand? = none
+  for position in 0..door.pins.size {
+    errand = errand_for(door, reader, position) else continue
+    if highest is some(other) and other.note_pin.at.y <= errand.note_pin.at.y { continue }
+    highest = errand
+  }
+
+  highest
+}
+
+// The rest of this file states the brief's rules for the claims above, apart from the code.
+
+spec fn is_legible(door: Door, reader: Reader, position: Int) -> Bool {
+  require 0 <= position < door.pins.size
+
+  writing = door.pins[position].writing()
+  is_clear = every front in position + 1..door.pins.size {
+    not door.pins[front].outline().overlaps(writing)
+  }
+
+  is_clear and writing.top >= reader.top and writing.bottom <= reader.bottom
+}
+
+spec fn is_candidate(door: Door, reader: Reader, verb: Verb, position: Int) -> Bool {
+  require 0 <= position < door.pins.size
+
+  door.pins[position].sheet is :paper(paper)
+    and makes_sense(verb, paper)
+    and is_legible(door, reader, position)
+}
+
+spec fn is_actionable(door: Door, reader: Reader, position: Int) -> Bool {
+  require 0 <= position < door.pins.size
+
+  door.pins[position].sheet is :note(note)
+    and is_legible(door, reader, position)
+    and any paper in 0..door.pins.size { is_candidate(door, reader, note.verb, paper) }
+}
+
+// Whether `choice` is the right answer when only the first `count` sheets are considered.
+spec fn is_nearest_among(
+  door: Door,
+  reader: Reader,
+  verb: Verb,
+  note: Pin,
+  choice: Size?,
+  count: Int,
+) -> Bool {
+  require 0 <= count <= door.pins.size
+
+  chosen = choice
+    else return every other in 0..count { not is_candidate(door, reader, verb, other) }
+  if chosen >= count or not is_candidate(door, reader, verb, chosen) { return false }
+  every other in 0..count {
+    if is_candidate(door, reader, verb, other) {
+      note.squared_distance(door.pins[chosen]) <= note.squared_distance(door.pins[other])
+    }
+  }
+}
+
+// The reader can see both the note and the paper, and no paper that would do is nearer.
+pub spec fn is_fair(door: Door, reader: Reader, errand: Errand) -> Bool {
+  (note, paper) = (errand.note_pin, errand.paper_pin)
+  sees_note = any i in 0..door.pins.size { door.pins[i] == note and is_legible(door, reader, i) }
+  sees_paper = any i in 0..door.pins.size { door.pins[i] == paper and is_legible(door, reader, i) }
+  is_nearest = every other in 0..door.pins.size {
+    if is_candidate(door, reader, errand.note.verb, other) {
+      note.squared_distance(paper) <= note.squared_distance(door.pins[other])
+    }
+  }
+
+  errand.reader == reader and sees_note and sees_paper and is_nearest
+}

@@ -1,0 +1,54 @@
+import ./helpers { door_with, note }
+
+fn chosen(door: Door, reader: Reader) -> Paper? { next_errand(door, reader)?.paper }
+
+test "a note skips a nearer paper that makes no sense with its verb" {
+  door = door_with([
+    (note(:call), 60, 20), (:paper(:power_bill), 200, 20), (:paper(:dog), 340, 20),
+    (:paper(:plumber), 480, 20),
+  ])
+  expect chosen(door, :dad) == :dog
+}
+
+test "one note means different papers to people of different heights" {
+  door =
+    door_with([(note(:call), 300, 350), (:paper(:plumber), 100, 200), (:paper(:dog), 300, 450)])
+  expect chosen(door, :dad) is none and chosen(door, :pip) is none
+  expect chosen(door, :mom) == :plumber
+  expect chosen(door, :josie) == :dog
+}
+
+test "covering a picture changes nothing, but covering a sliver of the words does" {
+  // The dog's words begin 179 down, and a bill reaches 110 below its magnet.
+  (bill_y, expected) = each((69, Paper.dog), (70, Paper.plumber))
+  door = door_with([
+    (note(:call), 60, 100),
+    (:paper(:dog), 200, 100),
+    (:paper(:plumber), 500, 100),
+    (:paper(:power_bill), 200, bill_y),
+  ])
+  expect chosen(door, :dad) == expected
+}
+
+test "a covered note is ignored" {
+  door = door_with([(note(:toss), 100, 60), (:paper(:dog), 100, 20)])
+  expect chosen(door, :dad) is none
+}
+
+test "words have to be wholly in view" {
+  // A note's words end 63 below its magnet, and Dad sees down to 260.
+  expect chosen(door_with([(note(:call), 60, 197), (:paper(:dog), 300, 20)]), :dad) == :dog
+  expect chosen(door_with([(note(:call), 60, 198), (:paper(:dog), 300, 20)]), :dad) is none
+}
+
+test "a tie goes to the paper in front" {
+  door = door_with([(:paper(:dog), 100, 20), (note(:call), 300, 20), (:paper(:grandpa), 500, 20)])
+  expect chosen(door, :dad) == :grandpa
+}
+
+test "the highest note is read first" {
+  door = door_with([(note(:toss), 60, 90), (note(:call), 500, 20), (:paper(:dog), 200, 20)])
+  expect next_errand(door, :dad)?.note.verb == :call
+}
+
+expect chosen(Door(), :dad) is none
