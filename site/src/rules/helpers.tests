@@ -1,5 +1,6 @@
 import ./door { Door }
 import ./geometry { Spot }
+import ./night { Slide }
 import ./sheets { Note, Sheet, Verb }
 
 pub fn note(verb: Verb) -> Sheet { :note(Note { verb }) }
@@ -13,3 +14,5 @@ pub fn door_with(sheets: [(Sheet, Int, Int)]) -> Door {
 
   door
 }
+
+pub fn slide(magnet: Int, x: Int, y: Int) -> Slide { Slide { magnet, to: Spot { x, y } } }

@@ -1,0 +1,58 @@
+// One night's creeping. Only a few magnets move, and none of them gets far.
+import ./door { Door }
+import ./geometry { Spot }
+import ./pin { Pin }
+
+pub const magnets_a_night = 3
+pub const reach = 200
+
+pub data Slide { magnet: Int, to: Spot }
+
+// `dusk` is the door as the family left it, and `moved` has the magnets that have crept since.
+pub type Night { pub readonly dusk: Door, pub readonly door: Door, pub readonly moved: List<Int> }
+  claim @moved.size <= magnets_a_night
+  // Every sheet is still there, under the magnet that it had at dusk, and nothing has been added.
+  claim @door.pins.size == @dusk.pins.size
+  claim every before in @dusk.pins {
+    any after in @door.pins { could_become(before, after, @moved) }
+  }
+
+spec fn could_become(before: Pin, after: Pin, moved: [Int]) -> Bool {
+  is_same = after.magnet == before.magnet and after.sheet == before.sheet
+  has_crept = moved.has(before.magnet) and before.at.squared_distance(after.at) <= reach * reach
+  is_same and (after.at == before.at or has_crept)
+}
+
+pub fn Night.new(dusk: Door) -> Night {
+  claim result.dusk == dusk and result.door == dusk
+
+  Night { dusk, door: dusk, moved: [] }
+}
+
+// A slide that breaks the rules is skipped, so a save that was edited by hand can't break them.
+pub fn Night.after(dusk: Door, slides: [Slide]) -> Night {
+  var night = Night(dusk)
+  for slide in slides { _ = night.slide(slide) }
+  night
+}
+
+pub fn Night.magnets_left(self) -> Int { magnets_a_night - @moved.size }
+
+// A magnet that has already crept tonight can be adjusted for free.
+pub fn Night.can_move(self, magnet: Int) -> Bool { @moved.has(magnet) or @magnets_left() > 0 }
+
+pub fn Night.allows(self, slide: Slide) -> Bool {
+  start = @dusk.pin(slide.magnet) else return false
+  @can_move(slide.magnet)
+    and @door.grips(start.moved_to(slide.to))
+    and start.at.squared_distance(slide.to) <= reach * reach
+}
+
+pub fn Night.slide(edit self, slide: Slide) -> Bool {
+  claim result == (old self).allows(slide)
+  claim @dusk == old @dusk
+
+  if not @allows(slide) or not @door.slide(slide.magnet, slide.to) { return false }
+  if not @moved.has(slide.magnet) { @moved.push(slide.magnet) }
+  true
+}
