@@ -1,11 +1,13 @@
 import ./geometry { Area }
 
+pub type Age = adult | child
+
 // Each person sees one band of the door, from `top` to `bottom`. They come to it in this order.
-pub table Reader | title: Str | is_child: Bool | top: Int | bottom: Int {
-  dad            | "Dad"      | false          | 0        | 260
-  mom            | "Mom"      | false          | 170      | 440
-  josie          | "Josie"    | true           | 350      | 620
-  pip            | "Pip"      | true           | 530      | 780
+pub table Reader | title: Str | age: Age | top: Int | bottom: Int {
+  dad            | "Dad"      | :adult   | 0        | 260
+  mom            | "Mom"      | :adult   | 170      | 440
+  josie          | "Josie"    | :child   | 350      | 620
+  pip            | "Pip"      | :child   | 530      | 780
 }
 
 // Writing that's only partly in view doesn't count.
