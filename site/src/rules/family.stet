@@ -14,3 +14,8 @@ pub table Reader | title: Str | age: Age | top: Int | bottom: Int {
 pub fn Reader.has_in_view(self, writing: Area) -> Bool {
   @top <= writing.top and writing.bottom <= @bottom
 }
+
+// The first person to come to the door who has this writing in view.
+pub fn first_to_see(writing: Area) -> Reader? {
+  Reader.all.first_where(reader => reader.has_in_view(writing))
+}

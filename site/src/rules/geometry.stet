@@ -17,6 +17,15 @@ pub fn Area.overlaps(self, other: Area) -> Bool {
 
 pub fn Area.has(self, spot: Spot) -> Bool { @left <= spot.x < @right and @top <= spot.y < @bottom }
 
+pub fn Area.widened(self, margin: Int) -> Area {
+  Area {
+    left: @left - margin,
+    top: @top - margin,
+    right: @right + margin,
+    bottom: @bottom + margin,
+  }
+}
+
 // The rules about covering all rest on `overlaps`, so this checks that it misses nothing.
 pub proof fn sharing_a_spot_is_overlapping(first: Area, second: Area, spot: Spot) {
   claim if first.has(spot) and second.has(spot) { first.overlaps(second) }
