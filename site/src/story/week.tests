@@ -1,0 +1,56 @@
+import random
+import ../rules/aiming
+import ../rules/geometry { Spot }
+import ./helpers { idle_nights, perfect_nights }
+
+fn summary(day: Day) -> List<Text> {
+  day.panels.map(panel => {
+    errand = panel.visit.errand
+    "{errand.reader.name} {errand.note.verb.name} {errand.paper.name}"
+  })
+}
+
+test "left alone, the family keeps the house running and forgets the birthday" {
+  week = Week.after(idle_nights(7))
+  expect summary(week.days[0])
+    == ["dad call plumber", "dad accept slide_show", "mom toss menu", "pip frame dragon"]
+  expect week.days.all(day => day.panels.size == 4)
+  expect week.panels().filter_map(panel => panel.earns) == [:dry_floor, :lights]
+  expect week.party.ending() == :forgotten
+}
+
+test "every goal can be met in one week" {
+  week = Week.after(perfect_nights())
+  expect week.party.ending() == :perfect
+  expect week.days[0].panels.map(panel => panel.mix_up()) == [none, :plumber, none, none]
+}
+
+test "an errand brings home new clutter" {
+  expect Week.after(perfect_nights()[..1]).door.find(:paper(:lemon_cake)) is not none
+  expect Week.after(idle_nights(1)).door.find(:paper(:lemon_cake)) is none
+}
+
+expect Week.after(idle_nights(9)) == Week.after(idle_nights(7))
+
+test "however the magnets creep, no paper is doubled, and none goes except by an errand" {
+  var dice = random.new(each(1..=20)), week = Week.after([])
+  for day in 0..7 {
+    var night = Night(week.door), slides = List<Slide>()
+    for _ in 0..3 {
+      pin = night.door.pins[dice.below(night.door.pins.size)]
+      wanted = Spot { x: dice.below(680), y: dice.below(780) }
+      slide = aiming.toward(night, pin.magnet, wanted) else continue
+      expect night.slide(slide)
+      slides.push(slide)
+    }
+
+    week.live_through(slides)
+    errands = week.days[day].panels.map(panel => panel.visit.errand)
+    for paper in Paper.all {
+      expect week.door.pins.count(pin => pin.sheet == :paper(paper)) <= 1
+      at_dawn = night.door.find(:paper(paper)) else continue
+      is_taken = errands.any(errand => errand.paper == paper and errand.note.verb.takes_paper)
+      expect week.door.pins.has(at_dawn) != is_taken
+    }
+  }
+}
