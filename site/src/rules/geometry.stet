@@ -10,6 +10,10 @@ pub fn Spot.squared_distance(self, other: Spot) -> Int {
 
 pub fn Spot.plus(self, x: Int, y: Int) -> Spot { Spot { x: @x + x, y: @y + y } }
 
+pub fn Area.width(self) -> Int { @right - @left }
+
+pub fn Area.height(self) -> Int { @bottom - @top }
+
 // Areas that only share an edge don't overlap.
 pub fn Area.overlaps(self, other: Area) -> Bool {
   @left < other.right and other.left < @right and @top < other.bottom and other.top < @bottom

@@ -1,0 +1,117 @@
+// A sheet is drawn with its magnet at the origin.
+import ../rules/geometry { Area, Spot }
+import ../rules/pin { Pin }
+import ../rules/sheets { Sheet, Stock, Verb }
+import ./lettering { Lettering }
+
+pub view SheetArt(sheet: Sheet) {
+  pin = Pin { magnet: 0, sheet, at: Spot { x: 0, y: 0 } }
+
+  <g class="ink">
+    <g transform="translate(2 4)"><Patch area={pin.outline()} class="shadow"/></g>
+    <Patch area={pin.outline()} class="stock" fill={color(sheet)}/>
+    <Trim stock={sheet.stock()} edge={pin.outline()}/>
+    <Words
+      text={sheet.writing()}
+      area={pin.writing()}
+      height={if sheet is :note(_) { 15.0 } else { 13.0 }}
+    />
+  </g>
+}
+
+pub view Patch(area: Area, ...rect) {
+  <rect x={area.left} y={area.top} width={area.width()} height={area.height()} .../>
+}
+
+view Words(text: Str, area: Area, height: F64) {
+  for row, line in text.split('/').list() key row {
+    <Lettering
+      text={line}
+      x={0.0}
+      y={F64(area.top + 10 + row * 20) - height / 2.0}
+      height={height}
+      max_width={F64(area.width())}
+    />
+  }
+}
+
+// What tells one kind of paper from another at a glance.
+view Trim(stock: Stock, edge: Area) {
+  <g stroke="none">
+    match stock {
+      :note => <Patch area={Area { ..edge, bottom: edge.top + 22 }} fill="#0000000d"/>
+      :bill => <Patch area={Area { ..edge, bottom: edge.top + 20 }} fill="#5c7fa8"/>
+      :leaf => <Patch area={Area { ..edge, bottom: edge.top + 22 }} fill="#d9534a"/>
+      :photo => <Patch area={Area { ..edge.widened(-8), bottom: edge.bottom - 49 }} fill="#a9d6e5"/>
+      :card => <path
+        d="M{edge.left} 10H{edge.right}M{edge.left} 78H{edge.right}M{edge.left} 98H{edge.right}"
+        stroke="#b5cde6"
+        stroke-width="1"
+      />
+      :clipping => <Patch
+        area={edge.widened(-4)}
+        fill="none"
+        stroke="#9a917f"
+        stroke-width="1"
+        stroke-dasharray="5 4"
+      />
+      :invitation => <Patch
+        area={edge.widened(-4)}
+        fill="none"
+        stroke="#d3a029"
+        stroke-width="3"
+        stroke-dasharray="0 7"
+      />
+      :drawing => {
+        <path
+          d="M-68 78l9-9 5 9 9-9 5 9 9-8 60 8 9-9 5 9 9-9 5 9 9-8"
+          stroke="#7cc265"
+          stroke-width="3"
+          fill="none"
+        />
+        <circle
+          cx="-56"
+          cy="9"
+          r="10"
+          fill="#ffd23f"
+          stroke="#ffd23f"
+          stroke-width="12"
+          stroke-dasharray="2 5.85"
+          stroke-linecap="butt"
+        />
+      }
+    }
+  </g>
+}
+
+table color(sheet: Sheet) -> Literal {
+  :note(_)                                => "#ffe873"
+  :paper(:final_notice)                   => "#ffd6d2"
+  :paper(:menu) or :paper(:blower) or :paper(:binoculars) => "#efe9da"
+  :paper(:slide_show) or :paper(:pirates) => "#f3e8ff"
+  :paper(:lemon_cake)                     => "#fbf0d3"
+  :paper(_)                               => "#fffdf7"
+}
+
+const magnet_colors: List<Literal> = [
+  "#e8554e", "#3d8bd9", "#f59f2f", "#52b069", "#a66bd4", "#f27bb0", "#27b5b0",
+]
+
+// A button, a star, a heart, a flower and an apple.
+const magnet_shapes: List<Literal> = [
+  "M-12 0a12 12 0 1 0 24 0a12 12 0 1 0-24 0",
+  "M0-14 5-6 14-4 8 3 9 12 0 9-9 12-8 3-14-4-5-6Z",
+  "M0 13C-23-2-9-19 0-7 9-19 23-2 0 13Z",
+  "M-6-6C-9-16 9-16 6-6 16-9 16 9 6 6 9 16-9 16-6 6-16 9-16-9-6-6Z",
+  "M0-7C15-16 17 15 0 12-17 15-15-16 0-7L3-14",
+]
+
+pub view MagnetArt(magnet: Int) {
+  shape = magnet_shapes[magnet % magnet_shapes.size]
+
+  <g class="ink magnet">
+    <path class="shadow" d={shape} transform="translate(1 3)"/>
+    <path d={shape} fill={magnet_colors[magnet % magnet_colors.size]}/>
+    <path d="M-6 0Q-6-4-3-4" stroke="#fffc" fill="none"/>
+  </g>
+}

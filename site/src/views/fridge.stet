@@ -1,0 +1,25 @@
+// The refrigerator, and the things on it, whether or not they can be moved.
+import ../art/sheet { MagnetArt, SheetArt }
+import ../rules/door { Door }
+import ../rules/pin { Pin, door_height, door_width }
+
+pub view Fridge(children: view()) {
+  <div class="appliance">
+    <div class="fridge">children()</div>
+  </div>
+}
+
+pub view StillDoor(door: Door) {
+  <svg class="door" viewBox="0 0 {door_width} {door_height}" role="img" aria-label="The door">
+    for pin in door.pins { <Pinned pin={pin}/> }
+  </svg>
+}
+
+pub view Pinned(pin: Pin, ...g) {
+  // The tilt is too slight to move a sheet's edge across a letter.
+  tilt = F64(pin.magnet * 3 % 5 - 2) * 0.6
+  <g class="pinned" transform="translate({pin.at.x} {pin.at.y})" ...>
+    <g class="hanging" transform="rotate({tilt})"><SheetArt sheet={pin.sheet}/></g>
+    <MagnetArt magnet={pin.magnet}/>
+  </g>
+}
