@@ -2,6 +2,7 @@
 import ../rules/geometry { Area, Spot }
 import ../rules/pin { Pin }
 import ../rules/sheets { Sheet, Stock, Verb }
+import ./figures { FigureArt, Standing, picture_on }
 import ./lettering { Lettering }
 
 pub view SheetArt(sheet: Sheet) {
@@ -11,6 +12,10 @@ pub view SheetArt(sheet: Sheet) {
     <g transform="translate(2 4)"><Patch area={pin.outline()} class="shadow"/></g>
     <Patch area={pin.outline()} class="stock" fill={color(sheet)}/>
     <Trim stock={sheet.stock()} edge={pin.outline()}/>
+    if sheet is :paper(paper) {
+      base = pin.writing().top - 2
+      <Standing x={0} y={base} size={base - 7}><FigureArt figure={picture_on(paper)}/></Standing>
+    }
     <Words
       text={sheet.writing()}
       area={pin.writing()}
