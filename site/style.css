@@ -41,3 +41,22 @@
 .shadow { fill: #1c1a3030; stroke: none }
 .stock { stroke: #2d2a3e70; stroke-width: 1 }
 .door { display: block; width: 100%; overflow: visible; user-select: none }
+
+.kitchen.night { --wall: #1e2140; --enamel: #6c97a6; --glow: #8fc4ff38 }
+
+.desk { display: grid; align-content: start; gap: 12px; min-width: 0 }
+
+/* A sheet of notepaper beside the fridge. */
+.pad {
+  display: grid;
+  gap: 10px;
+  padding: 14px 16px;
+  border: 2px solid var(--ink);
+  border-radius: 6px;
+  background: var(--paper);
+  box-shadow: 3px 5px 0 #0003;
+}
+
+.pad > header, .pad > footer { display: flex; flex-wrap: wrap; align-items: center; justify-content: space-between; gap: 8px }
+.pad h2 { font: 700 1.15rem var(--font-comic) }
+.pad :is(h2, p, ul) { margin: 0 }

@@ -1,8 +1,14 @@
-import ./story/schedule { first_door }
-import ./views/fridge { Fridge, StillDoor }
+import ./game
+import ./hand
+import ./views/fridge { Fridge }
+import ./views/night_desk { NightDesk }
+import ./views/night_door { NightDoor }
 
 view Page() {
-  <main class="kitchen light">
-    <Fridge><StillDoor door={first_door()}/></Fridge>
+  <main class="kitchen light night" on.keydown.escape={hand.clear()}>
+    <Fridge><NightDoor/></Fridge>
+    <div class="desk">
+      if game.this_week.tomorrow() is some(tomorrow) { <NightDesk tomorrow={tomorrow}/> }
+    </div>
   </main>
 }

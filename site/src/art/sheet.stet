@@ -111,12 +111,17 @@ const magnet_shapes: List<Literal> = [
   "M0-7C15-16 17 15 0 12-17 15-15-16 0-7L3-14",
 ]
 
-pub view MagnetArt(magnet: Int) {
+pub view MagnetArt(magnet: Int, is_awake: Bool = false) {
   shape = magnet_shapes[magnet % magnet_shapes.size]
 
   <g class="ink magnet">
     <path class="shadow" d={shape} transform="translate(1 3)"/>
     <path d={shape} fill={magnet_colors[magnet % magnet_colors.size]}/>
-    <path d="M-6 0Q-6-4-3-4" stroke="#fffc" fill="none"/>
+    if is_awake {
+      <path d="M-4-5a4 4.5 0 1 0 .1 0M4-5a4 4.5 0 1 0 .1 0" fill="#fff" stroke-width="1"/>
+      <path d="M-3 0h.1M5 0h.1" stroke-width="3.4"/>
+    } else {
+      <path d="M-6 0Q-6-4-3-4" stroke="#fffc" fill="none"/>
+    }
   </g>
 }

@@ -91,3 +91,10 @@ pub fn Sheet.writing(self) -> Text {
 }
 
 pub fn Verb.words(self) -> Text { @writing.replace("/", " ") }
+
+pub fn Sheet.title(self) -> Text {
+  match self {
+    :note(note) => "“{note.verb.words()}”"
+    :paper(paper) => paper.title
+  }
+}

@@ -15,11 +15,11 @@ pub view StillDoor(door: Door) {
   </svg>
 }
 
-pub view Pinned(pin: Pin, ...g) {
+pub view Pinned(pin: Pin, is_awake: Bool = false, ...g) {
   // The tilt is too slight to move a sheet's edge across a letter.
   tilt = F64(pin.magnet * 3 % 5 - 2) * 0.6
   <g class="pinned" transform="translate({pin.at.x} {pin.at.y})" ...>
     <g class="hanging" transform="rotate({tilt})"><SheetArt sheet={pin.sheet}/></g>
-    <MagnetArt magnet={pin.magnet}/>
+    <MagnetArt magnet={pin.magnet} is_awake={is_awake}/>
   </g>
 }

@@ -1,0 +1,16 @@
+// The game in progress.
+import ./rules/night { Night, Slide }
+import ./story/progress { Progress }
+import ./story/week { Week }
+
+var saved = Progress {}
+live nights = @saved.nights
+
+pub live this_week = Week.after(@nights)
+pub live tonight = Night.after(@this_week.door, @saved.tonight)
+
+pub fn slide(move: Slide) {
+  if @tonight.allows(move) { @saved.add(move) }
+}
+
+pub fn undo() { @saved.undo() }

@@ -1,0 +1,64 @@
+import test_tabs { BrowserTab, css }
+import ./helpers { call_him, carry, dog, drag, grandpa, open_kitchen, point, position, throw_out }
+
+with test_tabs
+
+fn left(tab: BrowserTab) -> Text { tab.texts(css(".magnets-left")).join("") }
+
+test "a drag uses up one magnet, however often it's adjusted, and Undo gives it back" {
+  tab = open_kitchen()
+  expect left(tab) == "3 left" and tab.is_disabled("Undo")
+  drag(tab, call_him, 440, 250)
+  drag(tab, call_him, 450, 290)
+  expect position(tab, call_him) == (450, 290) and left(tab) == "2 left"
+  tab.click("Undo")
+  expect position(tab, call_him) == (462, 104) and left(tab) == "3 left"
+}
+
+test "a magnet stops at the edge of the circle that's drawn for it" {
+  tab = open_kitchen()
+  carry(tab, call_him, 462, 560)
+  expect ["cx", "cy", "r"].map(name => tab.attribute(css(".reach"), name) else "")
+    == ["462", "104", "200"]
+  expect position(tab, call_him) == (462, 304)
+}
+
+test "a fourth magnet won't budge" {
+  tab = open_kitchen()
+  drag(tab, call_him, 440, 250)
+  drag(tab, grandpa, 590, 400)
+  drag(tab, dog, 120, 560)
+  drag(tab, throw_out, 300, 400)
+  expect position(tab, throw_out) == (226, 318) and left(tab) == "0 left"
+}
+
+test "a tap, or a drag that's called off with Escape, costs nothing" {
+  tab = open_kitchen()
+  drag(tab, call_him, 464, 106)
+  carry(tab, dog, 120, 560)
+  expect left(tab) == "2 left"
+  tab.press("escape")
+  point(tab, 130, 600)
+  tab.pointer_up()
+  expect position(tab, dog) == (120, 486) and left(tab) == "3 left"
+}
+
+test "a second finger doesn't disturb the first" {
+  tab = open_kitchen()
+  tab.finger_down(css(".door"), 120.0, 486.0)
+  tab.finger_down(css(".door"), 590.0, 308.0, finger: 2)
+  tab.finger_move(css(".door"), 590.0, 400.0, finger: 2)
+  tab.finger_up(finger: 2)
+  tab.finger_move(css(".door"), 120.0, 560.0)
+  tab.finger_up()
+  expect position(tab, dog) == (120, 560) and position(tab, grandpa) == (590, 308)
+  expect not tab.is_disabled("Undo")
+}
+
+test "the arrow keys move a magnet, which keeps the focus" {
+  tab = open_kitchen()
+  tab.focus("“Call him”")
+  for key in ["down", "down", "left"] { tab.press(key) }
+  expect position(tab, call_him) == (442, 144) and left(tab) == "2 left"
+  expect tab.is_focused("“Call him”")
+}

@@ -1,0 +1,41 @@
+import test_tabs { BrowserTab, css, open_tab }
+
+pub fn open_kitchen() -> BrowserTab {
+  tab = open_tab("/")
+  tab.resize(1400, 1000)
+  tab
+}
+
+pub fn point(tab: BrowserTab, x: Int, y: Int) { tab.point_at(css(".door"), F64(x), F64(y)) }
+
+pub fn position(tab: BrowserTab, magnet: Int) -> (Int, Int) {
+  transform = tab.attribute(css("#magnet-{magnet}"), "transform") else panic("no such magnet")
+  numbers = transform.replace("translate(", "").replace(")", "").split(' ').list()
+  [x, y] = numbers.filter_map(number => number.to_int()) else panic("not a translation")
+  (x, y)
+}
+
+// Takes hold of a magnet and moves it, without letting go.
+pub fn carry(tab: BrowserTab, magnet: Int, x: Int, y: Int) {
+  (from_x, from_y) = position(tab, magnet)
+
+  // This is off center because the calendar page's magnet starts out half hidden.
+  point(tab, from_x - 6, from_y)
+  tab.pointer_down()
+  point(tab, x - 6, y)
+}
+
+pub fn drag(tab: BrowserTab, magnet: Int, x: Int, y: Int) {
+  carry(tab, magnet, x, y)
+  tab.pointer_up()
+}
+
+// Some of the magnets on the first night's door.
+pub const bill = 0
+pub const say_yes = 2
+pub const call_him = 4
+pub const throw_out = 6
+pub const grandpa = 7
+pub const dog = 8
+pub const calendar = 9
+pub const dragon = 10

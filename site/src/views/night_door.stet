@@ -1,0 +1,88 @@
+// The door at night, when its magnets can be moved.
+import ../hand
+import ../rules/geometry { Spot }
+import ../rules/night { reach }
+import ../rules/pin { Pin, door_height, door_width }
+import ./fridge { Pinned }
+
+pub view NightDoor() {
+  <svg
+    class="door night-door"
+    viewBox="0 0 {door_width} {door_height}"
+    role="group"
+    aria-label="The door"
+    on.pointerdown={if event.button == 0 { hand.press(event.id, spot_under(event)) }}
+    on.pointermove={hand.move(event.id, spot_under(event))}
+    on.pointerup={hand.release(event.id)}
+    on.pointercancel={hand.clear()}
+  >
+    if hand.chosen is some(magnet) { <Reach magnet={magnet}/> }
+    for magnet in hand.preview.moved { <Trail magnet={magnet}/> }
+    for pin in hand.preview.door.pins { <Movable pin={pin}/> }
+  </svg>
+}
+
+fn spot_under(event: PointerEvent) -> Spot {
+  scale = F64(door_width) / event.width
+  Spot {
+    x: (event.x * scale).round().to_int_clamped(-door_width, 2 * door_width),
+    y: (event.y * scale).round().to_int_clamped(-door_height, 2 * door_height),
+  }
+}
+
+view Movable(pin: Pin) {
+  fn press_key(event: KeyEvent) {
+    (across, down) = direction(event.key) else return
+    event.prevent_default()
+    hand.nudge(pin.magnet, across, down)
+
+    // Coming to the front moves the element, which would lose it the focus.
+    Window.focus("magnet-{pin.magnet}")
+  }
+
+  <Pinned
+    pin={pin}
+    is_awake={
+      hand.chosen == pin.magnet and hand.preview.can_move(pin.magnet)
+        or hand.preview.moved.has(pin.magnet)
+    }
+    id="magnet-{pin.magnet}"
+    class="movable"
+    class.held={hand.held == pin.magnet}
+    class.stuck={not hand.preview.can_move(pin.magnet)}
+    tabindex="0"
+    role="button"
+    aria-label={pin.sheet.title()}
+    aria-describedby="how-to-move"
+    on.focus={hand.choose(pin.magnet)}
+    on.keydown={press_key(event)}
+  />
+}
+
+table direction(key: Str) -> (Int, Int)? {
+  "ArrowLeft"  => (-1, 0)
+  "ArrowRight" => (1, 0)
+  "ArrowUp"    => (0, -1)
+  "ArrowDown"  => (0, 1)
+  else         => none
+}
+
+// The inner svg cuts the circle off at the edges of the door.
+view Reach(magnet: Int) {
+  start = hand.preview.dusk.pin(magnet) else return
+
+  if not hand.preview.can_move(magnet) { return }
+  <svg width={door_width} height={door_height} aria-hidden="true">
+    <circle class="reach" cx={start.at.x} cy={start.at.y} r={reach}/>
+  </svg>
+}
+
+view Trail(magnet: Int) {
+  from = hand.preview.dusk.pin(magnet)?.at else return
+  to = hand.preview.door.pin(magnet)?.at else return
+
+  <g class="trail">
+    <circle cx={from.x} cy={from.y} r="11"/>
+    <path d="M{from.x} {from.y}L{to.x} {to.y}"/>
+  </g>
+}
