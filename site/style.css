@@ -12,6 +12,7 @@
 
 .kitchen {
   --wall: #fbeed3;
+  --on-wall: var(--ink);
   --enamel: #bfe3d6;
   --glow: #fff0;
   /* The whole door fits the height of the window, unless that would make it too small to read. */
@@ -42,7 +43,7 @@
 .stock { stroke: #2d2a3e70; stroke-width: 1 }
 .door { display: block; width: 100%; overflow: visible; user-select: none }
 
-.kitchen.night { --wall: #1e2140; --enamel: #6c97a6; --glow: #8fc4ff38 }
+.kitchen.night { --wall: #1e2140; --on-wall: #e6e8ff; --enamel: #6c97a6; --glow: #8fc4ff38 }
 
 .desk { display: grid; align-content: start; gap: 12px; min-width: 0 }
 
@@ -60,3 +61,5 @@
 .pad > header, .pad > footer { display: flex; flex-wrap: wrap; align-items: center; justify-content: space-between; gap: 8px }
 .pad h2 { font: 700 1.15rem var(--font-comic) }
 .pad :is(h2, p, ul) { margin: 0 }
+
+mark { padding: 1px 6px; border-radius: 2px; color: var(--ink); background: var(--sticky); font-family: var(--font-comic); white-space: nowrap }

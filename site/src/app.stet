@@ -6,7 +6,7 @@ import ./views/night_door { NightDoor }
 
 view Page() {
   <main class="kitchen light night" on.keydown.escape={hand.clear()}>
-    <Fridge><NightDoor/></Fridge>
+    <Fridge is_night={true}><NightDoor/></Fridge>
     <div class="desk">
       if game.this_week.tomorrow() is some(tomorrow) { <NightDesk tomorrow={tomorrow}/> }
     </div>

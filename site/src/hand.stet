@@ -3,6 +3,7 @@
 import ./game
 import ./rules/aiming
 import ./rules/geometry { Spot }
+import ./rules/morning { forecast }
 import ./rules/night { Night, Slide }
 
 // A press that wanders less than this far is a tap, and doesn't use up a magnet.
@@ -17,6 +18,7 @@ pub live held = @drag?.magnet
 
 // The night as it would be if the magnet were let go now.
 pub live preview = with_drag(game.tonight, @drag)
+pub live errands = forecast(@preview.door)
 
 fn with_drag(take tonight: Night, current: Drag?) -> Night {
   if current is some(Drag { slide: some(slide), .. }) { _ = tonight.slide(slide) }

@@ -130,3 +130,11 @@ view Accessories(who: Character) {
     else => {}
   }
 }
+
+// A face to put among text.
+pub view Portrait(reader: Reader, mood: Mood = :calm) {
+  <svg class="ink" viewBox="-38 -41 76 76" aria-hidden="true">
+    <circle cy="-3" r="38" stroke="none" fill={character_of(reader).shirt}/>
+    <Head who={character_of(reader)} mood={mood}/>
+  </svg>
+}

@@ -15,6 +15,11 @@ pub type Errand {
   claim @note_pin.sheet == :note(@note) and @paper_pin.sheet == :paper(@paper)
   claim makes_sense(@note.verb, @paper)
 
+// The paper that the note was written about, if it was taken to mean another.
+pub fn Errand.mix_up(self) -> Paper? {
+  if @note.meant_for == @paper { none } else { @note.meant_for }
+}
+
 // Writing is covered as soon as any part of it is.
 pub fn is_covered(door: Door, position: Size) -> Bool {
   require position < door.pins.size

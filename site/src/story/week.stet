@@ -2,7 +2,6 @@
 import ../rules/door { Door }
 import ../rules/morning { Visit, run_errands }
 import ../rules/night { Night, Slide }
-import ../rules/sheets { Paper }
 import ./party { Goal, Party }
 import ./scene { Scene }
 import ./schedule { Weekday, add_arrivals, add_paper, first_door }
@@ -16,12 +15,6 @@ pub data Day { weekday: Weekday, panels: List<Panel>, party: Party }
 
 pub type Week { pub readonly days: List<Day>, pub readonly door: Door, pub readonly party: Party }
 
-// The paper that the note was written about, if it was taken to mean another.
-pub fn Panel.mix_up(self) -> Paper? {
-  meant_for = try @visit.errand.note.meant_for
-  if meant_for == @visit.errand.paper { none } else { meant_for }
-}
-
 pub fn Week.after(nights: [List<Slide>]) -> Week {
   var week = Week { days: [], door: first_door(), party: Party() }
   for slides in nights { week.live_through(slides) }
@@ -33,7 +26,9 @@ pub fn Week.tomorrow(self) -> Weekday? { Weekday.all.get(@days.size) }
 
 pub fn Week.panels(self) -> List<Panel> { @days.flat_map(day => day.panels) }
 
-pub fn Week.mix_ups(self) -> Int { @panels().count(panel => panel.mix_up() is not none) }
+pub fn Week.mix_ups(self) -> Int {
+  @panels().count(panel => panel.visit.errand.mix_up() is not none)
+}
 
 pub fn Week.live_through(edit self, slides: [Slide]) {
   weekday = @tomorrow() else return

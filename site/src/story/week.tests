@@ -1,6 +1,7 @@
 import random
 import ../rules/aiming
 import ../rules/geometry { Spot }
+import ../rules/sheets { Paper }
 import ./helpers { idle_nights, perfect_nights }
 
 fn summary(day: Day) -> List<Text> {
@@ -22,7 +23,8 @@ test "left alone, the family keeps the house running and forgets the birthday" {
 test "every goal can be met in one week" {
   week = Week.after(perfect_nights())
   expect week.party.ending() == :perfect
-  expect week.days[0].panels.map(panel => panel.mix_up()) == [none, :plumber, none, none]
+  expect week.days[0].panels.map(panel => panel.visit.errand.mix_up())
+    == [none, :plumber, none, none]
 }
 
 test "an errand brings home new clutter" {

@@ -2,9 +2,11 @@
 import ../art/sheet { MagnetArt, SheetArt }
 import ../rules/door { Door }
 import ../rules/pin { Pin, door_height, door_width }
+import ./heights { HeightChart }
 
-pub view Fridge(children: view()) {
+pub view Fridge(is_night: Bool, children: view()) {
   <div class="appliance">
+    <HeightChart is_night={is_night}/>
     <div class="fridge">children()</div>
   </div>
 }

@@ -2,3 +2,6 @@
 .magnets-left svg { width: 24px; transition: opacity 0.3s }
 .magnets-left span { margin-left: 5px }
 .spent { opacity: 0.2; filter: grayscale(1) }
+
+/* There's room for the longest advice, so that the buttons don't jump about. */
+.advice { min-height: 3lh; font-size: 0.875rem }

@@ -5,6 +5,8 @@ import ../game
 import ../hand
 import ../rules/night { magnets_a_night }
 import ../story/schedule { Weekday }
+import ../story/wording { capitalized, what_it_goes_with, who_can_read }
+import ./forecast { Forecast }
 
 pub view NightDesk(tomorrow: Weekday) {
   <section class="pad" aria-label="Tonight">
@@ -12,13 +14,31 @@ pub view NightDesk(tomorrow: Weekday) {
       <h2>"{tomorrow.title}, 3 a.m."</h2>
       <MagnetsLeft/>
     </header>
-    <p id="how-to-move">"Drag a magnet and its paper comes along. The arrow keys work too."</p>
+    <p class="advice" id="how-to-move" role="status"><Advice/></p>
+    <Forecast door={hand.preview.door} errands={hand.errands}/>
     <footer>
       <button disabled={game.tonight.moved.is_empty()} on.click={undo()}>
         <Icon name={icons.undo_2}/>"Undo"
       </button>
     </footer>
   </section>
+}
+
+view Advice() {
+  door = hand.preview.door
+
+  if door.pins.find_where(pin => pin.magnet == hand.chosen) is some(position) {
+    pin = door.pins[position]
+    <b>"{capitalized(pin.sheet.title())}: "</b>
+    "{who_can_read(door, position)} "
+    if hand.preview.can_move(pin.magnet) {
+      {what_it_goes_with(door, pin.sheet)}
+    } else {
+      "It won't budge, since three magnets have already crept tonight."
+    }
+  } else {
+    "Drag a magnet, or use the arrow keys. In the morning the family reads the door, tallest first. Each sees only their own height, and takes a note to mean the nearest paper that fits."
+  }
 }
 
 fn undo() {

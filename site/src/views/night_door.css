@@ -6,5 +6,7 @@
 .movable:not(.stuck):hover :global(.stock) { stroke: #fff; stroke-width: 4 }
 .movable:focus-visible :global(.stock) { stroke: var(--ink); stroke-width: 4 }
 
+.illegible :global(.lettering) { opacity: 0.4 }
+
 .reach { fill: #ffffff24; stroke: #fffb; stroke-width: 2; stroke-dasharray: 8 8 }
 .trail { fill: none; stroke: #fff8; stroke-width: 4; stroke-linecap: round; stroke-dasharray: 0 8.6 }

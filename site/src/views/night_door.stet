@@ -3,7 +3,10 @@ import ../hand
 import ../rules/geometry { Spot }
 import ../rules/night { reach }
 import ../rules/pin { Pin, door_height, door_width }
+import ../rules/reading { can_read, is_covered }
+import ./forecast { Thread }
 import ./fridge { Pinned }
+import ./heights { Blinkers, SightLines }
 
 pub view NightDoor() {
   <svg
@@ -16,10 +19,24 @@ pub view NightDoor() {
     on.pointerup={hand.release(event.id)}
     on.pointercancel={hand.clear()}
   >
+    <SightLines/>
     if hand.chosen is some(magnet) { <Reach magnet={magnet}/> }
     for magnet in hand.preview.moved { <Trail magnet={magnet}/> }
-    for pin in hand.preview.door.pins { <Movable pin={pin}/> }
+    for position, pin in hand.preview.door.pins {
+      <Movable pin={pin} is_legible={is_legible(position)}/>
+    }
+    for errand in hand.errands key errand.note_pin.magnet { <Thread errand={errand}/> }
+    if heights.borrowed is some(reader) { <Blinkers reader={reader}/> }
   </svg>
+}
+
+fn is_legible(position: Size) -> Bool {
+  door = hand.preview.door
+  if heights.borrowed is some(reader) {
+    can_read(door, reader, position)
+  } else {
+    not is_covered(door, position)
+  }
 }
 
 fn spot_under(event: PointerEvent) -> Spot {
@@ -30,7 +47,7 @@ fn spot_under(event: PointerEvent) -> Spot {
   }
 }
 
-view Movable(pin: Pin) {
+view Movable(pin: Pin, is_legible: Bool) {
   fn press_key(event: KeyEvent) {
     (across, down) = direction(event.key) else return
     event.prevent_default()
@@ -48,6 +65,7 @@ view Movable(pin: Pin) {
     }
     id="magnet-{pin.magnet}"
     class="movable"
+    class.illegible={not is_legible}
     class.held={hand.held == pin.magnet}
     class.stuck={not hand.preview.can_move(pin.magnet)}
     tabindex="0"

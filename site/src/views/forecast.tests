@@ -1,0 +1,51 @@
+import test_tabs { BrowserTab, css }
+import ../helpers { bill, call_him, carry, drag, open_kitchen, say_yes, throw_out }
+
+with test_tabs
+
+fn plans(tab: BrowserTab) -> List<Text> { tab.texts(css(".forecast li")) }
+
+test "the forecast and its thread follow a note while it's still being dragged" {
+  tab = open_kitchen()
+  expect plans(tab) == [
+    "Dad: Call him → the plumber's card",
+    "Dad: Say yes → Gerald's invitation",
+    "Mom: Throw this out → the pizza menu",
+    "Pip: Frame this → the dragon drawing",
+  ]
+  carry(tab, call_him, 450, 290)
+  expect plans(tab)[1] == "Mom: Call him → Grandpa's photo"
+  expect tab.texts(css(".mixed-up .target")) == ["Grandpa's photo"]
+  expect tab.count(css(`[data-reader=mom] .yarn[d^="M450,290m"][d*="M590,308m"]`)) == 1
+  expect tab.count(css(".thread")) == 4
+}
+
+test "the forecast says why a note will be ignored" {
+  tab = open_kitchen()
+  drag(tab, say_yes, 226, 288)
+  expect plans(tab)[2..]
+    == ["Nobody: Throw this out is covered", "Nobody: Say yes has no paper in view"]
+  expect tab.count(css(".thread")) == 2
+}
+
+test "choosing a sheet says who can read it and what it goes with" {
+  tab = open_kitchen()
+  tab.focus("Grandpa's photo")
+  expect tab.texts(css(".advice")) == [
+    "Grandpa's photo: Mom and Josie can read it. It goes with “Call him”, “Throw this out”, “Ask to dinner” and “Frame this”.",
+  ]
+  tab.focus("“Say yes”")
+  expect tab.texts(css(".advice"))
+    == ["“Say yes”: Dad and Mom can read it. It goes with Gerald's invitation."]
+  tab.focus("the calendar page")
+  expect tab.has_text(css(".advice"), "Its words are covered")
+}
+
+test "looking through Josie's eyes leaves only what she can read" {
+  tab = open_kitchen()
+  tab.click("See what Josie sees")
+  expect tab.count(css(".movable:not(.illegible)")) == 2
+  expect tab.count(css(`.blinker[height="350"]`)) == 1 and tab.count(css(`.blinker[y="620"]`)) == 1
+  tab.click("See what Josie sees")
+  expect tab.count(css(".illegible")) == 1 and tab.count(css(".blinker")) == 0
+}

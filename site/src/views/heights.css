@@ -1,0 +1,30 @@
+.heights { position: relative; flex: 0 0 86px; margin-block: calc(var(--door-margin) + 3px) }
+
+.band { position: absolute; right: 15px; width: 7px; border-radius: 4px }
+.band.inner { right: 5px }
+
+button {
+  position: absolute;
+  display: grid;
+  grid-template-columns: 100%;
+  gap: 0;
+  width: 58px;
+  padding: 2px;
+  border-radius: 12px;
+  color: var(--on-wall);
+  font: 700 0.9rem var(--font-comic);
+  text-align: center;
+  translate: 0 -50%;
+}
+
+button:hover, button[aria-pressed="true"] { background: #8885 }
+
+.sight-line { stroke-width: 2; stroke-dasharray: 3 7; stroke-linecap: round }
+.blinker { fill: #1e2140; opacity: 0.6; pointer-events: none }
+
+@media (max-width: 600px) {
+  .heights { flex-basis: 36px }
+  .band { right: 5px; width: 3px }
+  .band.inner { right: 1px }
+  button { width: 28px; padding: 10px 0; font-size: 0.6rem }
+}
