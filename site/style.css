@@ -19,7 +19,7 @@
   --fridge-width: clamp(560px, (100dvh - 66px) * 680 / 780 + 136px, 1000px);
 
   display: grid;
-  grid-template-columns: minmax(0, var(--fridge-width)) minmax(330px, 440px);
+  grid-template-columns: minmax(0, min(var(--fridge-width), 42vw)) minmax(330px, clamp(640px, 88dvh, 900px));
   justify-content: center;
   align-content: start;
   gap: 28px;
@@ -43,7 +43,14 @@
 .stock { stroke: #2d2a3e70; stroke-width: 1 }
 .door { display: block; width: 100%; overflow: visible; user-select: none }
 
-.kitchen.night { --wall: #1e2140; --on-wall: #e6e8ff; --enamel: #6c97a6; --glow: #8fc4ff38 }
+.kitchen.night {
+  --wall: #1e2140;
+  --on-wall: #e6e8ff;
+  --enamel: #6c97a6;
+  --glow: #8fc4ff38;
+
+  grid-template-columns: minmax(0, var(--fridge-width)) minmax(330px, min(440px, 33vw));
+}
 
 .desk { display: grid; align-content: start; gap: 12px; min-width: 0 }
 
@@ -59,7 +66,13 @@
 }
 
 .pad > header, .pad > footer { display: flex; flex-wrap: wrap; align-items: center; justify-content: space-between; gap: 8px }
-.pad h2 { font: 700 1.15rem var(--font-comic) }
+.pad h2 { font: 700 1.15rem var(--font-comic); outline: none }
 .pad :is(h2, p, ul) { margin: 0 }
 
 mark { padding: 1px 6px; border-radius: 2px; color: var(--ink); background: var(--sticky); font-family: var(--font-comic); white-space: nowrap }
+
+@keyframes pop { from { opacity: 0; scale: 1.08 } }
+
+@media (prefers-reduced-motion: reduce) {
+  * { animation: none !important; transition: none !important }
+}

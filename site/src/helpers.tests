@@ -39,3 +39,8 @@ pub const grandpa = 7
 pub const dog = 8
 pub const calendar = 9
 pub const dragon = 10
+
+pub fn wake_up(tab: BrowserTab) {
+  tab.click("Let morning come")
+  tab.click("Skip ahead")
+}

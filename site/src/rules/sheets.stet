@@ -76,6 +76,10 @@ pub data Note { verb: Verb, meant_for: Paper? = none }
 
 pub type Sheet = note(Note) | paper(Paper)
 
+pub fn Sheet.as_paper(self) -> Paper? {
+  if self is :paper(paper) { paper } else { none }
+}
+
 pub fn Sheet.stock(self) -> Stock {
   match self {
     :note(_) => :note

@@ -117,7 +117,7 @@ pub fn invite(paper: Paper, age: Age) -> Scene? {
     :grandpa if age == :adult => hears(
       :grandpa,
       :glad,
-      "asks Grandpa to dinner. He picks up on half a ring.",
+      "asks Grandpa to dinner. He opens the door before the knock.",
       "Sunday? I could move some things.",
       deed: :guest(:grandpa),
     )

@@ -113,7 +113,7 @@ pub fn frame(paper: Paper, age: Age) -> Scene? {
     )
     :dragon => says(
       :glad,
-      "frames Mr. Dragon. It's a long time since he was moved.",
+      "frames Mr. Dragon, who has been up since last spring.",
       "Hey, there's a fridge back here.",
     )
     :pony =>

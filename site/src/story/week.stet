@@ -2,6 +2,7 @@
 import ../rules/door { Door }
 import ../rules/morning { Visit, run_errands }
 import ../rules/night { Night, Slide }
+import ../rules/sheets { Paper }
 import ./party { Goal, Party }
 import ./scene { Scene }
 import ./schedule { Weekday, add_arrivals, add_paper, first_door }
@@ -10,8 +11,8 @@ import ./script { scene_for }
 // `earns` is the goal that this errand was the first to meet.
 pub data Panel { visit: Visit, scene: Scene, earns: Goal? }
 
-// `party` is how things stood by the evening.
-pub data Day { weekday: Weekday, panels: List<Panel>, party: Party }
+// `clutter` is the papers that went up that day, and `party` is how things stood by the evening.
+pub data Day { weekday: Weekday, panels: List<Panel>, clutter: List<Paper>, party: Party }
 
 pub type Week { pub readonly days: List<Day>, pub readonly door: Door, pub readonly party: Party }
 
@@ -34,9 +35,12 @@ pub fn Week.live_through(edit self, slides: [Slide]) {
   weekday = @tomorrow() else return
   @door = Night.after(@door, slides).door
   var panels = List<Panel>()
-  for visit in run_errands(edit @door) { panels.push(@play_out(visit)) }
+  visits = run_errands(edit @door)
+  kept = @door.pins.size
+  for visit in visits { panels.push(@play_out(visit)) }
   add_arrivals(edit @door, weekday)
-  @days.push(Day { weekday, panels, party: @party })
+  clutter = @door.pins[kept..].filter_map(pin => pin.sheet.as_paper())
+  @days.push(Day { weekday, panels, clutter, party: @party })
 }
 
 fn Week.play_out(edit self, visit: Visit) -> Panel {

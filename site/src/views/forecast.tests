@@ -45,7 +45,7 @@ test "looking through Josie's eyes leaves only what she can read" {
   tab = open_kitchen()
   tab.click("See what Josie sees")
   expect tab.count(css(".movable:not(.illegible)")) == 2
-  expect tab.count(css(`.blinker[height="350"]`)) == 1 and tab.count(css(`.blinker[y="620"]`)) == 1
+  expect tab.attribute(css(".blinker"), "d") == "M-99 350h999v-999h-999ZM-99 620h999v999h-999Z"
   tab.click("See what Josie sees")
   expect tab.count(css(".illegible")) == 1 and tab.count(css(".blinker")) == 0
 }

@@ -9,6 +9,7 @@
   position: relative;
   flex: 1;
   min-width: 0;
+  overflow: clip;
   padding: var(--door-margin) calc(var(--door-margin) * 2.6) var(--door-margin) var(--door-margin);
   border: 3px solid var(--ink);
   border-radius: calc(var(--door-margin) * 3.5) calc(var(--door-margin) * 3.5) 16px 16px;

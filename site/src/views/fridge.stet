@@ -1,7 +1,6 @@
 // The refrigerator, and the things on it, whether or not they can be moved.
 import ../art/sheet { MagnetArt, SheetArt }
-import ../rules/door { Door }
-import ../rules/pin { Pin, door_height, door_width }
+import ../rules/pin { Pin }
 import ./heights { HeightChart }
 
 pub view Fridge(is_night: Bool, children: view()) {
@@ -9,12 +8,6 @@ pub view Fridge(is_night: Bool, children: view()) {
     <HeightChart is_night={is_night}/>
     <div class="fridge">children()</div>
   </div>
-}
-
-pub view StillDoor(door: Door) {
-  <svg class="door" viewBox="0 0 {door_width} {door_height}" role="img" aria-label="The door">
-    for pin in door.pins { <Pinned pin={pin}/> }
-  </svg>
 }
 
 pub view Pinned(pin: Pin, is_awake: Bool = false, ...g) {

@@ -20,7 +20,7 @@ button {
 button:hover, button[aria-pressed="true"] { background: #8885 }
 
 .sight-line { stroke-width: 2; stroke-dasharray: 3 7; stroke-linecap: round }
-.blinker { fill: #1e2140; opacity: 0.6; pointer-events: none }
+.blinker { fill: #1e2140; opacity: 0.5; pointer-events: none }
 
 @media (max-width: 600px) {
   .heights { flex-basis: 36px }

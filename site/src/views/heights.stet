@@ -46,14 +46,7 @@ pub view SightLines() {
   }
 }
 
-// Darkens all that one person can't see.
+// Darkens all that one person can't see. It runs past the door's edges, and the fridge trims it.
 pub view Blinkers(reader: Reader) {
-  <rect class="blinker" width={door_width} height={reader.top} rx="18"/>
-  <rect
-    class="blinker"
-    y={reader.bottom}
-    width={door_width}
-    height={door_height - reader.bottom}
-    rx="18"
-  />
+  <path class="blinker" d="M-99 {reader.top}h999v-999h-999ZM-99 {reader.bottom}h999v999h-999Z"/>
 }

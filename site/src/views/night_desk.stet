@@ -3,6 +3,7 @@ import icons { Icon }
 import ../art/sheet { MagnetArt }
 import ../game
 import ../hand
+import ../playback
 import ../rules/night { magnets_a_night }
 import ../story/schedule { Weekday }
 import ../story/wording { capitalized, what_it_goes_with, who_can_read }
@@ -11,7 +12,7 @@ import ./forecast { Forecast }
 pub view NightDesk(tomorrow: Weekday) {
   <section class="pad" aria-label="Tonight">
     <header>
-      <h2>"{tomorrow.title}, 3 a.m."</h2>
+      <h2 id="tonight" tabindex="-1">"{tomorrow.title}, 3 a.m."</h2>
       <MagnetsLeft/>
     </header>
     <p class="advice" id="how-to-move" role="status"><Advice/></p>
@@ -19,6 +20,9 @@ pub view NightDesk(tomorrow: Weekday) {
     <footer>
       <button disabled={game.tonight.moved.is_empty()} on.click={undo()}>
         <Icon name={icons.undo_2}/>"Undo"
+      </button>
+      <button class="primary" on.click={wake_the_family(event)}>
+        <Icon name={icons.sunrise}/>"Let morning come"
       </button>
     </footer>
   </section>
@@ -39,6 +43,15 @@ view Advice() {
   } else {
     "Drag a magnet, or use the arrow keys. In the morning the family reads the door, tallest first. Each sees only their own height, and takes a note to mean the nearest paper that fits."
   }
+}
+
+fn wake_the_family(click: PointerEvent) {
+  // A double click on Lights out can land here, and would waste the night.
+  if click.click_count > 1 { return }
+  hand.clear()
+  game.end_night()
+  playback.play()
+  Window.focus("today")
 }
 
 fn undo() {

@@ -1,0 +1,70 @@
+// The morning, when the player can only watch.
+import icons { Icon }
+import ../game
+import ../playback
+import ../rules/pin { door_height, door_width }
+import ../story/week { Day }
+import ../story/wording { listed }
+import ./comic { Comic }
+import ./forecast { Thread }
+import ./fridge { Pinned }
+import ./heights { Blinkers }
+
+pub view DayDoor() {
+  live visit = if playback.current is some(errand) {
+    game.today?.panels.get(errand)?.visit
+  } else {
+    none
+  }
+
+  live door = @visit?.door else game.this_week.door
+
+  <svg
+    class="door day-door"
+    viewBox="0 0 {door_width} {door_height}"
+    role="img"
+    aria-label="The door"
+  >
+    for pin in @door.pins { <Pinned pin={pin}/> }
+    if @visit is some(visit) {
+      <Blinkers reader={visit.errand.reader}/>
+      <Thread errand={visit.errand}/>
+    } else if heights.borrowed is some(reader) {
+      <Blinkers reader={reader}/>
+    }
+  </svg>
+}
+
+pub view DayDesk(day: Day) {
+  is_over = playback.current is none
+
+  <section class="pad" aria-label="Today's comic">
+    <header>
+      <h2 id="today" tabindex="-1">"The Daily Door"</h2>
+      <b>{day.weekday.title}</b>
+    </header>
+    <Comic panels={day.panels} shown={(playback.current else day.panels.size) + 1}/>
+    <footer>
+      <p class="clutter">
+        if is_over and not day.clutter.is_empty() {
+          "New on the door: {listed(day.clutter.map(paper => paper.title))}."
+        }
+      </p>
+      <button class.primary={is_over} on.click={go_on(event)}>
+        if is_over {
+          <Icon name={icons.moon}/>"Lights out"
+        } else {
+          <Icon name={icons.fast_forward}/>"Skip ahead"
+        }
+      </button>
+    </footer>
+  </section>
+}
+
+fn go_on(click: PointerEvent) {
+  // The second half of a double click would put the comic away unread.
+  if click.click_count > 1 { return }
+  if playback.current is not none { return playback.skip() }
+  game.end_day()
+  Window.focus("tonight")
+}

@@ -1,0 +1,51 @@
+import test_tabs { css, open_tab, wait }
+import ../helpers { call_him, drag, open_kitchen, position, wake_up }
+
+with test_tabs
+
+test "the morning plays one errand at a time, on the door and in the comic" {
+  tab = open_tab("/")
+  tab.click("Let morning come")
+  expect tab.texts(css(".bubble")) == ["Two-hour minimum."]
+  expect tab.texts(css(".earned")) == ["★ The floor stays dry"]
+  expect tab.count(css(".pinned")) == 12 and tab.count(css(".movable")) == 0
+  wait(4500ms)
+  expect tab.count(css("figure")) == 3 and tab.count(css(".pinned")) == 9
+  expect tab.attribute(css(".thread"), "data-reader") == "mom"
+  wait(5s)
+  expect tab.texts(css(".clutter")) == [
+    "New on the door: the plumber's bill, Gerald's photo, the dentist's card and the kale recipe.",
+  ]
+  tab.click("Lights out")
+  expect tab.is_visible("Tuesday, 3 a.m.") and tab.count(css(".movable")) == 13
+}
+
+test "a note that has crept gets a different panel, which says what it meant" {
+  tab = open_kitchen()
+  drag(tab, call_him, 450, 290)
+  wake_up(tab)
+  expect tab.texts(css(".caption"))[1]
+    == "Mom calls Grandpa, who dictates a recipe for no reason at all."
+  expect tab.texts(css("figcaption"))[1]
+    == "Call him → Grandpa's photo (it meant the plumber's card)"
+  expect tab.count(css(".stage [data-figure=grandpa]")) == 1 and tab.count(css(".earned")) == 0
+  tab.click("Lights out")
+  expect tab.is_visible("Nana's recipe") and tab.is_visible("3 left") and tab.is_disabled("Undo")
+}
+
+test "a double click on Skip ahead doesn't also skip the comic" {
+  tab = open_tab("/")
+  tab.click("Let morning come")
+  tab.double_click("Skip ahead")
+  expect tab.count(css("figure")) == 4
+}
+
+test "one morning's playback doesn't run on into the next" {
+  tab = open_tab("/")
+  wake_up(tab)
+  wait(2s)
+  tab.click("Lights out")
+  tab.click("Let morning come")
+  wait(2s)
+  expect tab.count(css("figure")) == 1
+}
