@@ -20,9 +20,10 @@
 
   display: grid;
   grid-template-columns: minmax(0, min(var(--fridge-width), 42vw)) minmax(330px, clamp(640px, 88dvh, 900px));
+  grid-template-rows: auto 1fr;
+  grid-template-areas: "fridge title" "fridge desk";
   justify-content: center;
-  align-content: start;
-  gap: 28px;
+  gap: 10px 28px;
   min-height: 100dvh;
   padding: 14px 20px 22px;
   color: var(--foreground);
@@ -52,7 +53,8 @@
   grid-template-columns: minmax(0, var(--fridge-width)) minmax(330px, min(440px, 33vw));
 }
 
-.desk { display: grid; align-content: start; gap: 12px; min-width: 0 }
+.kitchen > header { grid-area: title; color: var(--on-wall) }
+.desk { display: grid; grid-area: desk; align-content: start; gap: 12px; min-width: 0 }
 
 /* A sheet of notepaper beside the fridge. */
 .pad {

@@ -1,5 +1,6 @@
 .appliance {
   display: flex;
+  grid-area: fridge;
   position: sticky;
   top: 14px;
   align-self: start;
