@@ -1,6 +1,7 @@
 import ./game
 import ./hand
 import ./views/daytime { DayDesk, DayDoor }
+import ./views/finale { Finale, Reckoning }
 import ./views/fridge { Fridge }
 import ./views/goals { Goals }
 import ./views/masthead { Masthead }
@@ -8,20 +9,19 @@ import ./views/night_desk { NightDesk }
 import ./views/night_door { NightDoor }
 
 view Page() {
-  is_night = game.today is none
-
-  <main class="kitchen light" class.night={is_night} on.keydown.escape={hand.clear()}>
+  <main class="kitchen light" class.night={game.today is none} on.keydown.escape={hand.clear()}>
     <header><Masthead/></header>
-    <Fridge is_night={is_night}>
-      if is_night { <NightDoor/> } else { <DayDoor/> }
-    </Fridge>
-    <div class="desk">
-      if game.today is some(today) {
-        <DayDesk day={today}/>
-      } else if game.this_week.tomorrow() is some(tomorrow) {
-        <NightDesk tomorrow={tomorrow}/>
-        <Goals party={game.this_week.party}/>
-      }
-    </div>
+    if game.today is some(today) {
+      <Fridge is_night={false}><DayDoor/></Fridge>
+      <div class="desk"><DayDesk day={today}/></div>
+    } else if game.this_week.tomorrow() is some(tomorrow) {
+      <Fridge is_night={true}><NightDoor/></Fridge>
+      <div class="desk"><NightDesk tomorrow={tomorrow}/><Goals party={game.this_week.party}/></div>
+    } else {
+      <Finale week={game.this_week}/>
+      <div class="desk">
+        <Reckoning week={game.this_week}/><Goals party={game.this_week.party}/>
+      </div>
+    }
   </main>
 }

@@ -19,3 +19,5 @@ pub fn undo() { @saved.undo() }
 pub fn end_night() { @saved.end_night() }
 
 pub fn end_day() { @saved.is_morning = false }
+
+pub fn start_over() { @saved = Progress {} }

@@ -51,10 +51,12 @@ pub view DayDesk(day: Day) {
         }
       </p>
       <button class.primary={is_over} on.click={go_on(event)}>
-        if is_over {
-          <Icon name={icons.moon}/>"Lights out"
-        } else {
+        if not is_over {
           <Icon name={icons.fast_forward}/>"Skip ahead"
+        } else if day.weekday == :sunday {
+          <Icon name={icons.utensils}/>"Dinner time"
+        } else {
+          <Icon name={icons.moon}/>"Lights out"
         }
       </button>
     </footer>

@@ -1,0 +1,38 @@
+import ../art/dinner { Dinner }
+import ../game
+import ../story/scene { Figure }
+import ../story/week { Week }
+import ../story/wording { capitalized, listed }
+
+pub view Finale(week: Week) {
+  party = week.party
+
+  <section class="pad finale" aria-label="Sunday evening">
+    <header>
+      <h2 id="tonight" tabindex="-1">{party.ending().title}</h2>
+      <b>"Sunday, 6 p.m."</b>
+    </header>
+    <div class="picture"><Dinner party={party}/></div>
+    <p class="story">{party.ending().story}</p>
+  </section>
+}
+
+pub view Reckoning(week: Week) {
+  <section class="pad" aria-label="How it came out">
+    <dl>
+      <dt>"Guests"</dt><dd>{names(week.party.guests(), "Nobody")}</dd>
+      <dt>"Dinner"</dt><dd>{names(week.party.dishes(), "Nothing")}</dd>
+      <dt>"Presents"</dt><dd>{names(week.party.gifts(), "None")}</dd>
+      <dt>"Mix-ups"</dt>
+      <dd>"{week.mix_ups()} in {week.panels().size.with_noun("errand", "errands")}"</dd>
+    </dl>
+    <footer>
+      <button class="primary" on.click={game.start_over()}>"Haunt the week again"</button>
+    </footer>
+  </section>
+}
+
+fn names(figures: [Figure], if_empty: Str) -> Text {
+  if figures.is_empty() { return if_empty }
+  capitalized(listed(figures.map(figure => figure.title)))
+}

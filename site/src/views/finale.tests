@@ -1,0 +1,52 @@
+import test_tabs { BrowserTab, css, open_tab }
+import ../helpers { bill, call_him, drag, open_kitchen, wake_up }
+import ../rules/helpers as slides { slide }
+import ../rules/night { Slide }
+import ../story/helpers as weeks { idle_nights, perfect_nights }
+
+with test_tabs
+
+fn play(tab: BrowserTab, nights: [List<Slide>]) {
+  for i, moves in nights {
+    for move in moves { drag(tab, move.magnet, move.to.x, move.to.y) }
+    wake_up(tab)
+    tab.click(if i == 6 { "Dinner time" } else { "Lights out" })
+  }
+}
+
+fn drawn(tab: BrowserTab, selectors: [Str]) -> List<Int> {
+  selectors.map(selector => Int(tab.count(css(".dinner {selector}"))))
+}
+
+test "a perfect week, played by dragging, ends in the best party" {
+  set_time_limit(120s)
+  tab = open_kitchen()
+  play(tab, perfect_nights())
+  expect tab.is_visible("The best one yet") and tab.texts(css(".score")) == ["7 of 7"]
+  expect tab.texts(css("dd"))[..3] == [
+    "Grandpa, Rosa from the Hot Plates and Biscuit",
+    "Kale loaf, Nana's lemon cake, a dragon cake and pizza",
+    "A leaf blower and binoculars",
+  ]
+  for name in ["grandpa", "dog", "band", "lemon_cake", "binoculars"] {
+    expect drawn(tab, ["[data-figure={name}]"]) == [1]
+  }
+
+  expect drawn(tab, [".banner", ".empty-chair", ".flood", ".darkness"]) == [1, 0, 0, 0]
+}
+
+test "a week with no creeping is forgotten, and can be tried again" {
+  tab = open_tab("/")
+  play(tab, idle_nights(7))
+  expect tab.is_visible("Nobody remembered") and tab.texts(css("dd"))[3] == "1 in 28 errands"
+  expect drawn(tab, [".banner", ".empty-chair", ".flood", ".darkness"]) == [0, 1, 0, 0]
+  tab.click("Haunt the week again")
+  expect tab.is_visible("Monday, 3 a.m.") and tab.texts(css(".score")) == ["0 of 7"]
+}
+
+test "if the electric bill hides its own note all week, dinner is in the dark" {
+  set_time_limit(120s)
+  tab = open_kitchen()
+  play(tab, idle_nights(1) + [[slide(bill, 70, 235)]] + idle_nights(5))
+  expect drawn(tab, [".flood", ".darkness"]) == [0, 1]
+}
