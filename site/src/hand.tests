@@ -62,3 +62,10 @@ test "the arrow keys move a magnet, which keeps the focus" {
   expect position(tab, call_him) == (442, 144) and left(tab) == "2 left"
   expect tab.is_focused("“Call him”")
 }
+
+test "nudging a magnet back to where it was gives the move back" {
+  tab = open_kitchen()
+  tab.focus("“Call him”")
+  for key in ["down", "up"] { tab.press(key) }
+  expect position(tab, call_him) == (462, 104) and left(tab) == "3 left"
+}

@@ -1,6 +1,9 @@
 // Points and boxes on the door. They are in whole units, and y grows downward.
+import json { Json }
 
 pub data Spot { x: Int, y: Int }
+Spot is Json
+
 pub data Area { left: Int, top: Int, right: Int, bottom: Int }
 
 // Distances are only ever compared, so they stay squared, and exact.

@@ -1,4 +1,5 @@
 // One night's creeping. Only a few magnets move, and none of them gets far.
+import json { Json }
 import ./door { Door }
 import ./geometry { Spot }
 import ./pin { Pin }
@@ -7,6 +8,7 @@ pub const magnets_a_night = 3
 pub const reach = 200
 
 pub data Slide { magnet: Int, to: Spot }
+Slide is Json
 
 // `dusk` is the door as the family left it, and `moved` has the magnets that have crept since.
 pub type Night { pub readonly dusk: Door, pub readonly door: Door, pub readonly moved: List<Int> }

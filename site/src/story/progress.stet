@@ -1,5 +1,7 @@
 // All that has to be remembered about a game. The rest is worked out by playing the nights again.
-import ../rules/night { Slide }
+import json { Json }
+import ../rules/door { Door }
+import ../rules/night { Night, Slide }
 
 pub data Progress {
   nights: List<List<Slide>> = [],
@@ -7,10 +9,13 @@ pub data Progress {
   is_morning: Bool = false,
 }
 
+Progress is Json
+
 // Adjusting the magnet that was moved last is part of the same step, as far as Undo goes.
-pub fn Progress.add(edit self, slide: Slide) {
+// Putting it back where it was cancels the step.
+pub fn Progress.add(edit self, slide: Slide, dusk: Door) {
   if @tonight.last()?.magnet == slide.magnet { @undo() }
-  @tonight.push(slide)
+  if Night.after(dusk, @tonight).door.pin(slide.magnet)?.at != slide.to { @tonight.push(slide) }
 }
 
 pub fn Progress.undo(edit self) { _ = @tonight.pop() }
@@ -19,4 +24,11 @@ pub fn Progress.end_night(edit self) {
   if @is_morning { return }
   @nights.push(replace(edit @tonight, []))
   @is_morning = true
+}
+
+// That night's slides are kept, so that they can be adjusted or undone.
+pub fn Progress.return_to_night(edit self, number: Size) {
+  @tonight = @nights.get(number) else return
+  @nights.truncate(number)
+  @is_morning = false
 }

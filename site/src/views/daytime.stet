@@ -50,6 +50,9 @@ pub view DayDesk(day: Day) {
           "New on the door: {listed(day.clutter.map(paper => paper.title))}."
         }
       </p>
+      <button class="ghost" on.click={redo_night_before(day)}>
+        <Icon name={icons.undo_2}/>"Redo last night"
+      </button>
       <button class.primary={is_over} on.click={go_on(event)}>
         if not is_over {
           <Icon name={icons.fast_forward}/>"Skip ahead"
@@ -61,6 +64,11 @@ pub view DayDesk(day: Day) {
       </button>
     </footer>
   </section>
+}
+
+pub fn redo_night_before(day: Day) {
+  game.return_to_night(Int(day.weekday))
+  Window.focus("tonight")
 }
 
 fn go_on(click: PointerEvent) {

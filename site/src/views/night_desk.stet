@@ -3,7 +3,6 @@ import icons { Icon }
 import ../art/sheet { MagnetArt }
 import ../game
 import ../hand
-import ../playback
 import ../rules/night { magnets_a_night }
 import ../story/schedule { Weekday }
 import ../story/wording { capitalized, what_it_goes_with, who_can_read }
@@ -18,7 +17,7 @@ pub view NightDesk(tomorrow: Weekday) {
     <p class="advice" id="how-to-move" role="status"><Advice/></p>
     <Forecast door={hand.preview.door} errands={hand.errands}/>
     <footer>
-      <button disabled={game.tonight.moved.is_empty()} on.click={undo()}>
+      <button disabled={game.tonight.moved.is_empty()} on.click={game.undo()}>
         <Icon name={icons.undo_2}/>"Undo"
       </button>
       <button class="primary" on.click={wake_the_family(event)}>
@@ -48,15 +47,8 @@ view Advice() {
 fn wake_the_family(click: PointerEvent) {
   // A double click on Lights out can land here, and would waste the night.
   if click.click_count > 1 { return }
-  hand.clear()
   game.end_night()
-  playback.play()
   Window.focus("today")
-}
-
-fn undo() {
-  hand.clear()
-  game.undo()
 }
 
 view MagnetsLeft() {
