@@ -20,8 +20,8 @@
 
   display: grid;
   grid-template-columns: minmax(0, min(var(--fridge-width), 42vw)) minmax(330px, clamp(640px, 88dvh, 900px));
-  grid-template-rows: auto 1fr;
-  grid-template-areas: "fridge title" "fridge desk";
+  grid-template-rows: auto auto 1fr;
+  grid-template-areas: "fridge title" "fridge desk" "fridge drawer";
   justify-content: center;
   gap: 10px 28px;
   min-height: 100dvh;

@@ -1,6 +1,7 @@
 import ./game
 import ./hand
 import ./views/daytime { DayDesk, DayDoor }
+import ./views/drawer { Drawer }
 import ./views/finale { Finale, Reckoning }
 import ./views/fridge { Fridge }
 import ./views/goals { Goals }
@@ -23,5 +24,6 @@ view Page() {
         <Reckoning week={game.this_week}/><Goals party={game.this_week.party}/>
       </div>
     }
+    <Drawer/>
   </main>
 }

@@ -3,6 +3,7 @@ import icons { Icon }
 import ../game
 import ../playback
 import ../rules/pin { door_height, door_width }
+import ../story/schedule { Weekday }
 import ../story/week { Day }
 import ../story/wording { listed }
 import ./comic { Comic }
@@ -50,7 +51,7 @@ pub view DayDesk(day: Day) {
           "New on the door: {listed(day.clutter.map(paper => paper.title))}."
         }
       </p>
-      <button class="ghost" on.click={redo_night_before(day)}>
+      <button class="ghost" on.click={redo_night_before(day.weekday)}>
         <Icon name={icons.undo_2}/>"Redo last night"
       </button>
       <button class.primary={is_over} on.click={go_on(event)}>
@@ -66,8 +67,8 @@ pub view DayDesk(day: Day) {
   </section>
 }
 
-pub fn redo_night_before(day: Day) {
-  game.return_to_night(Int(day.weekday))
+pub fn redo_night_before(weekday: Weekday) {
+  game.return_to_night(Int(weekday))
   Window.focus("tonight")
 }
 

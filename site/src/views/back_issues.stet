@@ -1,0 +1,40 @@
+// The week's comics so far, each with a way back to the night before it.
+import widgets/dialog
+import widgets/tabs
+import ../story/schedule { Weekday }
+import ../story/week { Day }
+import ./comic { Comic }
+
+pub view BackIssues(days: [Day], on.return_to: Weekday) {
+  var chosen: Weekday? = none
+
+  action ask_to_return(weekday: Weekday) {
+    skip if running
+
+    detail = "Everything that has happened since will be undone."
+    if await dialog.confirm(
+      "Go back to {weekday.title}, 3 a.m.?",
+      detail: detail,
+      accept: "Go back",
+    ) {
+      await on.return_to(weekday)
+    }
+  }
+
+  latest = days.last() else return
+  issue = days.first_where(day => day.weekday == @chosen) else latest
+
+  <tabs.Tabs
+    id="issues"
+    aria-label="Days"
+    items={days.map(day => day.weekday)}
+    selected={issue.weekday}
+    on.select={@chosen = value}
+  >
+    view label(weekday) { {weekday.title} }
+  </tabs.Tabs>
+  <tabs.Panel id="issues"><Comic panels={issue.panels} shown={issue.panels.size}/></tabs.Panel>
+  <footer>
+    <button on.click={ask_to_return(issue.weekday)}>"Go back to the night before"</button>
+  </footer>
+}

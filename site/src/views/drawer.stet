@@ -1,0 +1,74 @@
+// The kitchen drawer, where the things that aren't needed every night are kept.
+import icons { Icon }
+import widgets/dialog
+import ../game
+import ../story/schedule { Weekday }
+import ./back_issues { BackIssues }
+import ./daytime { redo_night_before }
+
+table Keepsake | title: Str {
+  comics       | "This week's comics"
+  rules        | "House rules"
+}
+
+pub view Drawer() {
+  var open: Keepsake? = none
+
+  fn return_to(weekday: Weekday) {
+    @open = none
+    redo_night_before(weekday)
+  }
+
+  <div class="drawer">
+    for keepsake in Keepsake.all {
+      <button
+        class="small"
+        disabled={keepsake == :comics and game.this_week.days.is_empty()}
+        on.click={@open = keepsake}
+      >
+        {keepsake.title}
+      </button>
+    }
+  </div>
+  if @open is some(keepsake) {
+    <dialog.Dialog class="keepsake" aria-label={keepsake.title} on.close={@open = none}>
+      <header>
+        <h2>{keepsake.title}</h2>
+        <button class="ghost icon" aria-label="Close" on.click={@open = none}>
+          <Icon name={icons.x}/>
+        </button>
+      </header>
+      match keepsake {
+        :comics => <BackIssues days={game.this_week.days} on.return_to={return_to(value)}/>
+        :rules => <HouseRules/>
+      }
+    </dialog.Dialog>
+  }
+  <dialog.ConfirmDialog/>
+}
+
+view HouseRules() {
+  <ul class="house-rules">
+    <li>
+      <b>"Three magnets creep each night,"</b>
+      " each as far as its dotted circle. Drag one, or Tab to it and use the arrow keys. Tap a sheet to learn who can read it."
+    </li>
+    <li>
+      <b>"A magnet never lets go of its paper,"</b>
+      " and only grips bare door. Its paper can still hang over others, and the last one moved lies on top."
+    </li>
+    <li>
+      <b>"People read at their own height."</b>
+      " The words have to be wholly inside their colored band, and not covered at all. Press a face to see what that person sees."
+    </li>
+    <li>
+      <b>"A note means the nearest paper"</b>
+      " that its reader can see and that makes sense, measured from middle to middle. You can't pay a dog."
+    </li>
+    <li>
+      <b>"The tallest person goes first,"</b>
+      " and starts with the highest note. A note that's been acted on comes down, and so does its paper, unless it was only called, invited or remembered."
+    </li>
+    <li><b>"Children run errands too."</b>" They do their best."</li>
+  </ul>
+}

@@ -1,0 +1,44 @@
+import test_tabs { BrowserTab, css, open_tab }
+import ../helpers { wake_up }
+
+with test_tabs
+
+fn two_days_in() -> BrowserTab {
+  tab = open_tab("/")
+  expect tab.is_disabled("This week's comics")
+  for _ in 0..2 {
+    wake_up(tab)
+    tab.click("Lights out")
+  }
+
+  tab
+}
+
+test "each day's comic can be read again, starting with the latest" {
+  tab = two_days_in()
+  tab.click("This week's comics")
+  expect tab.texts(css("[role=tab]")) == ["Monday", "Tuesday"]
+  expect tab.texts(css(".bubble"))[0] == "This call is also two hours."
+  tab.click("Monday")
+  expect tab.texts(css(".bubble"))[0] == "Two-hour minimum."
+}
+
+test "going back several nights asks first" {
+  tab = two_days_in()
+  tab.click("This week's comics")
+  tab.click("Monday")
+  tab.click("Go back to the night before")
+  tab.click("Cancel")
+  expect tab.count(css("[role=tab]")) == 2
+  tab.click("Go back to the night before")
+  tab.click("Go back")
+  expect tab.is_visible("Monday, 3 a.m.") and tab.texts(css(".score")) == ["0 of 7"]
+}
+
+test "the house rules open and close" {
+  tab = open_tab("/")
+  tab.click("House rules")
+  expect tab.is_visible("Children run errands too.")
+  tab.press("escape")
+  expect not tab.is_visible("Children run errands too.")
+}
