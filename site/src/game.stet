@@ -14,6 +14,7 @@ live nights = @saved.value.nights
 pub live this_week = Week.after(@nights)
 pub live tonight = Night.after(@this_week.door, @saved.value.tonight)
 pub live today = if @saved.value.is_morning { @this_week.days.last() } else { none }
+pub live scrapbook = @saved.value.scrapbook
 
 // A drag or a playback mustn't outlast the door that it began on.
 fn settle() {
@@ -50,5 +51,5 @@ pub fn return_to_night(number: Size) {
 
 pub fn start_over() {
   settle()
-  @saved.set(Progress {})
+  @saved.change(game => game.start_over())
 }

@@ -2,11 +2,15 @@
 import json { Json }
 import ../rules/door { Door }
 import ../rules/night { Night, Slide }
+import ./collection { ids_found_in }
+import ./week { Week }
 
 pub data Progress {
   nights: List<List<Slide>> = [],
   tonight: List<Slide> = [],
   is_morning: Bool = false,
+  // The ids of the scenes that have been seen, in this week or any other.
+  scrapbook: List<Text> = [],
 }
 
 Progress is Json
@@ -24,6 +28,9 @@ pub fn Progress.end_night(edit self) {
   if @is_morning { return }
   @nights.push(replace(edit @tonight, []))
   @is_morning = true
+  for id in ids_found_in(Week.after(@nights)) {
+    if not @scrapbook.has(id) { @scrapbook.push(id) }
+  }
 }
 
 // That night's slides are kept, so that they can be adjusted or undone.
@@ -32,3 +39,5 @@ pub fn Progress.return_to_night(edit self, number: Size) {
   @nights.truncate(number)
   @is_morning = false
 }
+
+pub fn Progress.start_over(edit self) { self = Progress { scrapbook: @scrapbook } }

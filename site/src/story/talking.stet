@@ -5,19 +5,32 @@ import ./scene { Scene, hears, says }
 
 pub fn call(paper: Paper, age: Age) -> Scene? {
   match paper {
-    :birthday | :poster if age == :adult => hears(
+    :birthday if age == :adult => hears(
       :grandpa,
       :shocked,
       "dials, reads the rest of the page, and goes pale.",
       "Sunday? Oh, is it? Don't make a fuss.",
       deed: :remembered,
     )
-    :birthday | :poster => hears(
+    :birthday => hears(
       :grandpa,
       :puzzled,
       "calls Grandpa to ask if he's really that old.",
       "Shh. Let's see if they notice.",
       leaves: :grandpa,
+    )
+    :poster if age == :adult => hears(
+      :grandpa,
+      :shocked,
+      "calls Grandpa to share a laugh about the poster.",
+      "It's only off by 720, you know.",
+      deed: :remembered,
+    )
+    :poster => hears(
+      :grandpa,
+      :shocked,
+      "calls Grandpa to ask if he remembers the dinosaurs.",
+      "Only the later ones.",
     )
     :grandpa if age == :adult => hears(
       :grandpa,
@@ -94,7 +107,14 @@ pub fn call(paper: Paper, age: Age) -> Scene? {
       "calls the dog. It's the best conversation of the week.",
       "(heavy breathing)",
     )
-    :slide_show | :gerald => hears(
+    :slide_show => hears(
+      :gerald,
+      :glum,
+      "calls Gerald to say that something has come up.",
+      "No problem. I'll describe each slide.",
+      leaves: :gerald,
+    )
+    :gerald => hears(
       :gerald,
       :asleep,
       "calls Gerald, and asks how he is.",

@@ -170,7 +170,9 @@ pub fn remember(paper: Paper, age: Age) -> Scene? {
       "still hasn't forgotten, and still can't get a word in.",
       "This needs to be higher up.",
     )
-    :power_bill | :final_notice => says(
+    :final_notice =>
+      says(:calm, "remembers the final notice, and takes firm action.", "I've found the candles.")
+    :power_bill => says(
       :glum,
       "thinks about the electric bill all day, without paying it.",
       "I will never forget you.",

@@ -5,9 +5,11 @@ import ../game
 import ../story/schedule { Weekday }
 import ./back_issues { BackIssues }
 import ./daytime { redo_night_before }
+import ./scrapbook { Scrapbook }
 
 table Keepsake | title: Str {
   comics       | "This week's comics"
+  scrapbook    | "Scrapbook"
   rules        | "House rules"
 }
 
@@ -40,6 +42,7 @@ pub view Drawer() {
       </header>
       match keepsake {
         :comics => <BackIssues days={game.this_week.days} on.return_to={return_to(value)}/>
+        :scrapbook => <Scrapbook found={game.scrapbook}/>
         :rules => <HouseRules/>
       }
     </dialog.Dialog>
