@@ -60,7 +60,7 @@
 .pad {
   display: grid;
   gap: 10px;
-  padding: 14px 16px;
+  padding: 12px 16px;
   border: 2px solid var(--ink);
   border-radius: 6px;
   background: var(--paper);
@@ -72,6 +72,18 @@
 .pad :is(h2, p, ul) { margin: 0 }
 
 mark { padding: 1px 6px; border-radius: 2px; color: var(--ink); background: var(--sticky); font-family: var(--font-comic); white-space: nowrap }
+
+@media (max-width: 860px) {
+  .kitchen, .kitchen.night {
+    grid-template: "title" "fridge" "desk" "drawer" 1fr / minmax(0, 680px);
+    gap: 16px;
+    padding: 10px 6px 20px;
+  }
+}
+
+@media (max-width: 600px) {
+  :root { --door-margin: 5px }
+}
 
 @keyframes pop { from { opacity: 0; scale: 1.08 } }
 

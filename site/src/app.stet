@@ -10,7 +10,12 @@ import ./views/night_desk { NightDesk }
 import ./views/night_door { NightDoor }
 
 view Page() {
-  <main class="kitchen light" class.night={game.today is none} on.keydown.escape={hand.clear()}>
+  <main
+    id="kitchen"
+    class="kitchen light"
+    class.night={game.today is none}
+    on.keydown.escape={hand.clear()}
+  >
     <header><Masthead/></header>
     if game.today is some(today) {
       <Fridge is_night={false}><DayDoor/></Fridge>

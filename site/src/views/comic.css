@@ -17,7 +17,8 @@ figcaption { margin: 0 0 6px; color: var(--muted-foreground); font-size: 0.78rem
   font-family: var(--font-comic);
 }
 
-.frame .caption { min-height: calc(2lh + 10px); padding: 4px 8px; border-bottom: 2px solid; background: #fff6d6; font-size: 0.9rem; line-height: 1.25 }
+.frame p { margin: 0 }
+.caption { min-height: calc(2lh + 10px); padding: 4px 8px; border-bottom: 2px solid; background: #fff6d6; font-size: 0.9rem; line-height: 1.25 }
 
 .picture { position: relative; display: grid; container-type: inline-size }
 

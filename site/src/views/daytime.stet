@@ -69,7 +69,7 @@ pub view DayDesk(day: Day) {
 
 pub fn redo_night_before(weekday: Weekday) {
   game.return_to_night(Int(weekday))
-  Window.focus("tonight")
+  look_at_the_door()
 }
 
 fn go_on(click: PointerEvent) {
@@ -77,5 +77,11 @@ fn go_on(click: PointerEvent) {
   if click.click_count > 1 { return }
   if playback.current is not none { return playback.skip() }
   game.end_day()
+  look_at_the_door()
+}
+
+// On a phone, the comic has left the door far above the top of the window.
+fn look_at_the_door() {
   Window.focus("tonight")
+  Window.scroll_to("kitchen")
 }

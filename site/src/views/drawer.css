@@ -1,4 +1,4 @@
-.drawer { display: flex; flex-wrap: wrap; grid-area: drawer; align-self: start; gap: 8px; margin-top: 4px }
+.drawer { display: flex; flex-wrap: wrap; grid-area: drawer; align-self: start; gap: 8px }
 .drawer button { border: 1px solid #8888; color: var(--on-wall); background: #8882 }
 .drawer button:enabled:hover { background: #8885 }
 

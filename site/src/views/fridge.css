@@ -32,3 +32,7 @@
   background: linear-gradient(90deg, #fff, #b4bfc7 60%, #e5eaee);
   box-shadow: 2px 4px 0 #0003;
 }
+
+@media (max-width: 860px) {
+  .appliance { position: static }
+}
