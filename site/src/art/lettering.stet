@@ -1,8 +1,9 @@
 // Handwriting that's drawn stroke by stroke. The rules depend on where the words are, so they
 // can't be left to whichever fonts a device has.
+import ../rules/sheets { letter_width_percent }
 
 // A letter is 6 wide and 10 high, and the next one starts this far along.
-const advance = 8.3
+const advance = F64(letter_width_percent) / 10.0
 
 // `x` is the middle of the line, and `y` is its top. A line that's too long is squeezed to fit.
 pub view Lettering(text: Str, x: F64, y: F64, height: F64, max_width: F64 = 1000.0) {

@@ -16,11 +16,7 @@ pub view SheetArt(sheet: Sheet) {
       base = pin.writing().top - 2
       <Standing x={0} y={base} size={base - 7}><FigureArt figure={picture_on(paper)}/></Standing>
     }
-    <Words
-      text={sheet.writing()}
-      area={pin.writing()}
-      height={if sheet is :note(_) { 15.0 } else { 13.0 }}
-    />
+    <Words text={sheet.writing()} area={pin.writing()} height={F64(sheet.letter_height())}/>
   </g>
 }
 

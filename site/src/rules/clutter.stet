@@ -33,7 +33,7 @@ pub fn stick_up(edit door: Door, sheet: Sheet, near: Spot, reader: Reader) -> ig
 fn untidiness(door: Door, pin: Pin, reader: Reader) -> Int {
   room = pin.outline().widened(elbow_room)
   crowded = door.pins.count(other => room.overlaps(other.outline()))
-  covered = door.pins.count(other => room.overlaps(other.writing()))
-  height_cost = if first_to_see(pin.writing()) == reader { 0 } else { cost_of_wrong_height }
+  covered = door.pins.count(other => room.overlaps(other.writing_strip()))
+  height_cost = if first_to_see(pin.writing_strip()) == reader { 0 } else { cost_of_wrong_height }
   crowded * cost_of_crowding + covered * cost_of_covering + height_cost
 }

@@ -35,7 +35,7 @@ pub fn Pin.outline(self) -> Area {
 }
 
 // The words are along the bottom of every sheet, below any picture.
-pub fn Pin.writing(self) -> Area {
+pub fn Pin.writing_strip(self) -> Area {
   outline = @outline()
   Area {
     left: outline.left + writing_margin,
@@ -43,6 +43,13 @@ pub fn Pin.writing(self) -> Area {
     right: outline.right - writing_margin,
     bottom: outline.bottom - writing_margin,
   }
+}
+
+// The part of that strip that the words fill. Covering the blank paper beside them hides nothing.
+pub fn Pin.writing(self) -> Area {
+  strip = @writing_strip()
+  half = @sheet.writing_width() / 2
+  Area { ..strip, left: max(strip.left, @at.x - half), right: min(strip.right, @at.x + half) }
 }
 
 pub fn Pin.center(self) -> Spot { @at.plus(0, @sheet.stock().height / 2 - magnet_radius) }

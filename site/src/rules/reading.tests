@@ -52,3 +52,17 @@ test "the highest note is read first" {
 }
 
 expect chosen(Door(), :dad) is none
+
+test "covering the blank paper beside short words hides nothing" {
+  // “Call” reaches 24 to each side of its magnet, and the bill reaches 62.
+  (bill_x, expected) = each((186, some(Paper.dog)), (185, none))
+  door =
+    door_with([(note(:call), 100, 60), (:paper(:dog), 400, 20), (:paper(:power_bill), bill_x, 60)])
+  expect chosen(door, :dad) == expected
+}
+
+test "distance is measured between the middles of the sheets, and not their magnets" {
+  // The card's magnet is the nearer one, but its middle is 153 away and the photo's is 150.
+  door = door_with([(note(:call), 300, 100), (:paper(:dog), 150, 72), (:paper(:plumber), 452, 100)])
+  expect chosen(door, :dad) == :dog
+}

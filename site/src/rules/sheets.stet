@@ -94,6 +94,20 @@ pub fn Sheet.writing(self) -> Text {
   }
 }
 
+// Every letter takes up this percentage of its height.
+pub const letter_width_percent = 83
+
+pub fn Sheet.letter_height(self) -> Int {
+  if self is :note(_) { 15 } else { 13 }
+}
+
+// The width of the longer line, before it's squeezed to fit the sheet.
+pub fn Sheet.writing_width(self) -> Int {
+  writing = @writing()
+  (first, second) = writing.cut('/')
+  max(first.size, second?.size else 0) * @letter_height() * letter_width_percent / 100
+}
+
 pub fn Verb.words(self) -> Text { @writing.replace("/", " ") }
 
 pub fn Sheet.title(self) -> Text {

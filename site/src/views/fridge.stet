@@ -11,7 +11,7 @@ pub view Fridge(is_night: Bool, children: view()) {
 }
 
 pub view Pinned(pin: Pin, is_awake: Bool = false, ...g) {
-  // The tilt is too slight to move a sheet's edge across a letter.
+  // The rules treat every sheet as upright, so the tilt is kept slight.
   tilt = F64(pin.magnet * 3 % 5 - 2) * 0.6
   <g class="pinned" transform="translate({pin.at.x} {pin.at.y})" ...>
     <g class="hanging" transform="rotate({tilt})"><SheetArt sheet={pin.sheet}/></g>
