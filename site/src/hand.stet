@@ -30,7 +30,7 @@ pub fn choose(magnet: Int) { @chosen = magnet }
 pub fn press(pointer: Int, at: Spot) {
   if @drag is some(drag) and drag.pointer != pointer { return }
   clear()
-  pin = game.tonight.door.pins.last_where(pin => pin.outline().has(at)) else return
+  pin = game.tonight.door.front_pin_at(at) else return
   @chosen = pin.magnet
   if game.tonight.can_move(pin.magnet) {
     @drag = Drag { pointer, magnet: pin.magnet, from: pin.at, pressed_at: at }

@@ -28,6 +28,10 @@ pub fn Door.pin(self, magnet: Int) -> Pin? { @pins.first_where(pin => pin.magnet
 
 pub fn Door.find(self, sheet: Sheet) -> Pin? { @pins.first_where(pin => pin.sheet == sheet) }
 
+pub fn Door.front_pin_at(self, spot: Spot) -> Pin? {
+  @pins.last_where(pin => pin.outline().has(spot))
+}
+
 // A magnet only grips bare steel.
 pub fn Door.grips(self, pin: Pin) -> Bool {
   if not pin.is_within_door() { return false }

@@ -28,7 +28,7 @@ spec fn could_become(before: Pin, after: Pin, moved: [Int]) -> Bool {
 pub fn Night.new(dusk: Door) -> Night {
   claim result.dusk == dusk and result.door == dusk
 
-  Night { dusk, door: dusk, moved: [] }
+  Night { dusk: copy dusk, door: copy dusk, moved: [] }
 }
 
 // A slide that breaks the rules is skipped, so a save that was edited by hand can't break them.

@@ -1,5 +1,6 @@
 // The morning, when the player can only watch.
 import icons { Icon }
+import ../art/thread { Thread }
 import ../game
 import ../playback
 import ../rules/pin { door_height, door_width }
@@ -7,7 +8,6 @@ import ../story/schedule { Weekday }
 import ../story/week { Day }
 import ../story/wording { listed }
 import ./comic { Comic }
-import ./forecast { Thread }
 import ./fridge { Pinned }
 import ./heights { Blinkers }
 
@@ -29,7 +29,7 @@ pub view DayDoor() {
     for pin in @door.pins { <Pinned pin={pin}/> }
     if @visit is some(visit) {
       <Blinkers reader={visit.errand.reader}/>
-      <Thread errand={visit.errand}/>
+      <Thread door={visit.door} errand={visit.errand}/>
     } else if heights.borrowed is some(reader) {
       <Blinkers reader={reader}/>
     }

@@ -49,3 +49,9 @@ test "looking through Josie's eyes leaves only what she can read" {
   tab.click("See what Josie sees")
   expect tab.count(css(".illegible")) == 1 and tab.count(css(".blinker")) == 0
 }
+
+test "a thread is tied to the paper's edge when the note hides its magnet" {
+  tab = open_kitchen()
+  drag(tab, throw_out, 92, 240)
+  expect tab.count(css(`.yarn[d^="M92,240m"][d*="M28,343m"]`)) == 1
+}

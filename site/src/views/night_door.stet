@@ -1,10 +1,10 @@
 // The door at night, when its magnets can be moved.
+import ../art/thread { Thread }
 import ../hand
 import ../rules/geometry { Spot }
 import ../rules/night { reach }
 import ../rules/pin { Pin, door_height, door_width }
 import ../rules/reading { can_read, is_covered }
-import ./forecast { Thread }
 import ./fridge { Pinned }
 import ./heights { Blinkers, SightLines }
 
@@ -25,7 +25,9 @@ pub view NightDoor() {
     for position, pin in hand.preview.door.pins {
       <Movable pin={pin} is_legible={is_legible(position)}/>
     }
-    for errand in hand.errands key errand.note_pin.magnet { <Thread errand={errand}/> }
+    for errand in hand.errands key errand.note_pin.magnet {
+      <Thread door={hand.preview.door} errand={errand}/>
+    }
     if heights.borrowed is some(reader) { <Blinkers reader={reader}/> }
   </svg>
 }
