@@ -33,12 +33,11 @@ pub fn drag(tab: BrowserTab, magnet: Int, x: Int, y: Int) {
 // Some of the magnets on the first night's door.
 pub const bill = 0
 pub const say_yes = 2
+pub const plumber = 3
 pub const call_him = 4
 pub const throw_out = 6
 pub const grandpa = 7
 pub const dog = 8
-pub const calendar = 9
-pub const dragon = 10
 
 pub fn wake_up(tab: BrowserTab) {
   tab.click("Let morning come")

@@ -69,6 +69,7 @@ fn arrivals(evening: Weekday) -> List<Arrival> {
     :saturday => [
       :paper(:menu, :mom, 110), :paper(:slide_show, :dad, 90), :note(:make, :menu),
       :note(:invite, :dog), :note(:toss, :dentist), :note(:remember, :slide_show),
+      :note(:pay, :hay_bill),
     ]
     :sunday => []
   }

@@ -11,8 +11,8 @@ import ./script { scene_for }
 // `earns` is the goal that this errand was the first to meet.
 pub data Panel { visit: Visit, scene: Scene, earns: Goal? }
 
-// `clutter` is the papers that went up that day, and `party` is how things stood by the evening.
-pub data Day { weekday: Weekday, panels: List<Panel>, clutter: List<Paper>, party: Party }
+// `clutter` is the papers that went up that day.
+pub data Day { weekday: Weekday, panels: List<Panel>, clutter: List<Paper> }
 
 pub type Week { pub readonly days: List<Day>, pub readonly door: Door, pub readonly party: Party }
 
@@ -40,7 +40,7 @@ pub fn Week.live_through(edit self, slides: [Slide]) {
   for visit in visits { panels.push(@play_out(visit)) }
   add_arrivals(edit @door, weekday)
   clutter = @door.pins[kept..].filter_map(pin => pin.sheet.as_paper())
-  @days.push(Day { weekday, panels, clutter, party: @party })
+  @days.push(Day { weekday, panels, clutter })
 }
 
 fn Week.play_out(edit self, visit: Visit) -> Panel {

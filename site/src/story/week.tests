@@ -1,6 +1,7 @@
 import random
 import ../rules/aiming
 import ../rules/geometry { Spot }
+import ../rules/helpers as doors
 import ../rules/sheets { Paper }
 import ./helpers { idle_nights, perfect_nights }
 
@@ -25,6 +26,11 @@ test "every goal can be met in one week" {
   expect week.party.ending() == :perfect
   expect week.days[0].panels.map(panel => panel.visit.errand.mix_up())
     == [none, :plumber, none, none]
+}
+
+test "a bill that was missed all week can still be paid on Sunday" {
+  week = Week.after(idle_nights(1) + [[doors.slide(0, 157, 225)]] + idle_nights(5))
+  expect week.days[6].panels.any(panel => panel.earns == :lights)
 }
 
 test "an errand brings home new clutter" {

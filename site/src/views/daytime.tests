@@ -1,5 +1,5 @@
 import test_tabs { css, open_tab, wait }
-import ../helpers { call_him, drag, open_kitchen, position, wake_up }
+import ../helpers { call_him, drag, open_kitchen, wake_up }
 
 with test_tabs
 
@@ -22,7 +22,8 @@ test "the morning plays one errand at a time, on the door and in the comic" {
 
 test "a note that has crept gets a different panel, which says what it meant" {
   tab = open_kitchen()
-  drag(tab, call_him, 450, 290)
+  expect tab.is_visible("Try dragging “Call him” down beside his photo,")
+  drag(tab, call_him, 460, 350)
   wake_up(tab)
   expect tab.texts(css(".caption"))[1]
     == "Mom calls Grandpa, who dictates a recipe for no reason at all."

@@ -1,5 +1,5 @@
 import test_tabs { BrowserTab, css, open_tab }
-import ../helpers { bill, call_him, drag, open_kitchen, wake_up }
+import ../helpers { bill, drag, open_kitchen, plumber, wake_up }
 import ../rules/helpers as slides { slide }
 import ../rules/night { Slide }
 import ../story/helpers as weeks { idle_nights, perfect_nights }
@@ -46,9 +46,16 @@ test "a week with no creeping is forgotten, and can be tried again" {
   expect tab.has_text(css(".tally"), "caused 28 of")
 }
 
-test "if the electric bill hides its own note all week, dinner is in the dark" {
+test "if the electric bill is kept from every “Pay this”, dinner is in the dark" {
   set_time_limit(120s)
   tab = open_kitchen()
-  play(tab, idle_nights(1) + [[slide(bill, 70, 235)]] + idle_nights(5))
+  play(tab, idle_nights(1) + [[slide(bill, 157, 225)]] + idle_nights(4) + [[slide(bill, 70, 430)]])
   expect drawn(tab, [".flood", ".darkness"]) == [0, 1]
+}
+
+test "if the plumber's card sinks out of the grown-ups' sight, dinner is under water" {
+  set_time_limit(120s)
+  tab = open_kitchen()
+  play(tab, [[slide(plumber, 596, 240)], [slide(plumber, 510, 420)]] + idle_nights(5))
+  expect drawn(tab, [".flood", ".darkness"]) == [1, 0]
 }

@@ -1,5 +1,5 @@
 import test_tabs { BrowserTab, css }
-import ../helpers { bill, call_him, carry, drag, open_kitchen, say_yes, throw_out }
+import ../helpers { call_him, carry, drag, open_kitchen, say_yes, throw_out }
 
 with test_tabs
 

@@ -39,6 +39,10 @@ view Advice() {
     } else {
       "It won't budge, since three magnets have already crept tonight."
     }
+  } else if game.this_week.days.is_empty() and game.tonight.moved.is_empty() {
+    "Nobody has noticed Grandpa's birthday, but this family does whatever the fridge says. "
+    <b>"Try dragging “Call him” down beside his photo,"</b>
+    " and then let morning come."
   } else {
     "Drag a magnet, or use the arrow keys. In the morning the family reads the door, tallest first. Each sees only their own height, and takes a note to mean the nearest paper that fits."
   }
