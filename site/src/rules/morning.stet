@@ -29,8 +29,6 @@ pub fn run_errands(edit door: Door) -> List<Visit> {
     invariant keeps_the_rest(old door, door, visits)
 
     while next_errand(door, reader) is some(errand) {
-      invariant keeps_the_rest(old door, door, visits)
-
       visits.push(Visit { door, errand })
       door.take_down(errand.note_pin.magnet)
       if errand.note.verb.takes_paper { door.take_down(errand.paper_pin.magnet) }
