@@ -31,7 +31,7 @@ pub view Person(who: Character, mood: Mood = :calm, is_on_phone: Bool = false) {
   }
   <path d="M28 100C27 74 32 62 50 62S73 74 72 100Z" fill={who.shirt}/>
   <path d="M41 62 50 75 59 62Z" fill="#fffdf7"/>
-  <g transform="translate(50 42)"><Head who={who} mood={mood}/></g>
+  <g data-who={who.name} transform="translate(50 42)"><Head who={who} mood={mood}/></g>
   if is_on_phone {
     <path d="M72 31q13-2 12 15t-15 22l-5-8 8-5q5-7 3-13l-5-2Z" fill="#27b5b0"/>
     <Arm who={who} pose={:phoning}/>

@@ -50,3 +50,13 @@ test "one morning's playback doesn't run on into the next" {
   wait(2s)
   expect tab.count(css("figure")) == 1
 }
+
+test "each panel draws whoever ran the errand, and points its bubble at the speaker" {
+  tab = open_tab("/")
+  wake_up(tab)
+  for i, name in ["dad", "dad", "mom", "pip"] {
+    expect tab.count(css("figure:nth-child({i + 1}) [data-who={name}]")) == 1
+  }
+
+  expect tab.texts(css(".reply")) == ["Two-hour minimum.", "And here it is from the other end."]
+}

@@ -1,4 +1,4 @@
-import test_tabs { BrowserTab, css }
+import test_tabs { BrowserTab, css, open_tab }
 import ../helpers { call_him, carry, drag, open_kitchen, say_yes, throw_out }
 
 with test_tabs
@@ -54,4 +54,15 @@ test "a thread is tied to the paper's edge when the note hides its magnet" {
   tab = open_kitchen()
   drag(tab, throw_out, 92, 240)
   expect tab.count(css(`.yarn[d^="M92,240m"][d*="M28,343m"]`)) == 1
+}
+
+test "the height chart's bands line up with what each person sees of the door" {
+  tab = open_tab("/")
+  door = tab.bounding_box(css(".door"))
+  scale = 780.0 / door.height
+  for i, (top, bottom) in [(0.0, 260.0), (170.0, 440.0), (350.0, 620.0), (530.0, 780.0)] {
+    band = tab.bounding_box(css(".band:nth-of-type({i + 1})"))
+    expect ((band.y - door.y) * scale).round() == top
+    expect ((band.y + band.height - door.y) * scale).round() == bottom
+  }
 }
