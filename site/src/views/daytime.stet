@@ -81,7 +81,7 @@ fn go_on(click: PointerEvent) {
 }
 
 // On a phone, the comic has left the door far above the top of the window.
-fn look_at_the_door() {
+pub fn look_at_the_door() {
   Window.focus("tonight")
   Window.scroll_to("kitchen")
 }

@@ -3,6 +3,7 @@ import ../game
 import ../story/scene { Figure }
 import ../story/week { Week }
 import ../story/wording { capitalized, listed }
+import ./daytime { look_at_the_door }
 
 pub view Finale(week: Week) {
   party = week.party
@@ -27,9 +28,16 @@ pub view Reckoning(week: Week) {
       <dd>"{week.mix_ups()} in {week.panels().size.with_noun("errand", "errands")}"</dd>
     </dl>
     <footer>
-      <button class="primary" on.click={game.start_over()}>"Haunt the week again"</button>
+      <button class="primary" on.click={start_over(event)}>"Haunt the week again"</button>
     </footer>
   </section>
+}
+
+fn start_over(click: PointerEvent) {
+  // A double click on Dinner time can land here, and would throw the ending away unseen.
+  if click.click_count > 1 { return }
+  game.start_over()
+  look_at_the_door()
 }
 
 fn names(figures: [Figure], if_empty: Str) -> Text {
