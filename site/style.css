@@ -16,7 +16,7 @@
   --enamel: #bfe3d6;
   --glow: #fff0;
   /* The whole door fits the height of the window, unless that would make it too small to read. */
-  --fridge-width: clamp(560px, (100dvh - 66px) * 680 / 780 + 136px, 1000px);
+  --fridge-width: clamp(560px, (100dvh - 70px) * 680 / 780 + 136px, 1000px);
 
   display: grid;
   grid-template-columns: minmax(0, min(var(--fridge-width), 42vw)) minmax(330px, clamp(640px, 88dvh, 900px));
