@@ -24,8 +24,9 @@ The brief gives three rules. Under each is what this page takes it to mean.
 
 1. **A note applies to the nearest visible paper that makes sense with its verb.** Distance is from
    middle to middle, and a tie goes to the paper in front. People come one at a time, tallest first,
-   and start with the highest note. A note comes down once it's been acted on, so only one person
-   acts on it. A note that nobody can act on stays up.
+   and start with the highest note that they can act on. Of two equally high notes, the one further
+   back goes first. A note comes down once it's been acted on, so only one person acts on it. A note
+   that nobody can act on stays up.
 2. **Nobody acts on writing that is covered or outside their view.** The words of both the note and
    the paper have to be wholly inside the reader's band of the door. They count as covered if
    another sheet overlaps any part of the box around them. A covered picture doesn't matter.

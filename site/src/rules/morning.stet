@@ -3,11 +3,12 @@
 import ./door { Door }
 import ./family { Reader }
 import ./pin { Pin }
-import ./reading { Errand, is_fair, next_errand }
+import ./reading { Errand, comes_first, is_fair, next_errand }
 
 // An errand, and the door as it was when the note was read. The comic is drawn from these alone.
 pub type Visit { pub readonly door: Door, pub readonly errand: Errand }
   claim is_fair(@door, @errand.reader, @errand)
+  claim comes_first(@door, @errand)
 
 spec fn removes(errand: Errand, pin: Pin) -> Bool {
   pin.magnet == errand.note_pin.magnet

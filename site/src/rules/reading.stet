@@ -40,6 +40,7 @@ pub fn can_read(door: Door, reader: Reader, position: Size) -> Bool {
 }
 
 fn nearest_paper(door: Door, reader: Reader, verb: Verb, note: Pin) -> Size? {
+  proved require door.pins.has(note)
   claim is_nearest_among(door, reader, verb, note, result, door.pins.size)
 
   var nearest: Size? = none
@@ -64,6 +65,7 @@ fn nearest_paper(door: Door, reader: Reader, verb: Verb, note: Pin) -> Size? {
 fn errand_for(door: Door, reader: Reader, position: Size) -> Errand? {
   require position < door.pins.size
   claim if result is some(errand) { is_fair(door, reader, errand) }
+  claim if result is some(errand) { errand.note_pin == door.pins[position] }
   claim (result is none) == not is_actionable(door, reader, position)
 
   note_pin = door.pins[position]
@@ -74,14 +76,17 @@ fn errand_for(door: Door, reader: Reader, position: Size) -> Errand? {
   Errand { reader, note, paper, note_pin, paper_pin }
 }
 
-// A person starts with the highest note that they can act on.
+// A person starts with the highest note that they can act on. Of two that are equally high, that's
+// the one further back, which has been there longer.
 pub fn next_errand(door: Door, reader: Reader) -> Errand? {
   claim if result is some(errand) { is_fair(door, reader, errand) }
-  claim (result is none)
-    == every note in 0..door.pins.size { not is_actionable(door, reader, note) }
+  claim if result is some(errand) { comes_first(door, errand) }
+  claim (result is none) == has_nothing_to_do(door, reader)
 
   var highest: Errand? = none
   for position in 0..door.pins.size {
+    invariant if highest is some(first) { is_first_among(door, first, position) }
+
     errand = errand_for(door, reader, position) else continue
     if highest is some(other) and other.note_pin.at.y <= errand.note_pin.at.y { continue }
     highest = errand
@@ -119,6 +124,10 @@ spec fn is_actionable(door: Door, reader: Reader, position: Int) -> Bool {
     and any paper in 0..door.pins.size { is_candidate(door, reader, note.verb, paper) }
 }
 
+pub spec fn has_nothing_to_do(door: Door, reader: Reader) -> Bool {
+  every note in 0..door.pins.size { not is_actionable(door, reader, note) }
+}
+
 // Whether `choice` is the right answer when only the first `count` sheets are considered.
 spec fn is_nearest_among(
   door: Door,
@@ -135,12 +144,15 @@ spec fn is_nearest_among(
   if chosen >= count or not is_candidate(door, reader, verb, chosen) { return false }
   every other in 0..count {
     if is_candidate(door, reader, verb, other) {
-      note.squared_distance(door.pins[chosen]) <= note.squared_distance(door.pins[other])
+      distance = note.squared_distance(door.pins[chosen])
+      rival = note.squared_distance(door.pins[other])
+      distance < rival or (distance == rival and chosen >= other)
     }
   }
 }
 
-// The reader can see both the note and the paper, and no paper that would do is nearer.
+// The reader can see both the note and the paper. No paper that would do is nearer, and none that's
+// just as near is further to the front.
 pub spec fn is_fair(door: Door, reader: Reader, errand: Errand) -> Bool {
   (note, paper) = (errand.note_pin, errand.paper_pin)
   sees_note = any i in 0..door.pins.size { door.pins[i] == note and is_legible(door, reader, i) }
@@ -151,5 +163,32 @@ pub spec fn is_fair(door: Door, reader: Reader, errand: Errand) -> Bool {
     }
   }
 
-  errand.reader == reader and sees_note and sees_paper and is_nearest
+  wins_ties = any i in 0..door.pins.size {
+    door.pins[i] == paper and every front in i + 1..door.pins.size {
+      if is_candidate(door, reader, errand.note.verb, front) {
+        note.squared_distance(paper) != note.squared_distance(door.pins[front])
+      }
+    }
+  }
+
+  errand.reader == reader and sees_note and sees_paper and is_nearest and wins_ties
+}
+
+// Whether the errand's note is the one to start with, of the first `count` sheets.
+spec fn is_first_among(door: Door, errand: Errand, count: Int) -> Bool {
+  require 0 <= count <= door.pins.size
+
+  height = errand.note_pin.at.y
+  any chosen in 0..count {
+    door.pins[chosen] == errand.note_pin and every other in 0..count {
+      if is_actionable(door, errand.reader, other) {
+        height < door.pins[other].at.y or (height == door.pins[other].at.y and chosen <= other)
+      }
+    }
+  }
+}
+
+// No note that the reader could act on is higher, and none that's just as high is further back.
+pub spec fn comes_first(door: Door, errand: Errand) -> Bool {
+  is_first_among(door, errand, door.pins.size)
 }

@@ -46,9 +46,22 @@ test "a tie goes to the paper in front" {
   expect chosen(door, :dad) == :grandpa
 }
 
+test "a tie changes sides when the paper at the back comes to the front" {
+  var door =
+    door_with([(:paper(:dog), 100, 20), (note(:call), 300, 20), (:paper(:grandpa), 500, 20)])
+  expect door.slide(0, door.pins[0].at)
+  expect chosen(door, :dad) == :dog
+}
+
 test "the highest note is read first" {
   door = door_with([(note(:toss), 60, 90), (note(:call), 500, 20), (:paper(:dog), 200, 20)])
   expect next_errand(door, :dad)?.note.verb == :call
+}
+
+test "of two equally high notes, the one further back is read first, on either side" {
+  (back_x, front_x) = each((60, 500), (500, 60))
+  door = door_with([(note(:toss), back_x, 20), (note(:call), front_x, 20), (:paper(:dog), 200, 20)])
+  expect next_errand(door, :dad)?.note.verb == :toss
 }
 
 expect chosen(Door(), :dad) is none
