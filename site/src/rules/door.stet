@@ -64,10 +64,15 @@ pub fn Door.slide(edit self, magnet: Int, to: Spot) -> Bool {
     @pins.has(if result and pin.magnet == magnet { pin.moved_to(to) } else { pin })
   }
 
+  claim every pin in old @pins {
+    if result and pin.magnet == magnet { @pins == without(old @pins, magnet) + [pin.moved_to(to)] }
+  }
+
   position = @pins.find_where(pin => pin.magnet == magnet) else return false
   moved = @pins[position].moved_to(to)
   if not @grips(moved) { return false }
   _ = @pins.remove(position)
+  prove @pins == without(old @pins, magnet)
   @pins.push(moved)
   true
 }
@@ -75,7 +80,11 @@ pub fn Door.slide(edit self, magnet: Int, to: Spot) -> Bool {
 pub fn Door.take_down(edit self, magnet: Int) {
   claim every pin in old @pins { @pins.has(pin) == (pin.magnet != magnet) }
   claim every pin in @pins { (old @pins).has(pin) }
+  claim @pins == without(old @pins, magnet)
 
   position = @pins.find_where(pin => pin.magnet == magnet) else return
   _ = @pins.remove(position)
 }
+
+// The other sheets keep their order from back to front.
+pub spec fn without(pins: [Pin], magnet: Int) -> [Pin] { pins.filter(pin => pin.magnet != magnet) }

@@ -10,6 +10,11 @@ pub table Reader | title: Str | age: Age | top: Int | bottom: Int {
   pip            | "Pip"      | :child   | 530      | 780
 }
 
+// The order of the table is tallest first.
+pub proof fn taller_people_come_first(first: Reader, second: Reader) {
+  claim (Int(first) < Int(second)) == (first.top < second.top)
+}
+
 // Writing that's only partly in view doesn't count.
 pub fn Reader.has_in_view(self, writing: Area) -> Bool {
   @top <= writing.top and writing.bottom <= @bottom

@@ -1,35 +1,36 @@
 // The family comes to the door one at a time, tallest first. What one of them takes down is gone
 // for the next, and whatever it was covering can then be read.
-import ./door { Door }
+import ./door { Door, without }
 import ./family { Reader }
 import ./pin { Pin }
-import ./reading { Errand, comes_first, is_fair, next_errand }
+import ./reading { Errand, comes_first, has_nothing_to_do, is_fair, next_errand }
 
 // An errand, and the door as it was when the note was read. The comic is drawn from these alone.
 pub type Visit { pub readonly door: Door, pub readonly errand: Errand }
   claim is_fair(@door, @errand.reader, @errand)
   claim comes_first(@door, @errand)
 
-spec fn removes(errand: Errand, pin: Pin) -> Bool {
-  pin.magnet == errand.note_pin.magnet
-    or (errand.note.verb.takes_paper and pin.magnet == errand.paper_pin.magnet)
-}
-
-// A sheet stays just where it was, unless one of these errands removed it.
-spec fn keeps_the_rest(before: Door, after: Door, visits: [Visit]) -> Bool {
-  every pin in before.pins {
-    after.pins.has(pin) or any visit in visits { removes(visit.errand, pin) }
-  }
-}
-
 pub fn run_errands(edit door: Door) -> List<Visit> {
+  claim follows_on(old door, result, door)
+  claim takes_turns(result, door, Reader.all.size)
   claim keeps_the_rest(old door, door, result)
+  claim clears_away(door, result)
+  claim every pin in door.pins { (old door).pins.has(pin) }
+  claim terminates
 
   var visits = List<Visit>()
-  for reader in Reader.all {
+  for turn, reader in Reader.all {
+    invariant follows_on(old door, visits, door)
+    invariant takes_turns(visits, door, turn)
     invariant keeps_the_rest(old door, door, visits)
+    invariant clears_away(door, visits)
 
     while next_errand(door, reader) is some(errand) {
+      invariant follows_on(old door, visits, door)
+      invariant takes_turns(visits, door, turn)
+      invariant clears_away(door, visits)
+      decreases door.pins.size
+
       visits.push(Visit { door, errand })
       door.take_down(errand.note_pin.magnet)
       if errand.note.verb.takes_paper { door.take_down(errand.paper_pin.magnet) }
@@ -42,4 +43,66 @@ pub fn run_errands(edit door: Door) -> List<Visit> {
 // What the family would do if the sun came up now.
 pub fn forecast(take door: Door) -> List<Errand> {
   run_errands(edit door).map(visit => visit.errand)
+}
+
+// The rest of this file states the rules of a morning for the claims above, apart from the code.
+
+pub spec fn removes(errand: Errand, pin: Pin) -> Bool {
+  pin.magnet == errand.note_pin.magnet
+    or (errand.note.verb.takes_paper and pin.magnet == errand.paper_pin.magnet)
+}
+
+// A sheet stays just where it was, unless one of these errands removed it.
+spec fn keeps_the_rest(before: Door, after: Door, visits: [Visit]) -> Bool {
+  every pin in before.pins {
+    after.pins.has(pin) or any visit in visits { removes(visit.errand, pin) }
+  }
+}
+
+// Nothing that one of these errands removed is still up.
+spec fn clears_away(door: Door, visits: [Visit]) -> Bool {
+  every visit in visits {
+    every pin in door.pins { not removes(visit.errand, pin) }
+  }
+}
+
+// The sheets that are left after a visit, from back to front.
+spec fn left_by(visit: Visit) -> [Pin] {
+  errand = visit.errand
+  rest = without(visit.door.pins, errand.note_pin.magnet)
+  if errand.note.verb.takes_paper { without(rest, errand.paper_pin.magnet) } else { rest }
+}
+
+// The sheets that are up once the first `count` visits are over.
+spec fn left_after(dawn: Door, visits: [Visit], count: Int) -> [Pin] {
+  require 0 <= count <= visits.size
+
+  if count == 0 { dawn.pins } else { left_by(visits[count - 1]) }
+}
+
+// Each errand is read from the door as the one before left it, and the last one leaves `noon`.
+spec fn follows_on(dawn: Door, visits: [Visit], noon: Door) -> Bool {
+  noon.pins == left_after(dawn, visits, visits.size)
+    and every i in 0..visits.size { visits[i].door.pins == left_after(dawn, visits, i) }
+}
+
+// Whose turn it is once the first `count` visits are over, unless they find nothing more to do.
+spec fn turn_after(visits: [Visit], count: Int) -> Int {
+  require 0 <= count <= visits.size
+
+  if count == 0 { 0 } else { Int(visits[count - 1].errand.reader) }
+}
+
+// The turn only passes down the family, and only from people who have nothing left to do.
+spec fn passes(door: Door, from: Int, to: Int) -> Bool {
+  from <= to and every reader: Reader {
+    if from <= Int(reader) < to { has_nothing_to_do(door, reader) }
+  }
+}
+
+// The first `finished` people have had their turns, and have left the door as it is now.
+spec fn takes_turns(visits: [Visit], now: Door, finished: Int) -> Bool {
+  passes(now, turn_after(visits, visits.size), finished) and every i in 0..visits.size {
+    passes(visits[i].door, turn_after(visits, i), Int(visits[i].errand.reader))
+  }
 }

@@ -1,6 +1,6 @@
 import ./geometry { Spot }
 import ./helpers { door_with, note }
-import ./sheets { Paper, Sheet }
+import ./sheets { Paper, Sheet, Verb }
 
 fn summary(door: Door) -> List<Text> {
   forecast(door).map(errand => "{errand.reader.name} {errand.note.verb.name} {errand.paper.name}")
@@ -23,6 +23,21 @@ test "taking a paper down uncovers what's behind it that same morning" {
     (note(:remember), 500, 60),
   ])
   expect summary(door) == ["dad frame dragon", "dad remember birthday"]
+}
+
+test "nobody comes back for a note that a shorter person uncovers" {
+  // The bill hides the words of “Call him”, and its own words are too low for Dad.
+  var door = door_with([
+    (note(:call), 100, 190), (:paper(:dog), 400, 20), (:paper(:power_bill), 100, 160),
+    (note(:pay), 300, 300),
+  ])
+  expect summary(door) == ["mom pay power_bill"]
+  _ = run_errands(edit door)
+  expect summary(door) == ["dad call dog"]
+}
+
+test "a paper comes down unless it was only called, invited or remembered" {
+  expect Verb.all.filter(verb => not verb.takes_paper) == [:call, :invite, :remember]
 }
 
 test "a call leaves its paper up, a paid bill comes down, and an unused note stays" {
