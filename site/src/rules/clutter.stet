@@ -1,6 +1,6 @@
 // Where the family sticks something new. They are hurried but not careless, so they only cover
 // another sheet when there's no clear space nearby.
-import ./door { Door }
+import ./door { Door, only_adds }
 import ./family { Reader, first_to_see }
 import ./geometry { Area, Spot }
 import ./pin { Pin, door_height, door_width }
@@ -16,6 +16,8 @@ const cost_of_wrong_height = 400 * 400
 
 // Returns false if there's no bare steel left for a magnet.
 pub fn stick_up(edit door: Door, sheet: Sheet, near: Spot, reader: Reader) -> ignorable Bool {
+  claim only_adds(old door, door)
+
   var best: Spot? = none, lowest = Int.max_value()
   for y in 0..door_height by search_step {
     for x in 0..door_width by search_step {

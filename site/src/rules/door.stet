@@ -3,8 +3,8 @@ import ./geometry { Spot }
 import ./pin { Pin }
 import ./sheets { Sheet }
 
-// The pins are in order from the back to the front.
-pub type Door { pub readonly pins: List<Pin>, next_magnet: Int }
+// The pins are in order from the back to the front. A magnet's number is never used again.
+pub type Door { pub readonly pins: List<Pin>, pub readonly next_magnet: Int }
   // A sheet may drape over an earlier magnet, but no magnet stands on an earlier sheet.
   claim every front in 0..@pins.size {
     every back in 0..front { not @pins[front].footprint().overlaps(@pins[back].outline()) }
@@ -88,3 +88,10 @@ pub fn Door.take_down(edit self, magnet: Int) {
 
 // The other sheets keep their order from back to front.
 pub spec fn without(pins: [Pin], magnet: Int) -> [Pin] { pins.filter(pin => pin.magnet != magnet) }
+
+// Everything on `before` is just as it was, and whatever has gone up in front has a new magnet.
+pub spec fn only_adds(before: Door, after: Door) -> Bool {
+  after.pins.starts_with(before.pins)
+    and after.next_magnet >= before.next_magnet
+    and every pin in after.pins { before.pins.has(pin) or pin.magnet >= before.next_magnet }
+}

@@ -11,11 +11,11 @@ pub type Visit { pub readonly door: Door, pub readonly errand: Errand }
   claim comes_first(@door, @errand)
 
 pub fn run_errands(edit door: Door) -> List<Visit> {
-  claim follows_on(old door, result, door)
-  claim takes_turns(result, door, Reader.all.size)
+  claim is_whole_morning(old door, result, door)
   claim keeps_the_rest(old door, door, result)
   claim clears_away(door, result)
   claim every pin in door.pins { (old door).pins.has(pin) }
+  claim door.next_magnet == old door.next_magnet
   claim terminates
 
   var visits = List<Visit>()
@@ -105,4 +105,9 @@ spec fn takes_turns(visits: [Visit], now: Door, finished: Int) -> Bool {
   passes(now, turn_after(visits, visits.size), finished) and every i in 0..visits.size {
     passes(visits[i].door, turn_after(visits, i), Int(visits[i].errand.reader))
   }
+}
+
+// With Visit's claims, this leaves just one way for a morning to go.
+pub spec fn is_whole_morning(dawn: Door, visits: [Visit], noon: Door) -> Bool {
+  follows_on(dawn, visits, noon) and takes_turns(visits, noon, Reader.all.size)
 }

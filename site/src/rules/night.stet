@@ -1,6 +1,6 @@
 // One night's creeping. Only a few magnets move, and none of them gets far.
 import json { Json }
-import ./door { Door }
+import ./door { Door, without }
 import ./geometry { Spot }
 import ./pin { Pin }
 
@@ -14,9 +14,12 @@ Slide is Json
 pub type Night { pub readonly dusk: Door, pub readonly door: Door, pub readonly moved: List<Int> }
   claim @moved.size <= magnets_a_night
   // Every sheet is still there, under the magnet that it had at dusk, and nothing has been added.
-  claim @door.pins.size == @dusk.pins.size
+  claim @door.pins.size == @dusk.pins.size and @door.next_magnet == @dusk.next_magnet
   claim every before in @dusk.pins {
     any after in @door.pins { could_become(before, after, @moved) }
+  }
+  claim every after in @door.pins {
+    any before in @dusk.pins { could_become(before, after, @moved) }
   }
 
 spec fn could_become(before: Pin, after: Pin, moved: [Int]) -> Bool {
@@ -33,6 +36,8 @@ pub fn Night.new(dusk: Door) -> Night {
 
 // A slide that breaks the rules is skipped, so a save that was edited by hand can't break them.
 pub fn Night.after(dusk: Door, slides: [Slide]) -> Night {
+  claim result.dusk == dusk
+
   var night = Night(dusk)
   for slide in slides { _ = night.slide(slide) }
   night
@@ -53,6 +58,14 @@ pub fn Night.allows(self, slide: Slide) -> Bool {
 pub fn Night.slide(edit self, slide: Slide) -> Bool {
   claim result == (old self).allows(slide)
   claim @dusk == old @dusk
+  claim if not result { identical(self, old self) }
+
+  // The sheet ends up where it was sent, in front of the rest, and they stay as they were.
+  claim every pin in old @door.pins {
+    if result and pin.magnet == slide.magnet {
+      @door.pins == without(old @door.pins, pin.magnet) + [pin.moved_to(slide.to)]
+    }
+  }
 
   if not @allows(slide) or not @door.slide(slide.magnet, slide.to) { return false }
   if not @moved.has(slide.magnet) { @moved.push(slide.magnet) }

@@ -1,6 +1,6 @@
 // What the family puts on the door in the ordinary course of the week.
 import ../rules/clutter { stick_up }
-import ../rules/door { Door }
+import ../rules/door { Door, only_adds }
 import ../rules/family { Reader, first_to_see }
 import ../rules/geometry { Spot }
 import ../rules/pin { door_width }
@@ -76,7 +76,11 @@ fn arrivals(evening: Weekday) -> List<Arrival> {
 }
 
 pub fn add_arrivals(edit door: Door, evening: Weekday) {
+  claim only_adds(old door, door)
+
   for arrival in arrivals(evening) {
+    invariant only_adds(old door, door)
+
     match arrival {
       :paper(paper, reader, x) => add_paper(edit door, paper, reader, x)
       :note(verb, about) => add_note(edit door, verb, about)

@@ -1,7 +1,8 @@
 // The whole game is a function of the slides that were made each night.
-import ../rules/door { Door }
-import ../rules/morning { Visit, run_errands }
+import ../rules/door { Door, only_adds }
+import ../rules/morning { Visit, forecast, is_whole_morning, removes, run_errands }
 import ../rules/night { Night, Slide }
+import ../rules/pin { Pin }
 import ../rules/sheets { Paper }
 import ./party { Goal, Party }
 import ./scene { Scene }
@@ -11,12 +12,34 @@ import ./script { scene_for }
 // `earns` is the goal that this errand was the first to meet.
 pub data Panel { visit: Visit, scene: Scene, earns: Goal? }
 
-// `clutter` is the papers that went up that day.
-pub data Day { weekday: Weekday, panels: List<Panel>, clutter: List<Paper> }
+// `clutter` is the papers that went up that day. The day follows `night`, its errands leave the
+// door as it is at `noon`, and the clutter leaves it as it is in the `evening`.
+pub type Day {
+  pub readonly weekday: Weekday,
+  pub readonly panels: List<Panel>,
+  pub readonly clutter: List<Paper>,
+  night: Night,
+  noon: Door,
+  evening: Door,
+}
+  claim is_whole_morning(@night.door, @panels.map(panel => panel.visit), @noon)
+  claim only_adds(@noon, @evening) and @noon.next_magnet == @night.dusk.next_magnet
+  // Each sheet that was up at dusk is still under the same magnet, unless an errand removed it.
+  claim every pin in @night.dusk.pins { hangs(@evening, pin) != is_removed(@panels, pin) }
+  claim every pin in @evening.pins {
+    hangs(@night.dusk, pin) or pin.magnet >= @night.dusk.next_magnet
+  }
 
+// Each night begins with the door that the day before left, and the last day left `door`.
 pub type Week { pub readonly days: List<Day>, pub readonly door: Door, pub readonly party: Party }
+  claim every i in 1..@days.size { @days[i].night.dusk == @days[i - 1].evening }
+  claim if @days.last() is some(day) { @door == day.evening }
 
 pub fn Week.after(nights: [List<Slide>]) -> Week {
+  claim result.days.size == min(nights.size, Weekday.all.size)
+  claim every i, day in result.days { day.night == Night.after(day.night.dusk, nights[i]) }
+  claim (result.days.first()?.night.dusk else result.door) == first_door()
+
   var week = Week { days: [], door: first_door(), party: Party() }
   for slides in nights { week.live_through(slides) }
   week
@@ -32,26 +55,79 @@ pub fn Week.mix_ups(self) -> Int {
 }
 
 pub fn Week.live_through(edit self, slides: [Slide]) {
+  claim if (old self).tomorrow() is none {
+    identical(self, old self)
+  } else {
+    @days.last() is some(day)
+      and @days == old @days + [day]
+      and day.night == Night.after(old @door, slides)
+  }
+
+  claim if (old self).tomorrow() is not none and @days.last() is some(day) {
+    day.panels.map(panel => panel.visit.errand) == forecast(Night.after(old @door, slides).door)
+  }
+
   weekday = @tomorrow() else return
-  @door = Night.after(@door, slides).door
+  night = Night.after(@door, slides)
+  @door = copy night.door
   var panels = List<Panel>()
   visits = run_errands(edit @door)
+  noon = copy @door
   kept = @door.pins.size
-  for visit in visits { panels.push(@play_out(visit)) }
+  for at, visit in visits {
+    invariant only_adds(noon, @door)
+    invariant panels.map(panel => panel.visit) == visits[..at]
+
+    panels.push(play_out(visit, edit @party, edit @door))
+  }
+
   add_arrivals(edit @door, weekday)
   clutter = @door.pins[kept..].filter_map(pin => pin.sheet.as_paper())
-  @days.push(Day { weekday, panels, clutter })
+  @days.push(Day { weekday, panels, clutter, night, noon, evening: @door })
 }
 
-fn Week.play_out(edit self, visit: Visit) -> Panel {
+fn play_out(visit: Visit, edit party: Party, edit door: Door) -> Panel {
+  claim result.visit == visit and only_adds(old door, door)
+
   errand = visit.errand
   scene = scene_for(errand.note.verb, errand.paper, errand.reader.age)
     else panic("the script lacks a scene")
-  unmet = Goal.all.filter(goal => not @party.has(goal))
-  if scene.deed is some(deed) { @party.add(deed) }
+  unmet = Goal.all.filter(goal => not party.has(goal))
+  if scene.deed is some(deed) { party.add(deed) }
   if scene.leaves is some(paper) {
-    add_paper(edit @door, paper, errand.reader, errand.note_pin.at.x)
+    add_paper(edit door, paper, errand.reader, errand.note_pin.at.x)
   }
 
-  Panel { visit, scene, earns: unmet.first_where(goal => @party.has(goal)) }
+  Panel { visit, scene, earns: unmet.first_where(goal => party.has(goal)) }
+}
+
+// Take any sheet, paper or note, that was up on some night of the week. It's under the same magnet
+// now exactly if no errand has removed it since.
+pub proof fn a_sheet_stays_until_it_is_removed(week: Week, since: Size, pin: Pin) {
+  require since < week.days.size and week.days[since].night.dusk.pins.has(pin)
+  claim hangs(week.door, pin)
+    == every i in since..week.days.size { not is_removed(week.days[i].panels, pin) }
+
+  stays_through(week, since, week.days.size - 1, pin)
+}
+
+proof fn stays_through(week: Week, since: Size, last: Size, pin: Pin) {
+  require since <= last < week.days.size and week.days[since].night.dusk.pins.has(pin)
+  claim pin.magnet < week.days[last].evening.next_magnet
+  claim hangs(week.days[last].evening, pin)
+    == every i in since..last + 1 { not is_removed(week.days[i].panels, pin) }
+
+  if last == since { return }
+  stays_through(week, since, last - 1, pin)
+  day = week.days[last]
+  prove hangs(day.evening, pin) == (hangs(day.night.dusk, pin) and not is_removed(day.panels, pin))
+}
+
+// The same sheet is under the same magnet, wherever that has crept to.
+spec fn hangs(door: Door, pin: Pin) -> Bool {
+  any other in door.pins { other.magnet == pin.magnet and other.sheet == pin.sheet }
+}
+
+spec fn is_removed(panels: [Panel], pin: Pin) -> Bool {
+  any panel in panels { removes(panel.visit.errand, pin) }
 }

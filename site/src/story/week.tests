@@ -40,7 +40,7 @@ test "an errand brings home new clutter" {
 
 expect Week.after(idle_nights(9)) == Week.after(idle_nights(7))
 
-test "however the magnets creep, no paper is doubled, and none goes except by an errand" {
+test "however the magnets creep, no paper is doubled, and no sheet goes except by an errand" {
   var dice = random.new(each(1..=20)), week = Week.after([])
   for day in 0..7 {
     var night = Night(week.door), slides = List<Slide>()
@@ -60,5 +60,12 @@ test "however the magnets creep, no paper is doubled, and none goes except by an
       is_taken = errands.any(errand => errand.paper == paper and errand.note.verb.takes_paper)
       expect week.door.pins.has(at_dawn) != is_taken
     }
+
+    for pin in night.door.pins.filter(pin => pin.sheet is :note(_)) {
+      times_read = errands.count(errand => errand.note_pin == pin)
+      expect times_read == if week.door.pins.has(pin) { 0 } else { 1 }
+    }
+
+    expect errands == forecast(night.door)
   }
 }
