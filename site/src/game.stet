@@ -22,6 +22,8 @@ fn settle() {
   playback.skip()
 }
 
+pub fn preview(move: Slide) -> Night { @saved.value.preview(move, @tonight.dusk) }
+
 pub fn slide(move: Slide) {
   if not @tonight.allows(move) { return }
   dusk = @tonight.dusk

@@ -4,7 +4,7 @@ import ./game
 import ./rules/aiming
 import ./rules/geometry { Spot }
 import ./rules/morning { forecast }
-import ./rules/night { Night, Slide }
+import ./rules/night { Slide }
 
 // A press that wanders less than this far is a tap, and doesn't use up a magnet.
 const tap_distance = 8
@@ -17,13 +17,8 @@ var drag: Drag? = none
 pub live held = @drag?.magnet
 
 // The night as it would be if the magnet were let go now.
-pub live preview = with_drag(game.tonight, @drag)
+pub live preview = if @drag?.slide is some(slide) { game.preview(slide) } else { game.tonight }
 pub live errands = forecast(@preview.door)
-
-fn with_drag(take tonight: Night, current: Drag?) -> Night {
-  if current is some(Drag { slide: some(slide), .. }) { _ = tonight.slide(slide) }
-  tonight
-}
 
 pub fn choose(magnet: Int) { @chosen = magnet }
 

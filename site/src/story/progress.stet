@@ -17,9 +17,22 @@ Progress is Json
 
 // Adjusting the magnet that was moved last is part of the same step, as far as Undo goes.
 // Putting it back where it was cancels the step.
+fn Progress.tonight_with(self, slide: Slide, dusk: Door) -> List<Slide> {
+  var slides = copy @tonight
+  if slides.last()?.magnet == slide.magnet { _ = slides.pop() }
+  if Night.after(dusk, slides).door.pin(slide.magnet)?.at != slide.to { slides.push(slide) }
+  slides
+}
+
+// The night as it would be if this slide were added.
+pub fn Progress.preview(self, slide: Slide, dusk: Door) -> Night {
+  Night.after(dusk, @tonight_with(slide, dusk))
+}
+
 pub fn Progress.add(edit self, slide: Slide, dusk: Door) {
-  if @tonight.last()?.magnet == slide.magnet { @undo() }
-  if Night.after(dusk, @tonight).door.pin(slide.magnet)?.at != slide.to { @tonight.push(slide) }
+  claim Night.after(dusk, @tonight) == (old self).preview(slide, dusk)
+
+  @tonight = @tonight_with(slide, dusk)
 }
 
 pub fn Progress.undo(edit self) { _ = @tonight.pop() }

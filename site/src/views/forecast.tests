@@ -1,5 +1,5 @@
 import test_tabs { BrowserTab, css, open_tab }
-import ../helpers { call_him, carry, drag, open_kitchen, say_yes, throw_out }
+import ../helpers { call_him, carry, drag, open_kitchen, point, say_yes, throw_out }
 
 with test_tabs
 
@@ -26,6 +26,19 @@ test "the forecast says why a note will be ignored" {
   expect plans(tab)[2..]
     == ["Nobody: Throw this out is covered", "Nobody: Say yes has no paper in view"]
   expect tab.count(css(".thread")) == 2
+}
+
+test "a covered note that's dragged back to where it was is forecast to stay covered" {
+  tab = open_kitchen()
+  drag(tab, say_yes, 296, 350)
+  before = plans(tab)
+  expect before.has("Nobody: Throw this out is covered")
+  carry(tab, throw_out, 226, 290)
+  expect plans(tab).has("Mom: Throw this out → the pizza menu") and tab.is_visible("1 left")
+  point(tab, 220, 318)
+  expect plans(tab) == before and tab.is_visible("2 left")
+  tab.pointer_up()
+  expect plans(tab) == before and tab.is_visible("2 left")
 }
 
 test "choosing a sheet says who can read it and what it goes with" {
