@@ -1,4 +1,5 @@
-import test_tabs { css, open_tab }
+import random
+import test_tabs { BrowserTab, css, open_tab }
 import ./helpers { call_him, carry, dog, open_kitchen, position, wake_up }
 
 with test_tabs
@@ -61,4 +62,77 @@ test "the game goes on when the browser won't save it" {
   wake_up(tab)
   tab.click("Lights out")
   expect tab.is_visible("Tuesday, 3 a.m.")
+}
+
+// Each sheet's magnet, title and place, from the back to the front.
+fn sheets(tab: BrowserTab) -> List<Text> {
+  var found = List<Text>()
+  for i in 1..=tab.count(css(".door > g")) {
+    sheet = css(".door > g:nth-of-type({i})")
+    id = tab.attribute(sheet, "id") else continue
+    found.push("{id} {tab.name_of(sheet)} {tab.attribute(sheet, "transform") else ""}")
+  }
+
+  expect found.size == tab.count(css(".pinned"))
+  found
+}
+
+// Moves a magnet that hasn't crept tonight, and returns false if it wouldn't go that way.
+fn creep(tab: BrowserTab, edit dice: random.Rng, edit used: List<Text>) -> Bool {
+  before = sheets(tab)
+  (id, _) = before[dice.below(before.size)].cut(' ')
+  if used.has(id) { return false }
+  key = ["left", "right", "up", "down"][dice.below(4)]
+  for _ in 0..1 + dice.below(8) { tab.press_in(css("#{id}"), key) }
+  if sheets(tab) == before { return false }
+  used.push(id)
+  true
+}
+
+fn expect_the_forecast_to_come_true(tab: BrowserTab) {
+  plans = tab.texts(css(".forecast li:not(.unread)"))
+  wake_up(tab)
+  (captions, labels) = (tab.texts(css(".caption")), tab.texts(css("figcaption")))
+  expect captions.size == plans.size
+  for i, plan in plans {
+    expect "{captions[i].cut(' ').0}: {labels[i].cut_text(" (it meant").0}" == plan
+  }
+}
+
+test "on drawn nights, the forecast comes true, and each way back shows the door that was there" {
+  set_time_limit(120s)
+  var dice = random.new(each(1..=4))
+  tab = open_tab("/")
+
+  // For each night, the door at dusk and after each step.
+  var history = List<List<List<Text>>>()
+  for _ in 0..3 {
+    var doors: List<List<Text>> = [sheets(tab)], used = List<Text>()
+    while doors.size <= 3 {
+      if creep(tab, edit dice, edit used) { doors.push(sheets(tab)) }
+    }
+
+    tab.reload()
+    expect sheets(tab) == doors[3]
+    expect_the_forecast_to_come_true(tab)
+    tab.click("Redo last night")
+    expect sheets(tab) == doors[3]
+    tab.click("Undo")
+    expect sheets(tab) == doors[2]
+    expect_the_forecast_to_come_true(tab)
+    tab.click("Lights out")
+    history.push(doors)
+  }
+
+  number = dice.below(3)
+  tab.click("This week's comics")
+  tab.click(["Monday", "Tuesday", "Wednesday"][number])
+  tab.click("Go back to the night before")
+  tab.click("Go back")
+  for steps in reverse 0..3 {
+    expect sheets(tab) == history[number][steps]
+    if steps > 0 { tab.click("Undo") }
+  }
+
+  expect tab.is_disabled("Undo")
 }

@@ -31,13 +31,27 @@ pub fn Progress.preview(self, slide: Slide, dusk: Door) -> Night {
 
 pub fn Progress.add(edit self, slide: Slide, dusk: Door) {
   claim Night.after(dusk, @tonight) == (old self).preview(slide, dusk)
+  claim identical(self, Progress { ..old self, tonight: @tonight })
 
   @tonight = @tonight_with(slide, dusk)
 }
 
-pub fn Progress.undo(edit self) { _ = @tonight.pop() }
+pub fn Progress.undo(edit self) {
+  claim @tonight == (old @tonight)[..max((old @tonight).size - 1, 0)]
+  claim identical(self, Progress { ..old self, tonight: @tonight })
+
+  _ = @tonight.pop()
+}
 
 pub fn Progress.end_night(edit self) {
+  claim if old @is_morning {
+    identical(self, old self)
+  } else {
+    @nights == old @nights + [old @tonight] and @tonight.is_empty() and @is_morning
+  }
+
+  claim @scrapbook.starts_with(old @scrapbook)
+
   if @is_morning { return }
   @nights.push(replace(edit @tonight, []))
   @is_morning = true
@@ -48,6 +62,14 @@ pub fn Progress.end_night(edit self) {
 
 // That night's slides are kept, so that they can be adjusted or undone.
 pub fn Progress.return_to_night(edit self, number: Size) {
+  claim if number < (old @nights).size {
+    @nights == (old @nights)[..number] and @tonight == (old @nights)[number] and not @is_morning
+  } else {
+    identical(self, old self)
+  }
+
+  claim @scrapbook == old @scrapbook
+
   @tonight = @nights.get(number) else return
   @nights.truncate(number)
   @is_morning = false
