@@ -27,7 +27,7 @@ test "last night can be redone, even while its morning is playing" {
   expect position(tab, dog) == (120, 486)
 }
 
-test "a save that was edited by hand can't break the rules" {
+test "a save that was edited by hand can't break the rules, or stop the morning coming" {
   tab = open_tab("/")
   tab.store(
     :local,
@@ -36,6 +36,8 @@ test "a save that was edited by hand can't break the rules" {
   )
   tab.reload()
   expect position(tab, call_him) == (462, 104) and tab.is_visible("3 left")
+  tab.click("Let morning come")
+  expect tab.is_visible("The Daily Door")
 }
 
 test "a drag is dropped if another tab moves on to the next night" {

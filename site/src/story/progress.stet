@@ -44,7 +44,7 @@ pub fn Progress.undo(edit self) {
 }
 
 pub fn Progress.end_night(edit self) {
-  claim if old @is_morning {
+  claim if old @is_morning and not (old @nights).is_empty() {
     identical(self, old self)
   } else {
     @nights == old @nights + [old @tonight] and @tonight.is_empty() and @is_morning
@@ -52,7 +52,8 @@ pub fn Progress.end_night(edit self) {
 
   claim @scrapbook.starts_with(old @scrapbook)
 
-  if @is_morning { return }
+  // A damaged save can say that it's morning before the first night, which the page shows as night.
+  if @is_morning and not @nights.is_empty() { return }
   @nights.push(replace(edit @tonight, []))
   @is_morning = true
   for id in ids_found_in(Week.after(@nights)) {
