@@ -1,4 +1,7 @@
+import json
 import test_tabs { BrowserTab, css, open_tab }
+import ./rules/night { Slide }
+import ./story/progress { Progress }
 
 pub fn open_kitchen() -> BrowserTab {
   tab = open_tab("/")
@@ -42,4 +45,9 @@ pub const dog = 8
 pub fn wake_up(tab: BrowserTab) {
   tab.click("Let morning come")
   tab.click("Skip ahead")
+}
+
+// Goes to the night that follows these, as if another tab had played them.
+pub fn load(tab: BrowserTab, nights: [List<Slide>]) {
+  tab.store(:local, "refrigerator-door", json.encode(Progress { nights }))
 }

@@ -1,6 +1,10 @@
 import random
 import ../rules/aiming
 import ../rules/morning { forecast }
+import ../rules/sheets { Paper }
+import ./collection { clippings_about }
+import ./party { Ending }
+import ./tours { nights_ending_in, weeks_with_every_scene }
 
 type Step = slide | adjust | put_back | undo | sleep | go_back | reload
 
@@ -78,5 +82,42 @@ test "Undo, going back and a reload each give back the very door that was there"
     }
 
     expect Night.after(week.door, progress.tonight) == evening.shown
+  }
+}
+
+// Plays a week with nothing but drags that a player could make.
+fn play(edit progress: Progress, nights: [List<Slide>]) {
+  progress.start_over()
+  for slides in nights {
+    dusk = Week.after(progress.nights).door
+    for slide in slides {
+      night = Night.after(dusk, progress.tonight)
+      pin = night.door.pin(slide.magnet) else panic("no such magnet")
+      grips = [pin.at, pin.at.plus(-6, 0), pin.center()]
+      expect grips.any(spot => night.door.front_pin_at(spot) == pin)
+      expect aiming.toward(night, slide.magnet, slide.to) == slide
+      progress.add(slide, dusk)
+    }
+
+    progress.end_night()
+    progress.is_morning = false
+  }
+}
+
+test "each of the 114 scenes can be reached in play" {
+  var progress = Progress {}
+  for nights in weeks_with_every_scene() { play(edit progress, nights) }
+  ids = Paper.all.flat_map(clippings_about).map(clipping => clipping.id())
+  expect ids.filter(id => not progress.scrapbook.has(id)) == []
+  expect ids.size == 114 and progress.scrapbook.size == 114
+}
+
+test "each of the six endings can be reached in play" {
+  expect Ending.all.size == 6
+  for ending in Ending.all {
+    var progress = Progress {}
+    play(edit progress, nights_ending_in(ending))
+    week = Week.after(progress.nights)
+    expect week.tomorrow() is none and week.party.ending() == ending
   }
 }

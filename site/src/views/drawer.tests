@@ -1,5 +1,7 @@
 import test_tabs { BrowserTab, css, open_tab }
-import ../helpers { wake_up }
+import ../helpers { load, wake_up }
+import ../story/schedule { Weekday }
+import ../story/tours { weeks_with_every_scene }
 
 with test_tabs
 
@@ -41,4 +43,26 @@ test "the house rules open and close" {
   expect tab.is_visible("Children run errands too.")
   tab.press("escape")
   expect not tab.is_visible("Children run errands too.")
+}
+
+test "the comics can draw all 114 scenes" {
+  set_time_limit(240s)
+  tab = open_tab("/")
+  var captions = Set<Text>()
+  for nights in weeks_with_every_scene() {
+    load(tab, nights)
+    tab.click("This week's comics")
+    for weekday in Weekday.all {
+      tab.click(weekday.title)
+      shown = tab.texts(css(".caption"))
+      expect tab.count(css("figure .stage")) == shown.size
+
+      // The first word is the reader's name.
+      for caption in shown { captions.add(caption.cut(' ').1 else "") }
+    }
+
+    tab.click("Close")
+  }
+
+  expect captions.size == 114
 }

@@ -1,8 +1,10 @@
 import test_tabs { BrowserTab, css, open_tab }
-import ../helpers { bill, drag, open_kitchen, plumber, wake_up }
+import ../helpers { bill, drag, load, open_kitchen, plumber, wake_up }
 import ../rules/helpers as slides { slide }
 import ../rules/night { Slide }
 import ../story/helpers as weeks { idle_nights, perfect_nights }
+import ../story/party { Ending }
+import ../story/tours { nights_ending_in }
 
 with test_tabs
 
@@ -59,4 +61,19 @@ test "if the plumber's card sinks out of the grown-ups' sight, dinner is under w
   tab = open_kitchen()
   play(tab, [[slide(plumber, 596, 240)], [slide(plumber, 510, 420)]] + idle_nights(5))
   expect drawn(tab, [".flood", ".darkness"]) == [1, 0]
+}
+
+test "each ending is told, with a banner if they remembered, and a chair if he wasn't asked" {
+  (ending, title, banners, empty_chairs) = each(
+    (Ending.perfect, "The best one yet", 1, 0),
+    (Ending.party, "Happy birthday, Lou", 1, 0),
+    (Ending.accident, "A birthday by accident", 0, 0),
+    (Ending.dinner, "Just Sunday dinner", 0, 0),
+    (Ending.no_grandpa, "Surprise!", 1, 1),
+    (Ending.forgotten, "Nobody remembered", 0, 1),
+  )
+  tab = open_tab("/")
+  load(tab, nights_ending_in(ending))
+  expect tab.texts(css(".finale h2")) == [title]
+  expect drawn(tab, [".banner", ".empty-chair"]) == [banners, empty_chairs]
 }
