@@ -39,7 +39,7 @@
   stroke-linejoin: round;
 }
 
-.lettering { fill: none; stroke-width: 1.45 }
+.lettering { fill: none }
 .shadow { fill: #1c1a3030; stroke: none }
 .stock { stroke: #2d2a3e70; stroke-width: 1 }
 .door { display: block; width: 100%; overflow: visible; user-select: none }

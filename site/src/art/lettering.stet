@@ -4,6 +4,7 @@ import ../rules/sheets { letter_width_percent }
 
 // A letter is 6 wide and 10 high, and the next one starts this far along.
 const advance = F64(letter_width_percent) / 10.0
+pub const pen_width = 1.45
 
 // `x` is the middle of the line, and `y` is its top. A line that's too long is squeezed to fit.
 pub view Lettering(text: Str, x: F64, y: F64, height: F64, max_width: F64 = 1000.0) {
@@ -18,6 +19,7 @@ pub view Lettering(text: Str, x: F64, y: F64, height: F64, max_width: F64 = 1000
       wobble = F64((i * 5 + Int(letter)) % 7 - 3)
       <path
         d={strokes(letter)}
+        stroke-width={pen_width}
         transform="translate({F64(i) * advance + 1.1} {wobble * 0.1}) rotate({wobble * 1.2} 3 5)"
       />
     }

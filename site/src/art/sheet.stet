@@ -5,19 +5,40 @@ import ../rules/sheets { Sheet, Stock, Verb }
 import ./figures { FigureArt, Standing, picture_on }
 import ./lettering { Lettering }
 
-pub view SheetArt(sheet: Sheet) {
+// What's left inside a box for the thickness of the lines that are drawn along its edges.
+const edge_room = 0.6
+const letter_room = 1.0
+
+// The rules treat a sheet as upright, so only the paper takes the tilt, and the words stay level.
+pub view SheetArt(sheet: Sheet, tilt: F64 = 0.0) {
   pin = Pin { magnet: 0, sheet, at: Spot { x: 0, y: 0 } }
 
   <g class="ink">
-    <g transform="translate(2 4)"><Patch area={pin.outline()} class="shadow"/></g>
-    <Patch area={pin.outline()} class="stock" fill={color(sheet)}/>
-    <Trim stock={sheet.stock()} edge={pin.outline()}/>
-    if sheet is :paper(paper) {
-      base = pin.writing().top - 2
-      <Standing x={0} y={base} size={base - 7}><FigureArt figure={picture_on(paper)}/></Standing>
-    }
+    <g class="paper" transform={tilted_within(pin, tilt)}>
+      <g class="shade" transform="translate(2 4)"><Patch area={pin.outline()} class="shadow"/></g>
+      <Patch area={pin.outline()} class="stock" fill={color(sheet)}/>
+      <Trim stock={sheet.stock()} edge={pin.outline()}/>
+      if sheet is :paper(paper) {
+        base = pin.writing().top - 2
+        <Standing x={0} y={base} size={base - 7}><FigureArt figure={picture_on(paper)}/></Standing>
+      }
+    </g>
     <Words text={sheet.writing()} area={pin.writing()} height={F64(sheet.letter_height())}/>
   </g>
+}
+
+// Turns a paper about its middle, and shrinks it until its corners are back inside its outline.
+// Otherwise they could hide words that the rules count as clear.
+fn tilted_within(pin: Pin, degrees: F64) -> Text {
+  (width, height) = (F64(pin.outline().width()), F64(pin.outline().height()))
+  lean = degrees.abs().to_radians().sin()
+  scale = min(
+    (width - 2.0 * edge_room) / (width + height * lean),
+    (height - 2.0 * edge_room) / (height + width * lean),
+  )
+
+  middle = pin.center().y
+  "translate(0 {middle}) rotate({degrees}) scale({scale}) translate(0 {-middle})"
 }
 
 pub view Patch(area: Area, ...rect) {
@@ -31,7 +52,7 @@ view Words(text: Str, area: Area, height: F64) {
       x={0.0}
       y={F64(area.top + 10 + row * 20) - height / 2.0}
       height={height}
-      max_width={F64(area.width())}
+      max_width={F64(area.width()) - 2.0 * letter_room}
     />
   }
 }

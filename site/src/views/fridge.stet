@@ -11,10 +11,9 @@ pub view Fridge(is_night: Bool, children: view()) {
 }
 
 pub view Pinned(pin: Pin, is_awake: Bool = false, ...g) {
-  // The rules treat every sheet as upright, so the tilt is kept slight.
   tilt = F64(pin.magnet * 3 % 5 - 2) * 0.6
   <g class="pinned" transform="translate({pin.at.x} {pin.at.y})" ...>
-    <g class="hanging" transform="rotate({tilt})"><SheetArt sheet={pin.sheet}/></g>
+    <SheetArt sheet={pin.sheet} tilt={tilt}/>
     <MagnetArt magnet={pin.magnet} is_awake={is_awake}/>
   </g>
 }
