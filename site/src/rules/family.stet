@@ -1,4 +1,5 @@
 import ./geometry { Area }
+import ./pin { Pin }
 
 pub type Age = adult | child
 
@@ -23,4 +24,10 @@ pub fn Reader.has_in_view(self, writing: Area) -> Bool {
 // The first person to come to the door who has this writing in view.
 pub fn first_to_see(writing: Area) -> Reader? {
   Reader.all.first_where(reader => reader.has_in_view(writing))
+}
+
+// The bands overlap enough that words can't fall between two people.
+pub proof fn someone_has_every_sheet_in_view(pin: Pin) {
+  require pin.is_within_door()
+  claim any reader: Reader { reader.has_in_view(pin.writing()) }
 }

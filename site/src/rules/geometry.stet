@@ -37,3 +37,13 @@ pub fn Area.widened(self, margin: Int) -> Area {
 pub proof fn sharing_a_spot_is_overlapping(first: Area, second: Area, spot: Spot) {
   claim if first.has(spot) and second.has(spot) { first.overlaps(second) }
 }
+
+// It invents nothing either. Areas that overlap share the top left corner of what they have in
+// common, unless one of them is empty.
+pub proof fn overlapping_is_sharing_a_spot(first: Area, second: Area) {
+  require first.left < first.right and first.top < first.bottom
+  require second.left < second.right and second.top < second.bottom
+
+  spec corner = Spot { x: max(first.left, second.left), y: max(first.top, second.top) }
+  claim if first.overlaps(second) { first.has(corner) and second.has(corner) }
+}

@@ -66,3 +66,22 @@ pub fn Pin.is_within_door(self) -> Bool {
     and outline.right <= door_width
     and outline.bottom <= door_height
 }
+
+// The claims about reading use the same boxes and distances as the code, so these check them.
+
+pub proof fn words_are_on_their_sheet_below_its_magnet(pin: Pin) {
+  require pin.is_within_door()
+
+  spec (words, sheet) = (pin.writing(), pin.outline())
+  claim sheet.left < words.left and words.right < sheet.right
+  claim pin.footprint().bottom <= words.top < words.bottom < sheet.bottom
+}
+
+pub proof fn distance_is_straight_from_middle_to_middle(first: Pin, second: Pin) {
+  require first.is_within_door() and second.is_within_door()
+
+  spec (a, b) = (first.outline(), second.outline())
+  spec across = (a.left + a.right) / 2 - (b.left + b.right) / 2
+  spec down = (a.top + a.bottom) / 2 - (b.top + b.bottom) / 2
+  claim first.squared_distance(second) == across * across + down * down
+}

@@ -1,11 +1,13 @@
 // The rule about covered writing compares one sheet's outline with the box around another's words.
 // It only matches what the player sees if each is drawn inside its box, so Chromium measures them.
-import test_tabs { BoundingBox, BrowserTab, css }
+import test_tabs { BoundingBox, BrowserTab, css, open_tab, wait }
 import ../art/lettering { pen_width }
 import ../helpers { load, open_kitchen }
+import ../rules/door { Door }
 import ../rules/geometry { Area }
 import ../rules/pin { Pin, door_width }
 import ../rules/sheets { Paper, Verb, letter_width_percent }
+import ../story/helpers as weeks { idle_nights }
 import ../story/tours { weeks_with_every_scene }
 import ../story/week { Week }
 
@@ -64,4 +66,28 @@ test "each sheet is drawn inside its outline, and its words inside their box" {
   for writing in Paper.all.map(paper => paper.writing) + Verb.all.map(verb => verb.writing) {
     expect any tilt in 0..5 { measured.has((writing, tilt)) }
   }
+}
+
+fn places(tab: BrowserTab) -> List<Text> {
+  List.filled_by(tab.count(css(".pinned")), i => {
+    tab.attribute(css(".door > g:nth-of-type({i + 1})"), "transform") else ""
+  })
+}
+
+fn places_on(door: Door) -> List<Text> { door.pins.map(pin => "translate({pin.at.x} {pin.at.y})") }
+
+test "by night and by day, sheets are drawn where the rules have them, from back to front" {
+  nights = weeks_with_every_scene()[0]
+  count = each(1, 3, 5)
+  tab = open_tab("/")
+  load(tab, nights[..count])
+  expect places(tab) == places_on(Week.after(nights[..count]).door)
+  tab.click("Let morning come")
+  week = Week.after(nights[..count] + idle_nights(1))
+  for panel in week.days[count].panels {
+    expect places(tab) == places_on(panel.visit.door)
+    wait(2250ms)
+  }
+
+  expect places(tab) == places_on(week.door)
 }
