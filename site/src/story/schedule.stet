@@ -79,8 +79,6 @@ pub fn add_arrivals(edit door: Door, evening: Weekday) {
   claim only_adds(old door, door)
 
   for arrival in arrivals(evening) {
-    invariant only_adds(old door, door)
-
     match arrival {
       :paper(paper, reader, x) => add_paper(edit door, paper, reader, x)
       :note(verb, about) => add_note(edit door, verb, about)

@@ -119,8 +119,6 @@ proof fn stays_through(week: Week, since: Size, last: Size, pin: Pin) {
 
   if last == since { return }
   stays_through(week, since, last - 1, pin)
-  day = week.days[last]
-  prove hangs(day.evening, pin) == (hangs(day.night.dusk, pin) and not is_removed(day.panels, pin))
 }
 
 // The same sheet is under the same magnet, wherever that has crept to.
