@@ -26,7 +26,7 @@ The brief gives three rules. Under each is what this page takes it to mean.
    middle to middle, and a tie goes to the paper in front. People come one at a time, tallest first,
    and start with the highest note that they can act on. Of two equally high notes, the one further
    back goes first. A note comes down once it's been acted on, so only one person acts on it. A note
-   that nobody can act on stays up.
+   that nobody can act on stays up, and nobody comes back for one that a shorter person uncovers.
 2. **Nobody acts on writing that is covered or outside their view.** The words of both the note and
    the paper have to be wholly inside the reader's band of the door. They count as covered if
    another sheet overlaps any part of the box around them. A covered picture doesn't matter.
@@ -39,37 +39,62 @@ on a door that's 680 wide. If the door ever has no bare spot left, new clutter i
 
 ## What's proved
 
-These hold for every door that the code can make.
+These hold for every door that the code can make, and for any slides, even those of a damaged save.
 
-- An errand's note and paper are both uncovered and in its reader's view, the paper makes sense with
-  the verb, and no other such paper is nearer. A person finds no errand only if there's none to find.
-- Each sheet is pressed by its own magnet and no other, and lies within the door.
-- A night adds and removes nothing, leaves each sheet with the magnet that it had, and keeps to the
-  limits on how many magnets move and how far.
-- After a morning's errands, each sheet is just where it was, unless an errand removed it.
+- **An errand.** Its note and paper are both uncovered and in its reader's view, and the paper makes
+  sense with the verb. No other such paper is nearer, or as near and further to the front. No note
+  that the reader could act on is higher, or as high and further back.
+- **A morning.** Each errand is read from the door just as the one before left it. It takes down its
+  note, and its paper if the verb says so, and nothing else is moved, reordered or added. People
+  come tallest first, each goes on until they have nothing left to do, and the morning ends.
+- **The door.** Each sheet is pressed by its own magnet and no other, and lies within the door.
+- **A night.** It adds and removes nothing, leaves each sheet with the magnet that it had, and keeps
+  to the limits on how many magnets move and how far. A slide that's allowed puts its sheet where it
+  was sent, in front of the rest, and one that's refused changes nothing.
+- **The week,** with its replayed slides and its clutter. Each night begins with the door that the
+  day before left. A paper or a note that was up on some night is still under the same magnet if no
+  errand has removed it since, and is gone if one has. Clutter moves and removes nothing.
+- **The forecast.** A day's errands are the forecast for the door that its night left. The door
+  that's worked out for a drag is the one that saving its slide gives.
+- **The saved slides.** Undo drops just the last one. Going back to a night brings back that night's
+  slides and keeps the earlier nights'. Neither takes anything from the scrapbook.
 
-The proofs take as given the sizes of the sheets, where their words and middles are, how distance is
-worked out, each person's band, and the table of which verbs make sense with which papers. They
-treat sheets as upright, though they're drawn with a tilt of about a degree. They say nothing about
-a call that panics or never ends.
+### Where the proofs stop
+
+They take as given the sizes of the sheets and of their words, each person's band, and the tables of
+which verbs make sense with which papers and which take their paper down. They say nothing about a
+call that panics, or, apart from the morning, one that never ends. They don't say that any slide is
+allowed or that any clutter goes up. They end at the values that the page is given, so what it draws
+and what it does with a press are only tested.
+
+Two things are checked as the page runs, and panic if they're false: that the first door's magnets
+all grip, and that the script has a scene for each errand.
 
 ## What's only tested
 
-- The order of people and of notes, and that each person finds the door as the last one left it.
-- That every sensible errand has a scene, where new clutter goes, and what leads to each ending. An
+- That Undo, going back to a night and a reload each give back exactly the door that was there,
+  including which sheet is in front, and that the forecast on the page is what the comic then shows.
+  Drawn games check these against a model that keeps a copy of each door, and on the page itself.
+- That the page draws the sheets where the rules have them, from back to front. Chromium measures
+  every sheet, to check that its lettering is inside the box that the rules give it, and its paper
+  and picture inside its outline. A sheet's shadow and the threads may still pass over words.
+- That each of the 114 scenes and six endings can be reached by drags that a player could make. An
   idle week forgets the birthday, and a perfect week is possible.
-- The page itself: dragging, touch, keys, Undo, the forecast, the comic, Sunday dinner, the
-  scrapbook, saving, two tabs at once, and fitting a phone.
+- Which slides are allowed, and that a saved night's slides are all played.
+- That every sensible errand has a scene, where new clutter goes, that no paper is up twice, and
+  what leads to each ending.
+- The rest of the page: dragging, touch, keys, the comic, Sunday dinner, the scrapbook, saving, two
+  tabs at once, and fitting a phone.
 
-How the drawings look, and that the lettering fills the box that the rules give it, were only
-checked by eye.
+How the drawings look was only checked by eye.
 
 ## The code
 
 In site/src, rules/ has the door and its claims, story/ has the script and the week, art/ has the
 drawings, and views/ has the screens. game.stet, hand.stet and playback.stet hold the state. A save
 is the slides of each night and the scrapbook. The rest is worked out by playing those slides again,
-so a change to the schedule also changes a week that's in progress.
+so a change to the schedule also changes a week that's in progress. It may also change the weeks in
+story/tours.tests that reach every scene and ending, and slow/find_weeks.stet searches for new ones.
 
 The page uses Stet's look, icons, dialog and tabs. It leaves out these parts:
 
