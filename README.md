@@ -63,9 +63,9 @@ These hold for every door that the code can make, and for any slides, even those
 
 They take as given the sizes of the sheets and of their words, each person's band, and the tables of
 which verbs make sense with which papers and which take their paper down. They say nothing about a
-call that panics, or, apart from the morning, one that never ends. They don't say that any slide is
-allowed or that any clutter goes up. They end at the values that the page is given, so what it draws
-and what it does with a press are only tested.
+call that panics, or, apart from the morning, one that never ends. They would still hold if every
+slide were refused, or no clutter went up. They end at the values that the page is given, so what it
+draws and what it does with a press are only tested.
 
 Two things are checked as the page runs, and panic if they're false: that the first door's magnets
 all grip, and that the script has a scene for each errand.
