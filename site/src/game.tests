@@ -1,6 +1,8 @@
+import json
 import random
 import test_tabs { BrowserTab, css, open_tab }
-import ./helpers { call_him, carry, dog, open_kitchen, position, wake_up }
+import ./helpers { call_him, carry, dog, load, open_kitchen, position, wake_up }
+import ./story/helpers as weeks { idle_nights, perfect_nights }
 
 with test_tabs
 
@@ -56,6 +58,19 @@ test "two tabs play the same game" {
   first.click("Let morning come")
   second.click("Lights out")
   expect first.is_visible("Tuesday, 3 a.m.")
+}
+
+// A tab that's frozen in the background isn't told what the others save.
+fn save_unheard(tab: BrowserTab, progress: Progress) {
+  tab.store(:local, "refrigerator-door", json.encode(progress), is_heard: false)
+}
+
+test "a tab that was left at Sunday dinner can't wipe out the next week" {
+  tab = open_tab("/")
+  load(tab, idle_nights(7))
+  save_unheard(tab, Progress { nights: perfect_nights()[..4] })
+  tab.click("Haunt the week again")
+  expect tab.is_visible("Friday, 3 a.m.")
 }
 
 test "the game goes on when the browser won't save it" {
