@@ -73,6 +73,49 @@ test "a tab that was left at Sunday dinner can't wipe out the next week" {
   expect tab.is_visible("Friday, 3 a.m.")
 }
 
+// A night, a morning and Sunday dinner. Between them they have every control that saves.
+fn each_screen() -> List<Progress> {
+  played = perfect_nights()
+  [
+    Progress { nights: played[..1], tonight: played[1] },
+    Progress { nights: played[..3], is_morning: true },
+    Progress { nights: played },
+  ]
+}
+
+// Each way to use the screen is a run of steps, where "down" is that key on a note.
+fn ways_to_use(tab: BrowserTab) -> List<List<Text>> {
+  var ways: List<List<Text>> = tab.texts(css(".desk button")).map(label => [label])
+  ways.push(["This week's comics", "Go back to the night before", "Go back"])
+  if tab.count(css(".movable")) > 0 { ways.push(["down"]) }
+  ways
+}
+
+test "no control changes a game that its tab isn't showing, and each brings the tab up to date" {
+  set_time_limit(120s)
+  shown = each_screen()[each(0..3)]
+  played = perfect_nights()
+  newer = each(
+    Progress { nights: played[..4], tonight: played[4] },
+    Progress { nights: played[..5], is_morning: true },
+  )
+
+  tab = open_tab("/")
+  tab.store(:local, "refrigerator-door", json.encode(newer))
+  up_to_date = tab.screen()
+  tab.store(:local, "refrigerator-door", json.encode(shown))
+  for steps in ways_to_use(tab) {
+    tab.store(:local, "refrigerator-door", json.encode(shown))
+    save_unheard(tab, newer)
+    for step in steps {
+      if step == "down" { tab.press_in(css("#magnet-18"), step) } else { tab.click(step) }
+    }
+
+    expect tab.stored(:local, "refrigerator-door") == json.encode(newer)
+    expect tab.screen() == up_to_date
+  }
+}
+
 test "the game goes on when the browser won't save it" {
   tab = open_tab("/")
   tab.set_storage_full(true)
