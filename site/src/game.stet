@@ -22,36 +22,46 @@ fn settle() {
   playback.skip()
 }
 
+// A tab that was frozen may have missed what another has saved. A press there was meant for a game
+// that's gone, so it only brings the tab up to date, and this returns false.
+fn change(make_change: pure fn(edit Progress)) -> ignorable Bool {
+  shown = @saved.value
+  @saved.change(game => {
+    if game != shown { return false }
+    make_change(edit game)
+    true
+  })
+}
+
 pub fn preview(move: Slide) -> Night { @saved.value.preview(move, @tonight.dusk) }
 
 pub fn slide(move: Slide) {
   if not @tonight.allows(move) { return }
   dusk = @tonight.dusk
-  @saved.change(game => game.add(move, dusk))
+  change(game => game.add(move, dusk))
 }
 
 pub fn undo() {
   settle()
-  @saved.change(game => game.undo())
+  change(game => game.undo())
 }
 
 pub fn end_night() {
   settle()
-  @saved.change(game => game.end_night())
-  playback.play()
+  if change(game => game.end_night()) { playback.play() }
 }
 
 pub fn end_day() {
   settle()
-  @saved.change(game => game.is_morning = false)
+  change(game => game.is_morning = false)
 }
 
 pub fn return_to_night(number: Size) {
   settle()
-  @saved.change(game => game.return_to_night(number))
+  change(game => game.return_to_night(number))
 }
 
 pub fn start_over() {
   settle()
-  @saved.change(game => game.start_over())
+  change(game => game.start_over())
 }

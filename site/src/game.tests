@@ -124,6 +124,18 @@ test "the game goes on when the browser won't save it" {
   expect tab.is_visible("Tuesday, 3 a.m.")
 }
 
+test "days that couldn't be saved are saved once there's room" {
+  tab = open_tab("/")
+  for is_full in [false, true, false] {
+    tab.set_storage_full(is_full)
+    wake_up(tab)
+    tab.click("Lights out")
+  }
+
+  tab.reload()
+  expect tab.is_visible("Thursday, 3 a.m.")
+}
+
 // Each sheet's magnet, title and place, from the back to the front.
 fn sheets(tab: BrowserTab) -> List<Text> {
   var found = List<Text>()
