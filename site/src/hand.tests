@@ -69,3 +69,15 @@ test "nudging a magnet back to where it was gives the move back" {
   for key in ["down", "up"] { tab.press(key) }
   expect position(tab, call_him) == (462, 104) and left(tab) == "3 left"
 }
+
+test "a press in the shadow of one sheet shows the circle of the sheet that it takes hold of" {
+  tab = open_kitchen()
+  drag(tab, call_him, 560, 270)
+  tab.focus("Undo")
+
+  // The note ends 340 down, over Grandpa's photo.
+  point(tab, 570, 341)
+  tab.pointer_down()
+  expect tab.attribute(css(".held"), "id") == "magnet-{grandpa}"
+  expect tab.attribute(css(".reach"), "cx") == "590"
+}
