@@ -1,5 +1,11 @@
 import test_tabs { BrowserTab, css }
 import ./helpers { call_him, carry, dog, drag, grandpa, open_kitchen, point, position, throw_out }
+import ./rules/door { Door }
+import ./rules/helpers as doors { slide }
+import ./rules/night { Night }
+import ./rules/pin { Pin }
+import ./story/schedule { first_door }
+import ./story/wording { capitalized }
 
 with test_tabs
 
@@ -80,4 +86,48 @@ test "a press in the shadow of one sheet shows the circle of the sheet that it t
   tab.pointer_down()
   expect tab.attribute(css(".held"), "id") == "magnet-{grandpa}"
   expect tab.attribute(css(".reach"), "cx") == "590"
+}
+
+// The circle and the advice both have to be about this one sheet.
+fn expect_chosen(tab: BrowserTab, pin: Pin, dusk: Door) {
+  start = dusk.pin(pin.magnet)?.at else panic("no such magnet")
+  expect ["cx", "cy"].map(name => tab.attribute(css(".reach"), name) else "")
+    == ["{start.x}", "{start.y}"]
+  expect tab.texts(css(".advice b")) == ["{capitalized(pin.sheet.title())}:"]
+}
+
+test "wherever a press lands near an edge, just one sheet is held, described and given the keys" {
+  set_time_limit(120s)
+  is_finger = each(false, true)
+  tab = open_kitchen()
+  drag(tab, call_him, 560, 270)
+  dusk = first_door()
+  door = Night.after(dusk, [slide(call_him, 560, 270)]).door
+
+  // These cross the note's bottom and right edges, and the dragon's left, each over another sheet.
+  for offset in -3..=4 {
+    for (x, y) in [(570, 340 + offset), (616 + offset, 320), (372 + offset, 700)] {
+      pin = door.front_pin_at(Spot { x, y }) else panic("no sheet there")
+      tab.focus("Undo")
+      if is_finger {
+        tab.finger_down(css(".door"), F64(x), F64(y))
+      } else {
+        point(tab, x, y)
+        tab.pointer_down()
+      }
+
+      expect tab.attribute(css(".held"), "id") == "magnet-{pin.magnet}"
+      expect_chosen(tab, pin, dusk)
+      if is_finger { tab.finger_up() } else { tab.pointer_up() }
+      expect_chosen(tab, pin, dusk)
+      expect tab.is_focused(css("#magnet-{pin.magnet}"))
+    }
+  }
+}
+
+test "the sheet that's held stays chosen, wherever the focus goes" {
+  tab = open_kitchen()
+  carry(tab, dog, 120, 560)
+  tab.press(each("tab", "shift+tab"))
+  expect_chosen(tab, first_door().pins[dog], first_door())
 }
