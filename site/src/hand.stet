@@ -20,7 +20,9 @@ pub live held = @drag?.magnet
 pub live preview = if @drag?.slide is some(slide) { game.preview(slide) } else { game.tonight }
 pub live errands = forecast(@preview.door)
 
-pub fn choose(magnet: Int) { @chosen = magnet }
+pub fn choose(magnet: Int) {
+  if @drag is none { @chosen = magnet }
+}
 
 pub fn press(pointer: Int, at: Spot) {
   if @drag is some(drag) and drag.pointer != pointer { return }
