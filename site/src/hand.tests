@@ -131,3 +131,9 @@ test "the sheet that's held stays chosen, wherever the focus goes" {
   tab.press(each("tab", "shift+tab"))
   expect_chosen(tab, first_door().pins[dog], first_door())
 }
+
+test "Alt and the left arrow is the browser's Back, and doesn't use up a magnet" {
+  tab = open_kitchen()
+  tab.press_in("“Call him”", "alt+left")
+  expect position(tab, call_him) == (462, 104) and left(tab) == "3 left"
+}
