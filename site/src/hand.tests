@@ -137,3 +137,13 @@ test "Alt and the left arrow is the browser's Back, and doesn't use up a magnet"
   tab.press_in("“Call him”", "alt+left")
   expect position(tab, call_him) == (462, 104) and left(tab) == "3 left"
 }
+
+test "no shortcut of the browser's or the system's moves a magnet" {
+  tab = open_kitchen()
+  for held in ["alt", "ctrl", "meta", "alt+shift", "ctrl+shift", "meta+shift", "ctrl+alt"] {
+    for key in ["left", "right", "up", "down"] {
+      tab.press_in("“Call him”", "{held}+{key}")
+      expect position(tab, call_him) == (462, 104) and left(tab) == "3 left"
+    }
+  }
+}
