@@ -51,6 +51,8 @@ fn spot_under(event: PointerEvent) -> Spot {
 
 view Movable(pin: Pin, is_legible: Bool) {
   fn press_key(event: KeyEvent) {
+    // With these held, an arrow is a shortcut of the browser's, such as Back.
+    if event.alt or event.ctrl or event.meta { return }
     (across, down) = direction(event.key) else return
     event.prevent_default()
     hand.nudge(pin.magnet, across, down)
