@@ -1,8 +1,10 @@
-import test_tabs { BrowserTab, css }
-import ./helpers { call_him, carry, dog, drag, grandpa, open_kitchen, point, position, throw_out }
+import test_tabs { BrowserTab, css, open_tab }
+import ./helpers {
+  call_him, carry, dog, drag, grandpa, menu, open_kitchen, point, position, throw_out,
+}
 import ./rules/door { Door }
 import ./rules/helpers as doors { slide }
-import ./rules/night { Night }
+import ./rules/night { Night, reach }
 import ./rules/pin { Pin }
 import ./story/schedule { first_door }
 import ./story/wording { capitalized }
@@ -146,4 +148,24 @@ test "no shortcut of the browser's or the system's moves a magnet" {
       expect position(tab, call_him) == (462, 104) and left(tab) == "3 left"
     }
   }
+}
+
+// Lines a magnet up with a spot by the keys alone, first across and then down.
+fn steer(tab: BrowserTab, magnet: Int, x: Int, y: Int) {
+  tab.focus(css("#magnet-{magnet}"))
+  for _ in 0..4 * reach {
+    (now_x, now_y) = position(tab, magnet)
+    if (now_x, now_y) == (x, y) { return }
+    across = if now_x < x { "right" } else { "left" }
+    down = if now_y < y { "down" } else { "up" }
+    tab.press("shift+{if now_x != x { across } else { down }}")
+  }
+}
+
+test "the keys can put the menu in the gap beside the bill, as a drag can" {
+  set_time_limit(120s)
+  tab = open_tab("/")
+  steer(tab, menu, 159, 104)
+  expect position(tab, menu) == (159, 104) and left(tab) == "2 left"
+  expect tab.has_text(css(".forecast"), "Mom: Throw this out → Grandpa's photo")
 }

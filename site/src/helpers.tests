@@ -38,6 +38,7 @@ pub const bill = 0
 pub const say_yes = 2
 pub const plumber = 3
 pub const call_him = 4
+pub const menu = 5
 pub const throw_out = 6
 pub const grandpa = 7
 pub const dog = 8
