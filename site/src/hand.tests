@@ -1,12 +1,15 @@
+import random
 import test_tabs { BrowserTab, css, open_tab }
 import ./helpers {
-  call_him, carry, dog, drag, grandpa, menu, open_kitchen, point, position, throw_out,
+  call_him, carry, dog, drag, grandpa, load, menu, open_kitchen, point, position, throw_out,
 }
 import ./rules/door { Door }
 import ./rules/helpers as doors { slide }
 import ./rules/night { Night, reach }
 import ./rules/pin { Pin }
 import ./story/schedule { first_door }
+import ./story/tours { weeks_with_every_scene }
+import ./story/week { Week }
 import ./story/wording { capitalized }
 
 with test_tabs
@@ -168,4 +171,23 @@ test "the keys can put the menu in the gap beside the bill, as a drag can" {
   steer(tab, menu, 159, 104)
   expect position(tab, menu) == (159, 104) and left(tab) == "2 left"
   expect tab.has_text(css(".forecast"), "Mom: Throw this out → Grandpa's photo")
+}
+
+test "on drawn doors, the keys can put a magnet wherever a drag can" {
+  set_time_limit(120s)
+  count = each(1..=6)
+  var dice = random.new(count)
+  nights = weeks_with_every_scene()[count][..count]
+  night = Night(Week.after(nights).door)
+
+  // A drag that's aimed at another sheet ends up against an edge, where there's the least room.
+  pins = night.door.pins
+  magnet = pins[dice.below(pins.size)].magnet
+  dragged = aiming.toward(night, magnet, pins[dice.below(pins.size)].center())
+    else panic("the magnet can't move")
+
+  tab = open_tab("/")
+  load(tab, nights)
+  steer(tab, magnet, dragged.to.x, dragged.to.y)
+  expect position(tab, magnet) == (dragged.to.x, dragged.to.y)
 }
