@@ -52,10 +52,16 @@ pub fn release(pointer: Int) {
   @chosen = none
 }
 
-pub fn nudge(magnet: Int, across: Int, down: Int) {
+pub fn nudge(magnet: Int, across: Int, down: Int, is_fine: Bool) {
   if @drag is not none { return }
   @chosen = magnet
-  if aiming.nudge(game.tonight, magnet, across, down) is some(slide) { game.slide(slide) }
+  step = if is_fine {
+    aiming.inch(game.tonight, magnet, across, down)
+  } else {
+    aiming.nudge(game.tonight, magnet, across, down)
+  }
+
+  if step is some(slide) { game.slide(slide) }
 }
 
 pub fn clear() {

@@ -1,6 +1,7 @@
 // Turns a rough gesture into a slide that the night allows.
 import ./geometry { Spot }
 import ./night { Night, Slide, reach }
+import ./pin { Pin, door_height, door_width }
 
 const search_step = 5
 const nudge_step = 20
@@ -35,4 +36,87 @@ pub fn nudge(night: Night, magnet: Int, across: Int, down: Int) -> Slide? {
   }
 
   none
+}
+
+// The smallest step in a direction. Sideways, that's to the next column that has room for the
+// magnet, so it skirts around a sheet. Up or down, it stays in its column, and hops over one.
+pub fn inch(night: Night, magnet: Int, across: Int, down: Int) -> Slide? {
+  require across.abs() + down.abs() == 1
+  claim if result is some(slide) { slide.magnet == magnet and night.allows(slide) }
+
+  // A step toward an allowed spot gets nearer and doesn't pass it. So steps to its column, and then
+  // along that, lead wherever a drag can go.
+  claim every goal: Spot {
+    if night.allows(Slide { magnet, to: goal }) and night.door.pin(magnet) is some(pin) {
+      is_ahead = (goal.x - pin.at.x) * across > 0
+      is_in_line = goal.x == pin.at.x and (goal.y - pin.at.y) * down > 0
+      (if is_ahead {
+        result is some(slide) and is_on_the_way(pin.at.x, slide.to.x, goal.x)
+      })
+        and (if is_in_line {
+          result is some(slide)
+            and slide.to.x == goal.x
+            and is_on_the_way(pin.at.y, slide.to.y, goal.y)
+        })
+    }
+  }
+
+  pin = try night.door.pin(magnet)
+  start = try night.dusk.pin(magnet)
+  if across != 0 {
+    for distance in 1..=door_width {
+      invariant every goal: Spot {
+        if 0 < (goal.x - pin.at.x) * across < distance {
+          not night.allows(Slide { magnet, to: goal })
+        }
+      }
+
+      wanted = pin.at.plus(across * distance, 0)
+      if nearest_in_column(night, start, wanted) is some(slide) { return slide }
+    }
+  } else {
+    for distance in 1..=door_height {
+      invariant every goal: Spot {
+        if goal.x == pin.at.x and 0 < (goal.y - pin.at.y) * down < distance {
+          not night.allows(Slide { magnet, to: goal })
+        }
+      }
+
+      slide = Slide { magnet, to: pin.at.plus(0, down * distance) }
+      if night.allows(slide) { return slide }
+    }
+  }
+
+  none
+}
+
+fn nearest_in_column(night: Night, start: Pin, wanted: Spot) -> Slide? {
+  proved require night.dusk.pin(start.magnet) == start
+  claim if result is some(slide) {
+    slide.magnet == start.magnet and slide.to.x == wanted.x and night.allows(slide)
+  } else {
+    every to: Spot {
+      if to.x == wanted.x { not night.allows(Slide { magnet: start.magnet, to }) }
+    }
+  }
+
+  if (wanted.x - start.at.x).abs() > reach { return none }
+  var best: Slide? = none
+  for y in start.at.y - reach..=start.at.y + reach {
+    invariant if best is none {
+      every to: Spot {
+        if to.x == wanted.x and to.y < y { not night.allows(Slide { magnet: start.magnet, to }) }
+      }
+    }
+
+    if best is some(rival) and (rival.to.y - wanted.y).abs() <= (y - wanted.y).abs() { break }
+    slide = Slide { magnet: start.magnet, to: Spot { ..wanted, y } }
+    if night.allows(slide) { best = slide }
+  }
+
+  best
+}
+
+spec fn is_on_the_way(from: Int, step: Int, goal: Int) -> Bool {
+  from < step <= goal or goal <= step < from
 }

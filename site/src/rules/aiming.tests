@@ -20,3 +20,14 @@ test "a nudge hops over a sheet, and stops at the edge of the door" {
   expect night.slide(slide(0, 60, 350))
   expect nudge(night, 0, -1, 0) is none
 }
+
+test "the smallest step skirts a sheet sideways, hops it downward, and stops at the edge" {
+  var night = beside_a_photo()
+  expect inch(night, 0, 1, 0) == slide(0, 121, 350) and inch(night, 0, 0, -1) == slide(0, 120, 349)
+  expect night.slide(slide(0, 124, 350))
+  expect inch(night, 0, 1, 0) == slide(0, 125, 272)
+  expect night.slide(slide(0, 125, 272))
+  expect inch(night, 0, 0, 1) == slide(0, 125, 440)
+  expect night.slide(slide(0, 56, 350))
+  expect inch(night, 0, -1, 0) is none
+}

@@ -54,7 +54,7 @@ view HouseRules() {
   <ul class="house-rules">
     <li>
       <b>"Three magnets creep each night,"</b>
-      " each as far as its dotted circle. Drag one, or Tab to it and use the arrow keys. Tap a sheet to learn who can read it."
+      " each as far as its dotted circle. Drag one, or Tab to it and use the arrow keys, with Shift for small steps. Tap a sheet to learn who can read it."
     </li>
     <li>
       <b>"A magnet never lets go of its paper,"</b>

@@ -55,7 +55,7 @@ view Movable(pin: Pin, is_legible: Bool) {
     if event.alt or event.ctrl or event.meta { return }
     (across, down) = direction(event.key) else return
     event.prevent_default()
-    hand.nudge(pin.magnet, across, down)
+    hand.nudge(pin.magnet, across, down, is_fine: event.shift)
 
     // Coming to the front moves the element, which would lose it the focus.
     Window.focus("magnet-{pin.magnet}")
