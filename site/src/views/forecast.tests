@@ -79,3 +79,19 @@ test "the height chart's bands line up with what each person sees of the door" {
     expect ((band.y + band.height - door.y) * scale).round() == bottom
   }
 }
+
+test "the advice doesn't say that nobody can read a note which Dad is about to act on" {
+  tab = open_kitchen()
+  drag(tab, call_him, 327, 158)
+  expect plans(tab)[1] == "Dad: Say yes → Gerald's invitation"
+  tab.focus("“Say yes”")
+  expect tab.has_text(css(".advice"), "Its words are covered for now, but Dad will get to read it.")
+}
+
+test "a note isn't said to have no paper in view while one is" {
+  tab = open_kitchen()
+  drag(tab, say_yes, 256, 190)
+  drag(tab, throw_out, 360, 170)
+  expect plans(tab)[1] == "Dad: Throw this out → Gerald's invitation"
+  expect plans(tab).last() == "Nobody: Say yes loses its paper to another note"
+}
