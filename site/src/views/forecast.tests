@@ -1,5 +1,13 @@
+import json
 import test_tabs { BrowserTab, css, open_tab }
 import ../helpers { call_him, carry, drag, open_kitchen, point, say_yes, throw_out }
+import ../rules/family { Reader }
+import ../rules/night { Night }
+import ../rules/reading { can_read, is_covered }
+import ../rules/sheets { Verb, makes_sense }
+import ../story/progress { Progress }
+import ../story/tours { weeks_with_every_scene }
+import ../story/week { Week }
 
 with test_tabs
 
@@ -94,4 +102,49 @@ test "a note isn't said to have no paper in view while one is" {
   drag(tab, throw_out, 360, 170)
   expect plans(tab)[1] == "Dad: Throw this out → Gerald's invitation"
   expect plans(tab).last() == "Nobody: Say yes loses its paper to another note"
+}
+
+// Whether anyone can read both this note and a paper that fits it, on the door as it stands.
+fn has_a_paper_in_view(door: Door, position: Size, verb: Verb) -> Bool {
+  for reader in Reader.all.filter(reader => can_read(door, reader, position)) {
+    for other, pin in door.pins {
+      :paper(paper) = pin.sheet else continue
+      if makes_sense(verb, paper) and can_read(door, reader, other) { return true }
+    }
+  }
+
+  false
+}
+
+test "on every night of several weeks, what's said of each sheet fits the door and the morning" {
+  set_time_limit(120s)
+  nights = weeks_with_every_scene()[each(0..3)]
+  tab = open_tab("/")
+  for count, tonight in nights {
+    tab.store(:local, "refrigerator-door", json.encode(Progress {
+      nights: nights[..count],
+      tonight,
+    }))
+
+    door = Night.after(Week.after(nights[..count]).door, tonight).door
+    errands = Week.after(nights[..count + 1]).days[count].panels.map(panel => panel.visit.errand)
+    reasons = tab.texts(css(".forecast .unread"))
+    var unread = 0
+    for position, pin in door.pins {
+      is_used = errands.any(errand => errand.note_pin == pin or errand.paper_pin == pin)
+      is_hidden = is_covered(door, position)
+      tab.focus(css("#magnet-{pin.magnet}"))
+      expect tab.has_text(css(".advice"), "covered") == is_hidden
+      expect tab.has_text(css(".advice"), "nobody can read") == (is_hidden and not is_used)
+
+      if pin.sheet is :note(note) and not is_used {
+        is_alone = not is_hidden and not has_a_paper_in_view(door, position, note.verb)
+        expect reasons[unread].ends_with("is covered") == is_hidden
+        expect reasons[unread].ends_with("has no paper in view") == is_alone
+        unread += 1
+      }
+    }
+
+    expect reasons.size == unread
+  }
 }
