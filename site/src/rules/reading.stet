@@ -76,6 +76,14 @@ fn errand_for(door: Door, reader: Reader, position: Size) -> Errand? {
   Errand { reader, note, paper, note_pin, paper_pin }
 }
 
+// Whether anyone could act on this sheet, if they came to the door as it stands.
+pub fn could_be_acted_on(door: Door, position: Size) -> Bool {
+  require position < door.pins.size
+  claim result == any reader: Reader { is_actionable(door, reader, position) }
+
+  Reader.all.any(reader => errand_for(door, reader, position) is not none)
+}
+
 // A person starts with the highest note that they can act on. Of two that are equally high, that's
 // the one further back, which has been there longer.
 pub fn next_errand(door: Door, reader: Reader) -> Errand? {

@@ -1,7 +1,7 @@
 // The sentences that explain the door to the player.
 import ../rules/door { Door }
 import ../rules/family { Reader }
-import ../rules/reading { can_read, is_covered }
+import ../rules/reading { Errand, can_read, could_be_acted_on, is_covered }
 import ../rules/sheets { Paper, Sheet, Verb, makes_sense }
 
 pub fn listed(items: [Text]) -> Text {
@@ -14,10 +14,28 @@ pub fn capitalized(text: Str) -> Text {
   first.upper_ascii() + text[first.size..]
 }
 
-pub fn who_can_read(door: Door, position: Size) -> Text {
-  if is_covered(door, position) { return "Its words are covered, so nobody can read it." }
+// `errands` is the forecast, in which one errand may uncover the words for another.
+pub fn who_can_read(door: Door, position: Size, errands: [Errand]) -> Text {
+  if is_covered(door, position) {
+    pin = door.pins[position]
+    errand = errands.first_where(errand => errand.note_pin == pin or errand.paper_pin == pin)
+      else return "Its words are covered, so nobody can read it."
+    return "Its words are covered for now, but {errand.reader.title} will get to read it."
+  }
+
   readers = Reader.all.filter(reader => can_read(door, reader, position))
   "{listed(readers.map(reader => reader.title))} can read it."
+}
+
+// This is for a note that's in none of the morning's errands.
+pub fn why_it_stays_up(door: Door, position: Size) -> Text {
+  if is_covered(door, position) {
+    "is covered"
+  } else if could_be_acted_on(door, position) {
+    "loses its paper to another note"
+  } else {
+    "has no paper in view"
+  }
 }
 
 pub fn what_it_goes_with(door: Door, sheet: Sheet) -> Text {

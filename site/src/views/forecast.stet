@@ -1,7 +1,8 @@
 // What the family would make of the door as it stands.
 import ../art/people { Portrait }
 import ../rules/door { Door }
-import ../rules/reading { Errand, is_covered }
+import ../rules/reading { Errand }
+import ../story/wording { why_it_stays_up }
 
 pub view Forecast(door: Door, errands: [Errand]) {
   <ul class="forecast" aria-label="What they'll do in the morning">
@@ -22,7 +23,7 @@ pub view Forecast(door: Door, errands: [Errand]) {
       <li class="unread">
         <span>
           "Nobody: " <mark>{note.verb.words()}</mark>
-          if is_covered(door, position) { " is covered" } else { " has no paper in view" }
+          " {why_it_stays_up(door, position)}"
         </span>
       </li>
     }

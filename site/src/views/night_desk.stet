@@ -33,7 +33,7 @@ view Advice() {
   if door.pins.find_where(pin => pin.magnet == hand.chosen) is some(position) {
     pin = door.pins[position]
     <b>"{capitalized(pin.sheet.title())}: "</b>
-    "{who_can_read(door, position)} "
+    "{who_can_read(door, position, hand.errands)} "
     if hand.preview.can_move(pin.magnet) {
       {what_it_goes_with(door, pin.sheet)}
     } else {
