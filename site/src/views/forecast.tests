@@ -2,7 +2,7 @@ import json
 import test_tabs { BrowserTab, css, open_tab }
 import ../helpers { call_him, carry, drag, open_kitchen, point, say_yes, throw_out }
 import ../rules/family { Reader }
-import ../rules/night { Night }
+import ../rules/night { Night, Slide }
 import ../rules/reading { can_read, is_covered }
 import ../rules/sheets { Verb, makes_sense }
 import ../story/progress { Progress }
@@ -116,35 +116,49 @@ fn has_a_paper_in_view(door: Door, position: Size, verb: Verb) -> Bool {
   false
 }
 
+fn expect_it_to_be_explained(
+  tab: BrowserTab,
+  nights: [List<Slide>],
+  count: Size,
+  edit said: Set<Text>,
+) {
+  tonight = nights[count]
+  tab.store(:local, "refrigerator-door", json.encode(Progress { nights: nights[..count], tonight }))
+
+  door = Night.after(Week.after(nights[..count]).door, tonight).door
+  errands = Week.after(nights[..count + 1]).days[count].panels.map(panel => panel.visit.errand)
+  reasons = tab.texts(css(".forecast .unread"))
+  var unread = 0
+  for position, pin in door.pins {
+    is_used = errands.any(errand => errand.note_pin == pin or errand.paper_pin == pin)
+    is_hidden = is_covered(door, position)
+    tab.focus(css("#magnet-{pin.magnet}"))
+    advice = tab.texts(css(".advice"))[0]
+    said.add(advice)
+    expect advice.contains("covered") == is_hidden
+    expect advice.contains("nobody can read") == (is_hidden and not is_used)
+
+    if pin.sheet is :note(note) and not is_used {
+      is_alone = not is_hidden and not has_a_paper_in_view(door, position, note.verb)
+      expect reasons[unread].ends_with("is covered") == is_hidden
+      expect reasons[unread].ends_with("has no paper in view") == is_alone
+      said.add(reasons[unread])
+      unread += 1
+    }
+  }
+
+  expect reasons.size == unread
+}
+
 test "on every night of several weeks, what's said of each sheet fits the door and the morning" {
   set_time_limit(120s)
-  nights = weeks_with_every_scene()[each(0..3)]
   tab = open_tab("/")
-  for count, tonight in nights {
-    tab.store(:local, "refrigerator-door", json.encode(Progress {
-      nights: nights[..count],
-      tonight,
-    }))
-
-    door = Night.after(Week.after(nights[..count]).door, tonight).door
-    errands = Week.after(nights[..count + 1]).days[count].panels.map(panel => panel.visit.errand)
-    reasons = tab.texts(css(".forecast .unread"))
-    var unread = 0
-    for position, pin in door.pins {
-      is_used = errands.any(errand => errand.note_pin == pin or errand.paper_pin == pin)
-      is_hidden = is_covered(door, position)
-      tab.focus(css("#magnet-{pin.magnet}"))
-      expect tab.has_text(css(".advice"), "covered") == is_hidden
-      expect tab.has_text(css(".advice"), "nobody can read") == (is_hidden and not is_used)
-
-      if pin.sheet is :note(note) and not is_used {
-        is_alone = not is_hidden and not has_a_paper_in_view(door, position, note.verb)
-        expect reasons[unread].ends_with("is covered") == is_hidden
-        expect reasons[unread].ends_with("has no paper in view") == is_alone
-        unread += 1
-      }
-    }
-
-    expect reasons.size == unread
+  var said = Set<Text>()
+  for nights in weeks_with_every_scene()[..6] {
+    for count in 0..nights.size { expect_it_to_be_explained(tab, nights, count, edit said) }
   }
+
+  // Other weeks will be needed if these stop having the harder cases.
+  expect said.any(line => line.contains("covered for now"))
+  expect said.any(line => line.contains("loses its paper"))
 }
