@@ -1,5 +1,6 @@
-import test_tabs { BrowserTab, css, open_tab }
+import test_tabs { BrowserTab, css, open_tab, wait }
 import ../helpers { load, wake_up }
+import ../story/helpers as weeks { idle_nights }
 import ../story/schedule { Weekday }
 import ../story/tours { weeks_with_every_scene }
 
@@ -65,4 +66,18 @@ test "the comics can draw all 114 scenes" {
   }
 
   expect captions.size == 114
+}
+
+fn is_in_sight(tab: BrowserTab, target: Str) -> Bool {
+  (box, panel) = (tab.bounding_box(target), tab.bounding_box(css("dialog .comic")))
+  box.x + box.width <= panel.x + panel.width + 1.0 and box.x >= panel.x - 1.0
+}
+
+test "on a phone, Sunday's comic shows which day it is" {
+  tab = open_tab("/")
+  tab.resize(390, 800)
+  load(tab, idle_nights(7))
+  tab.click("This week's comics")
+  wait(1s)
+  expect is_in_sight(tab, css("[role=tab][aria-selected=true]"))
 }
