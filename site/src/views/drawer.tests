@@ -81,3 +81,17 @@ test "on a phone, Sunday's comic shows which day it is" {
   wait(1s)
   expect is_in_sight(tab, css("[role=tab][aria-selected=true]"))
 }
+
+test "nothing in the drawer has to be scrolled sideways, however narrow the window" {
+  tab = open_tab("/")
+  tab.resize(each(320, 390, 600), 800)
+  load(tab, idle_nights(7))
+  for keepsake in Keepsake.all {
+    tab.click(keepsake.title)
+    wait(1s)
+    expect not tab.overflows_horizontally(
+      css("dialog, dialog :is(div, section, ul, header, footer)")
+    )
+    tab.click("Close")
+  }
+}
