@@ -26,6 +26,7 @@ pub view BackIssues(days: [Day], on.return_to: Weekday) {
 
   <tabs.Tabs
     id="issues"
+    class="days"
     aria-label="Days"
     items={days.map(day => day.weekday)}
     selected={issue.weekday}

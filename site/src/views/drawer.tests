@@ -89,9 +89,11 @@ test "nothing in the drawer has to be scrolled sideways, however narrow the wind
   for keepsake in Keepsake.all {
     tab.click(keepsake.title)
     wait(1s)
-    expect not tab.overflows_horizontally(
-      css("dialog, dialog :is(div, section, ul, header, footer)")
-    )
+    expect not tab.overflows_horizontally(css("dialog, dialog :is(div, section, ul, footer)"))
+
+    // The header is left out above because Close is set into the dialog's padding.
+    (frame, close) = (tab.bounding_box(css("dialog[open]")), tab.bounding_box("Close"))
+    expect close.x + close.width <= frame.x + frame.width
     tab.click("Close")
   }
 }
