@@ -29,7 +29,7 @@ spec fn could_become(before: Pin, after: Pin, moved: [Int]) -> Bool {
 }
 
 pub fn Night.new(dusk: Door) -> Night {
-  claim result.dusk == dusk and result.door == dusk
+  claim result.dusk == dusk and result.door == dusk and result.moved.is_empty()
 
   Night { dusk: copy dusk, door: copy dusk, moved: [] }
 }
@@ -60,6 +60,16 @@ pub fn Night.slide(edit self, slide: Slide) -> Bool {
   claim @dusk == old @dusk
   claim if not result { identical(self, old self) }
 
+  // A slide is only refused for one of the reasons that the house rules give.
+  claim result == any start in @dusk.pins {
+    start.magnet == slide.magnet and is_within_the_rules(old self, start, slide.to)
+  }
+
+  // It costs one magnet the first time, and nothing after that.
+  claim if result {
+    @moved == if (old @moved).has(slide.magnet) { old @moved } else { old @moved + [slide.magnet] }
+  }
+
   // The sheet ends up where it was sent, in front of the rest, and they stay as they were.
   claim every pin in old @door.pins {
     if result and pin.magnet == slide.magnet {
@@ -70,4 +80,17 @@ pub fn Night.slide(edit self, slide: Slide) -> Bool {
   if not @allows(slide) or not @door.slide(slide.magnet, slide.to) { return false }
   if not @moved.has(slide.magnet) { @moved.push(slide.magnet) }
   true
+}
+
+// There's a magnet to spare, and it ends within its reach, on bare steel, with its sheet on the
+// door.
+spec fn is_within_the_rules(night: Night, start: Pin, to: Spot) -> Bool {
+  (across, down) = (to.x - start.at.x, to.y - start.at.y)
+  moved = start.moved_to(to)
+  (night.moved.has(start.magnet) or night.moved.size < 3)
+    and across * across + down * down <= 200 * 200
+    and moved.is_within_door()
+    and every other in night.door.pins {
+      other.magnet == start.magnet or not moved.footprint().overlaps(other.outline())
+    }
 }
