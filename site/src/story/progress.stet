@@ -33,6 +33,12 @@ pub fn Progress.add(edit self, slide: Slide, dusk: Door) {
   claim Night.after(dusk, @tonight) == (old self).preview(slide, dusk)
   claim identical(self, Progress { ..old self, tonight: @tonight })
 
+  // The slide is saved unless its magnet is already there, and no other magnet's slide is lost.
+  claim @tonight.last() == slide
+    or Night.after(dusk, @tonight).door.pin(slide.magnet)?.at == slide.to
+  claim @tonight.filter(other => other.magnet != slide.magnet)
+    == (old @tonight).filter(other => other.magnet != slide.magnet)
+
   @tonight = @tonight_with(slide, dusk)
 }
 
@@ -76,4 +82,8 @@ pub fn Progress.return_to_night(edit self, number: Size) {
   @is_morning = false
 }
 
-pub fn Progress.start_over(edit self) { self = Progress { scrapbook: @scrapbook } }
+pub fn Progress.start_over(edit self) {
+  claim @nights.is_empty() and @tonight.is_empty() and @scrapbook == old @scrapbook
+
+  self = Progress { scrapbook: @scrapbook }
+}
