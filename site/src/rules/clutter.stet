@@ -14,18 +14,39 @@ const cost_of_crowding = 170 * 170
 const cost_of_covering = 500 * 500
 const cost_of_wrong_height = 400 * 400
 
-// Returns false if there's no bare steel left for a magnet.
+// Returns false if none of the spots that it tries is bare steel.
 pub fn stick_up(edit door: Door, sheet: Sheet, near: Spot, reader: Reader) -> ignorable Bool {
   claim only_adds(old door, door)
+  claim if result {
+    door.pins.size == (old door).pins.size + 1 and door.pins.last()?.sheet == sheet
+  } else {
+    identical(door, old door) and every spot: Spot { not is_free(door, sheet, spot) }
+  }
 
-  var best: Spot? = none, lowest = Int.max_value()
+  var best: Spot? = none, lowest = 0
   for y in 0..door_height by search_step {
+    invariant y % search_step == 0
+    invariant if best is some(spot) {
+      door.grips(door.new_pin(sheet, spot))
+    } else {
+      every spot: Spot { spot.y >= y or not is_free(door, sheet, spot) }
+    }
+
     for x in 0..door_width by search_step {
+      invariant x % search_step == 0
+      invariant if best is some(spot) {
+        door.grips(door.new_pin(sheet, spot))
+      } else {
+        every spot: Spot {
+          spot.y > y or (spot.y == y and spot.x >= x) or not is_free(door, sheet, spot)
+        }
+      }
+
       pin = door.new_pin(sheet, Spot { x, y })
       detour = pin.center().squared_distance(near)
-      if detour >= lowest or not door.grips(pin) { continue }
+      if (best is not none and detour >= lowest) or not door.grips(pin) { continue }
       cost = detour + untidiness(door, pin, reader)
-      if cost < lowest { (best, lowest) = (pin.at, cost) }
+      if best is none or cost < lowest { (best, lowest) = (pin.at, cost) }
     }
   }
 
@@ -38,4 +59,9 @@ fn untidiness(door: Door, pin: Pin, reader: Reader) -> Int {
   covered = door.pins.count(other => room.overlaps(other.writing_strip()))
   height_cost = if first_to_see(pin.writing_strip()) == reader { 0 } else { cost_of_wrong_height }
   crowded * cost_of_crowding + covered * cost_of_covering + height_cost
+}
+
+// Whether this is one of the spots that are tried, and the sheet's magnet would grip there.
+spec fn is_free(door: Door, sheet: Sheet, spot: Spot) -> Bool {
+  spot.x % search_step == 0 and spot.y % search_step == 0 and door.grips(door.new_pin(sheet, spot))
 }
