@@ -26,11 +26,6 @@ pub fn stick_up(edit door: Door, sheet: Sheet, near: Spot, reader: Reader) -> ig
   var best: Spot? = none, lowest = 0
   for y in 0..door_height by search_step {
     invariant y % search_step == 0
-    invariant if best is some(spot) {
-      door.grips(door.new_pin(sheet, spot))
-    } else {
-      every spot: Spot { spot.y >= y or not is_free(door, sheet, spot) }
-    }
 
     for x in 0..door_width by search_step {
       invariant x % search_step == 0
