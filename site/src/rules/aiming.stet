@@ -48,16 +48,13 @@ pub fn inch(night: Night, magnet: Int, across: Int, down: Int) -> Slide? {
   // along that, lead wherever a drag can go.
   claim every goal: Spot {
     if night.allows(Slide { magnet, to: goal }) and night.door.pin(magnet) is some(pin) {
-      is_ahead = (goal.x - pin.at.x) * across > 0
-      is_in_line = goal.x == pin.at.x and (goal.y - pin.at.y) * down > 0
-      (if is_ahead {
+      if (goal.x - pin.at.x) * across > 0 {
         result is some(slide) and is_on_the_way(pin.at.x, slide.to.x, goal.x)
-      })
-        and (if is_in_line {
-          result is some(slide)
-            and slide.to.x == goal.x
-            and is_on_the_way(pin.at.y, slide.to.y, goal.y)
-        })
+      } else if goal.x == pin.at.x and (goal.y - pin.at.y) * down > 0 {
+        result is some(slide)
+          and slide.to.x == goal.x
+          and is_on_the_way(pin.at.y, slide.to.y, goal.y)
+      }
     }
   }
 

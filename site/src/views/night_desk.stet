@@ -44,7 +44,7 @@ view Advice() {
     <b>"Try dragging “Call him” down beside his photo,"</b>
     " and then let morning come."
   } else {
-    "Drag a magnet, or use the arrow keys (Shift for small steps). In the morning the family reads the door, tallest first. Each sees only their own height, and takes a note to mean the nearest paper that fits."
+    "Drag a magnet, or use the arrow keys (Shift for small steps). The family reads tallest first, each at their own height, and takes a note to mean the nearest paper that fits."
   }
 }
 
