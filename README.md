@@ -5,7 +5,8 @@ family does whatever the fridge says. Each night you slide up to three magnets, 
 or "Throw this out" ends up beside a different paper. Each morning's errands become a comic, and
 leave new clutter on the door. There are 114 scenes to find, and six ways for Sunday to end.
 
-- **Drag** a sheet, or Tab to it and use the **arrow keys**. Escape calls off a drag.
+- **Drag** a sheet, or Tab to it and use the **arrow keys**, with **Shift** for the smallest steps.
+  Escape calls off a drag.
 - The **threads** show who will take which note to mean what. Tap a sheet to learn who can read it,
   or press a face to see the door as that person does.
 - **Let morning come** when you're ready. You can go back to any night from the week's comics.
@@ -17,6 +18,23 @@ It's written in Stet, whose pages are experimental. It has only been tried in Ch
     stet prove          # proves the claims
     stet test           # runs the tests, some of them in Chromium
     stet release        # writes the site to site/dist
+
+## Questions for the owner
+
+1. **Should anyone come back for a note that a shorter person uncovers?** The brief says that people
+   apply every note. Each has one turn, so such a note waits a day, as does one whose paper is
+   uncovered that late. That happens on about 1 in 60 nights of random play. They could instead go
+   round again until nobody has anything to do.
+2. **May the threads cross words?** A thread, its face or a shadow can hide part of a letter that
+   the family still reads. Only another sheet counts as covering, and covered words are drawn faded
+   at night. Threads could be drawn behind the sheets, but would be harder to follow.
+3. **Should a week in progress survive a new schedule?** A save names magnets by number, so adding
+   or dropping one arrival gives its later slides to other sheets, with no warning. The save could
+   carry a version, and start a new week when that changes. The scrapbook is safe either way.
+4. **Should clutter wait when the door is full?** It's dropped if no spot on a grid of 12 units is
+   bare. A search for crowded weeks left as few as 11 such spots for a drawing, but never none.
+5. **Should the plumber come on Sunday if he's asked to dinner?** He fixes the leak, and isn't among
+   the guests, since a scene has just one lasting result.
 
 ## The rules that it keeps
 
@@ -35,7 +53,12 @@ The brief gives three rules. Under each is what this page takes it to mean.
    over other sheets and their magnets.
 
 The page adds one of its own: at most three magnets move in a night, each by no more than 200 units
-on a door that's 680 wide. If the door ever has no bare spot left, new clutter isn't put up.
+on a door that's 680 wide. Moving a magnet again is free. Several moves in a row of one magnet are
+one step for Undo, and if they end exactly where they began they're cancelled, so its sheet doesn't
+come to the front.
+
+A press only changes the game that its tab is showing. If the tab was asleep while another played
+on, its first press just brings it up to date.
 
 ## What's proved
 
@@ -50,22 +73,28 @@ These hold for every door that the code can make, and for any slides, even those
 - **The door.** Each sheet is pressed by its own magnet and no other, and lies within the door.
 - **A night.** It adds and removes nothing, leaves each sheet with the magnet that it had, and keeps
   to the limits on how many magnets move and how far. A slide that's allowed puts its sheet where it
-  was sent, in front of the rest, and one that's refused changes nothing.
+  was sent, in front of the rest, and one that's refused changes nothing. It's only refused if it
+  would move a fourth magnet, go out of reach, hang off the door or put its magnet on a sheet.
+- **The keys.** The smallest step toward any allowed spot gets nearer to it, across and then up or
+  down, and never passes it.
 - **The week,** with its replayed slides and its clutter. Each night begins with the door that the
   day before left. A paper or a note that was up on some night is still under the same magnet if no
-  errand has removed it since, and is gone if one has. Clutter moves and removes nothing.
+  errand has removed it since, and is gone if one has. Clutter moves and removes nothing, and a
+  sheet that the family tries to put up does go up unless no spot on their grid is bare.
 - **The forecast.** A day's errands are the forecast for the door that its night left. The door
   that's worked out for a drag is the one that saving its slide gives.
-- **The saved slides.** Undo drops just the last one. Going back to a night brings back that night's
-  slides and keeps the earlier nights'. Neither takes anything from the scrapbook.
+- **The saved slides.** A slide is saved unless its magnet is already there, and no other magnet's
+  slide is lost. Undo drops just the last one. Going back to a night brings back that night's slides
+  and keeps the earlier nights'. None of those, nor a new week, takes anything from the scrapbook.
 
 ### Where the proofs stop
 
 They take as given the sizes of the sheets and of their words, each person's band, and the tables of
 which verbs make sense with which papers and which take their paper down. They say nothing about a
-call that panics, or, apart from the morning, one that never ends. They would still hold if every
-slide were refused, or no clutter went up. They end at the values that the page is given, so what it
-draws and what it does with a press are only tested.
+call that panics, or, apart from the morning, one that never ends. They would still hold if a
+saved night's slides weren't played, if the family never tried to put anything up, or if an errand
+had the wrong scene or counted toward the wrong goal. They end at the values that the page is given,
+so what it draws and what it does with a press are only tested.
 
 Two things are checked as the page runs, and panic if they're false: that the first door's magnets
 all grip, and that the script has a scene for each errand.
@@ -77,12 +106,14 @@ all grip, and that the script has a scene for each errand.
   Drawn games check these against a model that keeps a copy of each door, and on the page itself.
 - That the page draws the sheets where the rules have them, from back to front. Chromium measures
   every sheet, to check that its lettering is inside the box that the rules give it, and its paper
-  and picture inside its outline. A sheet's shadow and the threads may still pass over words.
+  and picture inside its outline.
 - That each of the 114 scenes and six endings can be reached by drags that a player could make. An
   idle week forgets the birthday, and a perfect week is possible.
-- Which slides are allowed, and that a saved night's slides are all played.
-- That every sensible errand has a scene, where new clutter goes, that no paper is up twice, and
-  what leads to each ending.
+- That a saved night's slides are all played.
+- That every sensible errand has a scene, which clutter arrives and where it goes, that no paper is
+  up twice, and what leads to each ending.
+- That what the page says of a sheet fits the door and the morning, that a press holds, describes
+  and focuses the same sheet, and that no control changes a game that its tab isn't showing.
 - The rest of the page: dragging, touch, keys, the comic, Sunday dinner, the scrapbook, saving, two
   tabs at once, and fitting a phone.
 
