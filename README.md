@@ -19,23 +19,6 @@ It's written in Stet, whose pages are experimental. It has only been tried in Ch
     stet test           # runs the tests, some of them in Chromium
     stet release        # writes the site to site/dist
 
-## Questions for the owner
-
-1. **Should anyone come back for a note that a shorter person uncovers?** The brief says that people
-   apply every note. Each has one turn, so such a note waits a day, as does one whose paper is
-   uncovered that late. That happens on about 1 in 60 nights of random play. They could instead go
-   round again until nobody has anything to do.
-2. **May the threads cross words?** A thread, its face or a shadow can hide part of a letter that
-   the family still reads. Only another sheet counts as covering, and covered words are drawn faded
-   at night. Threads could be drawn behind the sheets, but would be harder to follow.
-3. **Should a week in progress survive a new schedule?** A save names magnets by number, so adding
-   or dropping one arrival gives its later slides to other sheets, with no warning. The save could
-   carry a version, and start a new week when that changes. The scrapbook is safe either way.
-4. **Should clutter wait when the door is full?** It's dropped if no spot on a grid of 12 units is
-   bare. A search for crowded weeks left as few as 11 such spots for a drawing, but never none.
-5. **Should the plumber come on Sunday if he's asked to dinner?** He fixes the leak, and isn't among
-   the guests, since a scene has just one lasting result.
-
 ## The rules that it keeps
 
 The brief gives three rules. Under each is what this page takes it to mean.
@@ -44,7 +27,8 @@ The brief gives three rules. Under each is what this page takes it to mean.
    middle to middle, and a tie goes to the paper in front. People come one at a time, tallest first,
    and start with the highest note that they can act on. Of two equally high notes, the one further
    back goes first. A note comes down once it's been acted on, so only one person acts on it. A note
-   that nobody can act on stays up, and nobody comes back for one that a shorter person uncovers.
+   that nobody can act on stays up. Everyone has one turn a morning, so nobody comes back for a
+   note or a paper that a shorter person uncovers.
 2. **Nobody acts on writing that is covered or outside their view.** The words of both the note and
    the paper have to be wholly inside the reader's band of the door. They count as covered if
    another sheet overlaps any part of the box around them. A covered picture doesn't matter.
@@ -52,13 +36,27 @@ The brief gives three rules. Under each is what this page takes it to mean.
    sheet with it, and only grips bare door, so it never stands on a second sheet. A sheet may hang
    over other sheets and their magnets.
 
-The page adds one of its own: at most three magnets move in a night, each by no more than 200 units
-on a door that's 680 wide. Moving a magnet again is free. Several moves in a row of one magnet are
-one step for Undo, and if they end exactly where they began they're cancelled, so its sheet doesn't
-come to the front.
+The page adds some of its own.
 
-A press only changes the game that its tab is showing. If the tab was asleep while another played
-on, its first press just brings it up to date.
+- **A night.** At most three magnets move, each by no more than 200 units on a door that's 680 wide.
+  Moving a magnet again is free. Several moves in a row of one magnet are one step for Undo, and if
+  they end exactly where they began they're cancelled, so its sheet doesn't come to the front.
+- **Clutter** is dropped if the door is full, which is when no spot on a grid of 12 units is bare.
+- **Saves** carry no version. They name magnets by number, so the week's first door and its arrivals
+  are fixed, and must not change.
+- **A press** only changes the game that its tab is showing. If the tab was asleep while another
+  played on, its first press just brings it up to date.
+
+These errands earn the goals, and no others do. The grown-ups are Dad and Mom.
+
+- **A grown-up remembers:** a grown-up calls about or remembers the calendar page, or calls about,
+  remembers or frames the poster.
+- **Grandpa is asked over:** anyone asks his photo to dinner.
+- **The cake:** a grown-up makes Nana's recipe.
+- **A present:** a grown-up buys the binoculars, or anyone makes them.
+- **An old friend:** anyone calls the band, or asks it to dinner.
+- **The lights:** a grown-up pays the electric bill or the final notice.
+- **The floor:** a grown-up calls about the plumber's card, or anyone asks him to dinner.
 
 ## What's proved
 
@@ -123,9 +121,9 @@ How the drawings look was only checked by eye.
 
 In site/src, rules/ has the door and its claims, story/ has the script and the week, art/ has the
 drawings, and views/ has the screens. game.stet, hand.stet and playback.stet hold the state. A save
-is the slides of each night and the scrapbook. The rest is worked out by playing those slides again,
-so a change to the schedule also changes a week that's in progress. It may also change the weeks in
-story/tours.tests that reach every scene and ending, and slow/find_weeks.stet searches for new ones.
+is the slides of each night and the scrapbook. The rest is worked out by playing those slides again.
+The weeks in story/tours.tests reach every scene and ending, and slow/find_weeks.stet searches for
+such weeks.
 
 The page uses Stet's look, icons, dialog and tabs. It leaves out these parts:
 
