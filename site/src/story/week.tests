@@ -1,9 +1,14 @@
+import codec
 import random
+import sha256
 import ../rules/aiming
 import ../rules/geometry { Spot }
 import ../rules/helpers as doors
 import ../rules/sheets { Paper }
+import ./collection { ids_found_in }
 import ./helpers { idle_nights, perfect_nights }
+import ./party { Ending }
+import ./tours { nights_ending_in, weeks_with_every_scene }
 
 fn summary(day: Day) -> List<Text> {
   day.panels.map(panel => {
@@ -68,4 +73,29 @@ test "however the magnets creep, no paper is doubled, and no sheet goes except b
 
     expect errands == forecast(night.door)
   }
+}
+
+// All that a saved week stands for, apart from who sits at the table.
+fn transcript(nights: [List<Slide>]) -> Text {
+  var lines = List<Text>(), week = Week.after([])
+  for slides in nights {
+    week.live_through(slides)
+    day = week.days[week.days.size - 1]
+    lines.extend(summary(day))
+    lines.extend(day.panels.map(panel => Text(panel.earns?.name else "nothing")))
+    lines.extend(Goal.all.map(goal => "{goal.name} {week.party.has(goal)}"))
+    lines.extend(week.door.pins.map(place))
+  }
+
+  "{lines.join("\n")}\n{week.party.ending().name}\n{ids_found_in(week).join("\n")}\n"
+}
+
+fn place(pin: Pin) -> Text { "{pin.magnet} {pin.sheet.title()} {pin.at.x} {pin.at.y}" }
+
+// Saves carry no version, so whatever changes this digest changes players' saved games too.
+test "a saved week has the doors, errands, goals, ending and scrapbook that it always had" {
+  weeks = weeks_with_every_scene() + Ending.all.map(nights_ending_in)
+  played = first_door().pins.map(place) + weeks.map(nights => transcript(nights))
+  expect codec.hex(sha256.sha256(played.join("\n")))
+    == "cd3867e424a14162ce844ff3b16caeb59437b53a420703177d9f17a07daa643f"
 }
