@@ -33,6 +33,11 @@ pub fn drag(tab: BrowserTab, magnet: Int, x: Int, y: Int) {
   tab.pointer_up()
 }
 
+pub fn magnet_of(tab: BrowserTab, title: Str) -> Int {
+  id = tab.attribute(title, "id") else panic("no such sheet")
+  id.replace("magnet-", "").to_int() else panic("not a magnet")
+}
+
 // Some of the magnets on the first night's door.
 pub const bill = 0
 pub const say_yes = 2
@@ -46,6 +51,14 @@ pub const dog = 8
 pub fn wake_up(tab: BrowserTab) {
   tab.click("Let morning come")
   tab.click("Skip ahead")
+}
+
+// Ends this night, and lets the rest of these go by with nothing moved.
+pub fn pass_nights(tab: BrowserTab, count: Size) {
+  for _ in 0..count {
+    wake_up(tab)
+    tab.click(if tab.is_visible("Dinner time") { "Dinner time" } else { "Lights out" })
+  }
 }
 
 // Goes to the night that follows these, as if another tab had played them.

@@ -1,5 +1,7 @@
 import test_tabs { BrowserTab, css, open_tab }
-import ../helpers { bill, drag, load, open_kitchen, plumber, wake_up }
+import ../helpers {
+  bill, call_him, drag, load, magnet_of, open_kitchen, pass_nights, plumber, wake_up,
+}
 import ../rules/helpers as slides { slide }
 import ../rules/night { Slide }
 import ../story/helpers as weeks { idle_nights, perfect_nights }
@@ -76,4 +78,50 @@ test "each ending is told, with a banner if they remembered, and a chair if he w
   load(tab, nights_ending_in(ending))
   expect tab.texts(css(".finale h2")) == [title]
   expect drawn(tab, [".banner", ".empty-chair"]) == [banners, empty_chairs]
+}
+
+fn expect_the_plumber_at_dinner(tab: BrowserTab) {
+  expect tab.texts(css("dd"))[0] == "Gerald, Gus the plumber, the Great Alonzo and Biscuit"
+  for name in ["gerald", "plumber", "magician", "dog"] {
+    expect drawn(tab, ["[data-figure={name}]"]) == [1]
+  }
+
+  expect drawn(tab, [".flood"]) == [0]
+}
+
+test "the plumber comes on Sunday if he's asked, in his turn among the guests" {
+  set_time_limit(120s)
+  tab = open_kitchen()
+  load(tab, idle_nights(5))
+  drag(tab, magnet_of(tab, "“Ask to dinner”"), 474, 48)
+  expect tab.has_text(css(".forecast"), "Dad: Ask to dinner → the plumber's card")
+  pass_nights(tab, 2)
+  expect_the_plumber_at_dinner(tab)
+}
+
+test "asking the plumber to dinner also fixes the leak" {
+  set_time_limit(120s)
+  tab = open_kitchen()
+  drag(tab, call_him, 370, 200)
+  pass_nights(tab, 1)
+  drag(tab, magnet_of(tab, "“Call him”"), 400, 220)
+  pass_nights(tab, 4)
+  expect not tab.texts(css(".met .goal")).has("The floor stays dry")
+  drag(tab, magnet_of(tab, "“Ask to dinner”"), 510, 24)
+  wake_up(tab)
+  expect tab.texts(css("figure:has(.stage [data-figure=plumber]) .earned"))
+    == ["★ The floor stays dry"]
+  tab.click("Lights out")
+  pass_nights(tab, 1)
+  expect_the_plumber_at_dinner(tab)
+}
+
+test "calling the plumber and paying him don't make him a guest" {
+  tab = open_tab("/")
+  expect tab.has_text(css(".forecast"), "Dad: Call him → the plumber's card")
+  pass_nights(tab, 2)
+  expect tab.has_text(css(".forecast"), "Dad: Pay this → the plumber's bill")
+  pass_nights(tab, 5)
+  expect tab.texts(css("dd"))[0] == "Gerald, Dr. Payne, the Great Alonzo and Biscuit"
+  expect drawn(tab, ["[data-figure=plumber]"]) == [0]
 }
