@@ -3,6 +3,7 @@ import ../rules/door { Door, only_adds }
 import ../rules/morning { Visit, forecast, is_whole_morning, removes, run_errands }
 import ../rules/night { Night, Slide }
 import ../rules/pin { Pin }
+import ../rules/reading { Errand }
 import ../rules/sheets { Paper }
 import ./party { Goal, Party }
 import ./scene { Scene }
@@ -34,6 +35,10 @@ pub type Day {
 pub type Week { pub readonly days: List<Day>, pub readonly door: Door, pub readonly party: Party }
   claim every i in 1..@days.size { @days[i].night.dusk == @days[i - 1].evening }
   claim if @days.last() is some(day) { @door == day.evening }
+  // The plumber is at Sunday dinner exactly when someone has asked him to it.
+  claim @party.guests().has(:plumber) == any day in @days {
+    any panel in day.panels { asks_the_plumber(panel.visit.errand) }
+  }
 
 pub fn Week.after(nights: [List<Slide>]) -> Week {
   claim result.days.size == min(nights.size, Weekday.all.size)
@@ -77,6 +82,8 @@ pub fn Week.live_through(edit self, slides: [Slide]) {
   for at, visit in visits {
     invariant only_adds(noon, @door)
     invariant panels.map(panel => panel.visit) == visits[..at]
+    invariant @party.guests().has(:plumber) == ((old @party).guests().has(:plumber)
+      or any panel in panels { asks_the_plumber(panel.visit.errand) })
 
     panels.push(play_out(visit, edit @party, edit @door))
   }
@@ -88,6 +95,8 @@ pub fn Week.live_through(edit self, slides: [Slide]) {
 
 fn play_out(visit: Visit, edit party: Party, edit door: Door) -> Panel {
   claim result.visit == visit and only_adds(old door, door)
+  claim party.guests().has(:plumber)
+    == ((old party).guests().has(:plumber) or asks_the_plumber(visit.errand))
 
   errand = visit.errand
   scene = scene_for(errand.note.verb, errand.paper, errand.reader.age)
@@ -128,4 +137,8 @@ spec fn hangs(door: Door, pin: Pin) -> Bool {
 
 spec fn is_removed(panels: [Panel], pin: Pin) -> Bool {
   any panel in panels { removes(panel.visit.errand, pin) }
+}
+
+spec fn asks_the_plumber(errand: Errand) -> Bool {
+  errand.note.verb == :invite and errand.paper == :plumber
 }
