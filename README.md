@@ -41,6 +41,8 @@ The page adds some of its own.
 - **A night.** At most three magnets move, each by no more than 200 units on a door that's 680 wide.
   Moving a magnet again is free. Several moves in a row of one magnet are one step for Undo, and if
   they end exactly where they began they're cancelled, so its sheet doesn't come to the front.
+- **Guests** are listed and seated in the order that they were first asked. The plumber is one if
+  anyone asks him to dinner, but not for being called or paid.
 - **Clutter** is dropped if the door is full, which is when no spot on a grid of 12 units is bare.
 - **Saves** carry no version. They name magnets by number, so the week's first door and its arrivals
   are fixed, and must not change.
@@ -79,6 +81,7 @@ These hold for every door that the code can make, and for any slides, even those
   day before left. A paper or a note that was up on some night is still under the same magnet if no
   errand has removed it since, and is gone if one has. Clutter moves and removes nothing, and a
   sheet that the family tries to put up does go up unless no spot on their grid is bare.
+- **The plumber** is on Sunday's list of guests exactly when someone has asked him to dinner.
 - **The forecast.** A day's errands are the forecast for the door that its night left. The door
   that's worked out for a drag is the one that saving its slide gives.
 - **The saved slides.** A slide is saved unless its magnet is already there, and no other magnet's

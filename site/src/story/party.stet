@@ -36,7 +36,7 @@ pub fn Party.has(self, goal: Goal) -> Bool {
     :present => @deeds.has(:gift(:binoculars)) or @deeds.has(:gift(:tubes))
     :friend => @deeds.has(:guest(:band))
     :lights => @deeds.has(:power_paid)
-    :dry_floor => @deeds.has(:leak_fixed)
+    :dry_floor => @deeds.has(:leak_fixed) or @deeds.has(:guest(:plumber))
   }
 }
 

@@ -160,7 +160,7 @@ pub fn invite(paper: Paper, age: Age) -> Scene? {
       :glad,
       "asks the plumber to dinner. He weeps, and fixes the leak for free.",
       "Thirty years, and nobody's asked.",
-      deed: :leak_fixed,
+      deed: :guest(:plumber),
     )
     :dentist => hears(
       :dentist,

@@ -82,8 +82,9 @@ pub fn Week.live_through(edit self, slides: [Slide]) {
   for at, visit in visits {
     invariant only_adds(noon, @door)
     invariant panels.map(panel => panel.visit) == visits[..at]
-    invariant @party.guests().has(:plumber) == ((old @party).guests().has(:plumber)
-      or any panel in panels { asks_the_plumber(panel.visit.errand) })
+    invariant @party.guests().has(:plumber)
+      == ((old @party).guests().has(:plumber)
+        or any panel in panels { asks_the_plumber(panel.visit.errand) })
 
     panels.push(play_out(visit, edit @party, edit @door))
   }
