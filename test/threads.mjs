@@ -1,0 +1,134 @@
+#!/usr/bin/env node
+// Checks that no thread hides a letter, by comparing pictures of the built page. A page test can't
+// read the pixels of an SVG, so this drives Chromium itself.
+import assert from "node:assert/strict";
+import { spawn } from "node:child_process";
+import { once } from "node:events";
+import { mkdtemp, readFile, rm } from "node:fs/promises";
+import { createServer } from "node:http";
+import { tmpdir } from "node:os";
+import { extname, join } from "node:path";
+
+const types = { ".html": "text/html", ".css": "text/css", ".js": "text/javascript" };
+const server = createServer(async (request, response) => {
+  const file = join(process.env.SITE, request.url === "/" ? "index.html" : request.url);
+  const body = await readFile(file).catch(() => null);
+  response.writeHead(body ? 200 : 404, { "content-type": types[extname(file)] ?? "" }).end(body);
+}).listen(process.env.PORT, "127.0.0.1");
+
+const profile = await mkdtemp(join(tmpdir(), "threads-"));
+const chromium = spawn(
+  process.env.CHROME_PATH ?? "chromium",
+  ["--headless", "--no-sandbox", "--remote-debugging-pipe", `--user-data-dir=${profile}`],
+  { stdio: ["ignore", "ignore", "ignore", "pipe", "pipe"], timeout: 240_000 },
+);
+
+// Each message of the DevTools protocol ends with a zero byte.
+const waiting = new Map();
+let lastId = 0, unread = "", sessionId;
+chromium.stdio[4].setEncoding("utf8").on("data", text => {
+  const messages = (unread + text).split("\0");
+  unread = messages.pop();
+  for (const message of messages.map(JSON.parse)) waiting.get(message.id ?? message.method)?.(message);
+});
+chromium.on("exit", () => waiting.forEach(reply => reply({ error: "Chromium stopped" })));
+
+async function next(key) {
+  const message = await new Promise(reply => waiting.set(key, reply));
+  assert.ifError(message.error ?? message.result?.exceptionDetails?.exception.description);
+  return message.result;
+}
+
+function send(method, params = {}) {
+  chromium.stdio[3].write(JSON.stringify({ id: ++lastId, sessionId, method, params }) + "\0");
+  return next(lastId);
+}
+
+async function inPage(run, ...values) {
+  const expression = `(${run})(...${JSON.stringify(values)})`;
+  const { result } = await send("Runtime.evaluate", { expression, awaitPromise: true, returnByValue: true });
+  return result.value;
+}
+
+function visit() {
+  return Promise.all([next("Page.loadEventFired"), send("Page.navigate", { url: process.env.URL })]);
+}
+
+// Goes to the last of these nights. Each slide is a magnet's number, and where it goes.
+async function load(week) {
+  const nights = week.map(slides => slides.map(([magnet, x, y]) => ({ magnet, to: { x, y } })));
+  const save = { tonight: nights.pop(), nights, is_morning: false, scrapbook: [] };
+  await inPage(text => localStorage.setItem("refrigerator-door", text), JSON.stringify(save));
+  await visit();
+  await inPage(async () => {
+    while (!document.querySelector(".night-door")) await new Promise(requestAnimationFrame);
+  });
+}
+
+async function pictureWithout(selector) {
+  const clip = await inPage(selector => {
+    const sheet = new CSSStyleSheet();
+    sheet.replaceSync(`${selector} { visibility: hidden }`);
+    document.adoptedStyleSheets = [sheet];
+    const { x, y, width, height } = document.querySelector(".door").getBoundingClientRect();
+    return { x: x + scrollX, y: y + scrollY, width, height, scale: 1 };
+  }, selector);
+  return (await send("Page.captureScreenshot", { clip, optimizeForSpeed: true })).data;
+}
+
+// A pixel belongs to a thread or a letter if it changes when those are taken away.
+async function countPixels(...pictures) {
+  const [whole, unthreaded, blank] = await Promise.all(pictures.map(async base64 => {
+    const bytes = Uint8Array.from(atob(base64), letter => letter.charCodeAt(0));
+    const bitmap = await createImageBitmap(new Blob([bytes]));
+    const pen = new OffscreenCanvas(bitmap.width, bitmap.height).getContext("2d");
+    pen.drawImage(bitmap, 0, 0);
+    return pen.getImageData(0, 0, bitmap.width, bitmap.height).data;
+  }));
+  const counts = { threads: 0, letters: 0, both: 0 };
+  for (let at = 0; at < whole.length; at += 4) {
+    const isThread = whole[at] !== unthreaded[at] || whole[at + 1] !== unthreaded[at + 1];
+    const isLetter = unthreaded[at] !== blank[at] || unthreaded[at + 1] !== blank[at + 1];
+    counts.threads += isThread;
+    counts.letters += isLetter;
+    counts.both += isThread && isLetter;
+  }
+  return counts;
+}
+
+async function expectClearWords(when) {
+  const counts = await inPage(
+    countPixels,
+    await pictureWithout(":not(*)"),
+    await pictureWithout(".thread"),
+    await pictureWithout(".thread, .lettering"),
+  );
+  assert(counts.letters > 0 && counts.threads > 0, `${when}, the door is blank`);
+  assert(counts.both === 0, `${when}, threads hide ${counts.both} pixels of letters`);
+}
+
+async function checkThePerfectSaturday() {
+  await load([
+    [[9, 370, 460], [4, 400, 260]],
+    [[9, 510, 330], [18, 210, 230]],
+    [[8, 140, 560], [7, 610, 380]],
+    [[31, 270, 220], [13, 570, 280], [33, 420, 360]],
+    [[7, 450, 290], [39, 220, 260]],
+    [],
+  ]);
+  assert.equal(await inPage(() => document.querySelectorAll(".thread").length), 4);
+  await expectClearWords("on the perfect week's Saturday");
+}
+
+try {
+  const { targetId } = await send("Target.createTarget", { url: "about:blank" });
+  ({ sessionId } = await send("Target.attachToTarget", { targetId, flatten: true }));
+  await send("Page.enable");
+  await send("Emulation.setDeviceMetricsOverride", { width: 1400, height: 900, deviceScaleFactor: 1, mobile: false });
+  await visit();
+  await checkThePerfectSaturday();
+} finally {
+  server.close();
+  if (chromium.kill()) await once(chromium, "exit");
+  await rm(profile, { recursive: true, maxRetries: 5 });
+}
