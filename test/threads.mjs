@@ -19,7 +19,7 @@ const server = createServer(async (request, response) => {
 const profile = await mkdtemp(join(tmpdir(), "threads-"));
 const chromium = spawn(
   process.env.CHROME_PATH ?? "chromium",
-  ["--headless", "--no-sandbox", "--remote-debugging-pipe", `--user-data-dir=${profile}`],
+  ["--headless", "--no-sandbox", "--disable-partial-raster", "--remote-debugging-pipe", `--user-data-dir=${profile}`],
   { stdio: ["ignore", "ignore", "ignore", "pipe", "pipe"], timeout: 240_000 },
 );
 
@@ -96,15 +96,27 @@ async function countPixels(...pictures) {
   return counts;
 }
 
-async function expectClearWords(when) {
+// The page's animations stand still, and this puts them all at one moment.
+async function expectClearWords(when, milliseconds = 5000) {
+  await inPage(time => document.getAnimations().forEach(each => each.currentTime = time), milliseconds);
   const counts = await inPage(
     countPixels,
     await pictureWithout(":not(*)"),
     await pictureWithout(".thread"),
     await pictureWithout(".thread, .lettering"),
   );
-  assert(counts.letters > 0 && counts.threads > 0, `${when}, the door is blank`);
+  assert(counts.letters > 0, `${when}, no letter shows`);
   assert(counts.both === 0, `${when}, threads hide ${counts.both} pixels of letters`);
+  return counts.threads;
+}
+
+function count(selector) {
+  return inPage(selector => document.querySelectorAll(selector).length, selector);
+}
+
+async function expectThreadsAndClearWords(when) {
+  const shows = await expectClearWords(when) > 0;
+  assert(shows === await count(".thread") > 0, `${when}, no thread shows`);
 }
 
 async function checkThePerfectSaturday() {
@@ -116,17 +128,80 @@ async function checkThePerfectSaturday() {
     [[7, 450, 290], [39, 220, 260]],
     [],
   ]);
-  assert.equal(await inPage(() => document.querySelectorAll(".thread").length), 4);
-  await expectClearWords("on the perfect week's Saturday");
+  assert.equal(await count(".thread"), 4);
+  await expectThreadsAndClearWords("on the perfect week's Saturday");
+}
+
+let seed = 1;
+function below(limit) {
+  seed = seed * 48271 % 2147483647;
+  return seed % limit;
+}
+
+// The game skips the slides that break its rules, which leaves about three of these.
+function drawnNight() {
+  return Array.from({ length: 150 }, () => [below(50), below(680), below(780)]);
+}
+
+// Carries the front sheet toward another, which is where it's likeliest to crowd some words.
+async function checkADrag(when) {
+  const middles = await inPage(() => [...document.querySelectorAll(".pinned .stock")].map(stock => {
+    const { x, y, width, height } = stock.getBoundingClientRect();
+    return { x: x + width / 2, y: y + height / 2 };
+  }));
+  const mouse = (type, at) => send("Input.dispatchMouseEvent", { type, ...at, button: "left" });
+  const to = middles[below(middles.length - 1)];
+  await mouse("mousePressed", middles.at(-1));
+  await mouse("mouseMoved", to);
+  assert.equal(await count(".held"), 1);
+  await expectThreadsAndClearWords(`${when}, during a drag`);
+  await mouse("mouseReleased", to);
+}
+
+// The morning waits seconds between errands. This holds it at each until `goOn` is called.
+function holdLongTimers() {
+  const start = setTimeout, held = [];
+  window.setTimeout = (run, delay) => delay > 1000 ? -held.push(run) : start(run, delay);
+  window.goOn = () => {
+    held.splice(0).forEach(run => run());
+    return new Promise(requestAnimationFrame);
+  };
+}
+
+async function checkTheMorning(when) {
+  const errands = await count(".thread");
+  await inPage(() => {
+    document.querySelector("button.primary").click();
+    return new Promise(requestAnimationFrame);
+  });
+  await expectClearWords(`${when}, as the sheets pop into view`, 100);
+  for (let errand = 1; errand <= errands; errand++) {
+    assert.deepEqual([await count("figure"), await count(".thread")], [errand, 1]);
+    await expectThreadsAndClearWords(`${when}, at errand ${errand}`);
+    await inPage(() => goOn());
+  }
+}
+
+function resize(width, deviceScaleFactor) {
+  return send("Emulation.setDeviceMetricsOverride", { width, height: 900, deviceScaleFactor, mobile: false });
 }
 
 try {
   const { targetId } = await send("Target.createTarget", { url: "about:blank" });
   ({ sessionId } = await send("Target.attachToTarget", { targetId, flatten: true }));
   await send("Page.enable");
-  await send("Emulation.setDeviceMetricsOverride", { width: 1400, height: 900, deviceScaleFactor: 1, mobile: false });
+  await send("Page.addScriptToEvaluateOnNewDocument", { source: `(${holdLongTimers})()` });
+  await send("Animation.setPlaybackRate", { playbackRate: 0 });
+  await resize(1400, 1);
   await visit();
   await checkThePerfectSaturday();
+  for (let door = 0; door < 14; door++) {
+    await (door % 3 === 2 ? resize(390, 2) : resize(1400, 1));
+    await load(Array.from({ length: door % 7 + 1 }, drawnNight));
+    await expectThreadsAndClearWords(`on drawn door ${door}`);
+    await checkADrag(`on drawn door ${door}`);
+    await checkTheMorning(`on drawn door ${door}`);
+  }
 } finally {
   server.close();
   if (chromium.kill()) await once(chromium, "exit");

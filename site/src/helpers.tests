@@ -62,6 +62,6 @@ pub fn pass_nights(tab: BrowserTab, count: Size) {
 }
 
 // Goes to the night that follows these, as if another tab had played them.
-pub fn load(tab: BrowserTab, nights: [List<Slide>]) {
-  tab.store(:local, "refrigerator-door", json.encode(Progress { nights }))
+pub fn load(tab: BrowserTab, nights: [List<Slide>], tonight: [Slide] = []) {
+  tab.store(:local, "refrigerator-door", json.encode(Progress { nights, tonight }))
 }
