@@ -16,7 +16,7 @@ It's written in Stet, whose pages are experimental. It has only been tried in Ch
 
     stet run --watch    # serves the page, and needs Node 22.15 or later
     stet prove          # proves the claims
-    stet test           # runs the tests, some of them in Chromium
+    stet test --scripts # runs the tests, some of them in Chromium
     stet release        # writes the site to site/dist
 
 ## The rules that it keeps
@@ -44,6 +44,10 @@ The page adds some of its own.
 - **Guests** are listed and seated in the order that they were first asked. The plumber is one if
   anyone asks him to dinner, but not for being called or paid.
 - **Clutter** is dropped if the door is full, which is when no spot on a grid of 12 units is bare.
+- **Threads** never hide words that no sheet covers, even if the rest of that writing is covered.
+  A line bows around words if it can, and passes behind them if it can't. A face or a small ring
+  moves aside. In the morning, the first thread waits half a second for the sheets to pop into view.
+  Shadows may fall on words.
 - **Saves** carry no version. They name magnets by number, so the week's first door and its arrivals
   are fixed, and must not change.
 - **A press** only changes the game that its tab is showing. If the tab was asleep while another
@@ -84,6 +88,8 @@ These hold for every door that the code can make, and for any slides, even those
 - **The plumber** is on Sunday's list of guests exactly when someone has asked him to dinner.
 - **The forecast.** A day's errands are the forecast for the door that its night left. The door
   that's worked out for a drag is the one that saving its slide gives.
+- **Room for the words.** The boxes that threads are kept out of take in all the writing that no
+  sheet covers. That the page then draws nothing of a thread in them is only tested.
 - **The saved slides.** A slide is saved unless its magnet is already there, and no other magnet's
   slide is lost. Undo drops just the last one. Going back to a night brings back that night's slides
   and keeps the earlier nights'. None of those, nor a new week, takes anything from the scrapbook.
@@ -97,8 +103,8 @@ saved night's slides weren't played, if the family never tried to put anything u
 had the wrong scene or counted toward the wrong goal. They end at the values that the page is given,
 so what it draws and what it does with a press are only tested.
 
-Two things are checked as the page runs, and panic if they're false: that the first door's magnets
-all grip, and that the script has a scene for each errand.
+Three things are checked as the page runs, and panic if they're false: that the first door's magnets
+all grip, that the script has a scene for each errand, and that there's room for a face or a ring.
 
 ## What's only tested
 
@@ -108,6 +114,9 @@ all grip, and that the script has a scene for each errand.
 - That the page draws the sheets where the rules have them, from back to front. Chromium measures
   every sheet, to check that its lettering is inside the box that the rules give it, and its paper
   and picture inside its outline.
+- That no thread changes a pixel of any letter, at night, during a drag or in the morning, which
+  test/threads.mjs checks on drawn doors. Page tests check that each thread still joins its two
+  sheets, that most of its line shows, and that its face is at its note.
 - That each of the 114 scenes and six endings can be reached by drags that a player could make. An
   idle week forgets the birthday, and a perfect week is possible.
 - That a saved night's slides are all played.

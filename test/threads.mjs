@@ -17,9 +17,12 @@ const server = createServer(async (request, response) => {
 }).listen(process.env.PORT, "127.0.0.1");
 
 const profile = await mkdtemp(join(tmpdir(), "threads-"));
+
+// Repainting only part of a picture would smooth its edges differently each time.
+const flags = ["--headless", "--no-sandbox", "--disable-partial-raster", "--remote-debugging-pipe"];
 const chromium = spawn(
   process.env.CHROME_PATH ?? "chromium",
-  ["--headless", "--no-sandbox", "--disable-partial-raster", "--remote-debugging-pipe", `--user-data-dir=${profile}`],
+  [...flags, `--user-data-dir=${profile}`],
   { stdio: ["ignore", "ignore", "ignore", "pipe", "pipe"], timeout: 240_000 },
 );
 
@@ -101,7 +104,7 @@ async function expectClearWords(when, milliseconds = 5000) {
   await inPage(time => document.getAnimations().forEach(each => each.currentTime = time), milliseconds);
   const counts = await inPage(
     countPixels,
-    await pictureWithout(":not(*)"),
+    await pictureWithout(".nothing"),
     await pictureWithout(".thread"),
     await pictureWithout(".thread, .lettering"),
   );

@@ -1,9 +1,9 @@
 // test/threads.mjs checks that no thread hides a letter. These check that it can still be followed.
-import test_tabs { BoundingBox, BrowserTab, css }
+import test_tabs { BoundingBox, BrowserTab, css, open_tab }
 import ../helpers { load, open_kitchen }
 import ../rules/geometry { Area }
 import ../rules/morning { forecast }
-import ../rules/night { Night }
+import ../rules/night { Night, Slide }
 import ../rules/pin { door_width }
 import ../rules/reading { is_covered }
 import ../story/helpers as weeks { perfect_nights }
@@ -11,14 +11,14 @@ import ../story/tours { weeks_with_every_scene }
 import ../story/week { Week }
 
 fn in_door_units(box: BoundingBox, door: BoundingBox) -> Area {
-  [left, top, right, bottom] = [
-    box.x - door.x,
-    box.y - door.y,
-    box.x + box.width - door.x,
-    box.y + box.height - door.y,
-  ].map(pixels => (pixels * F64(door_width) / door.width).round().to_int() else panic("no size"))
-    else panic("a box has four sides")
-  Area { left, top, right, bottom }
+  scale = F64(door_width) / door.width
+  (left, top) = (rounded((box.x - door.x) * scale), rounded((box.y - door.y) * scale))
+  Area {
+    left,
+    top,
+    right: left + rounded(box.width * scale),
+    bottom: top + rounded(box.height * scale),
+  }
 }
 
 fn expect_whole_faces(tab: BrowserTab, door: Door) {
@@ -45,4 +45,60 @@ test "each thread has its face, which is at its note and clear of the words" wit
       expect_whole_faces(tab, Night.after(Week.after(nights[..count]).door, nights[count]).door)
     }
   }
+}
+
+// A hundred points along the line that's drawn for an errand.
+fn points_on_line(tab: BrowserTab, errand: Size) -> List<Spot> {
+  yarn = tab.attribute(css(".thread:nth-child({errand + 1}) .yarn"), "d") else panic("no thread")
+  curve = yarn.cut_last('M').1 else panic("no line")
+  numbers = curve.replace("C", " ").split(' ').list().filter_map(number => number.to_float())
+  List.filled_by(100, step => {
+    var mixed = copy numbers
+    while mixed.size > 2 {
+      mixed = List.filled_by(mixed.size - 2, i => {
+        mixed[i] + (mixed[i + 2] - mixed[i]) * F64(step) / 99.0
+      })
+    }
+
+    Spot { x: rounded(mixed[0]), y: rounded(mixed[1]) }
+  })
+}
+
+// Checks that each line joins its two sheets, and returns the most of any that's behind words.
+fn percent_broken(tab: BrowserTab, nights: [List<Slide>], tonight: [Slide]) -> Int {
+  load(tab, nights, tonight: tonight)
+  door = Night.after(Week.after(nights).door, tonight).door
+  var most = 0
+  for i, errand in forecast(door) {
+    points = points_on_line(tab, i)
+    expect errand.note_pin.outline().widened(20).has(points[0])
+    expect errand.paper_pin.outline().widened(20).has(points[99])
+    most = max(most, points.count(spot => door.front_pin_at(spot)?.writing().has(spot) == true))
+  }
+
+  most
+}
+
+test "on the perfect week's Saturday, all four threads go around the words" with test_tabs {
+  tab = open_kitchen()
+  expect percent_broken(tab, perfect_nights()[..5], []) == 0
+  expect tab.count(css(".thread")) == 4
+  expect_whole_faces(tab, Week.after(perfect_nights()[..5]).door)
+}
+
+test "each line joins its note to its paper, and most of it shows" with test_tabs {
+  set_time_limit(120s)
+  tab = open_tab("/")
+  for nights in weeks_with_every_scene()[..8] {
+    for count in 0..nights.size {
+      expect percent_broken(tab, nights[..count], nights[count]) < 33
+    }
+  }
+}
+
+test "there's room for a face, even if words fill all of the door that they can" {
+  wall = Area { left: 5, top: 35, right: 675, bottom: 775 }
+  start = Spot { x: each(10, 340, 670), y: each(10, 401, 706) }
+  expect room_for(face_shape, [start], [wall]).y <= 19
+  expect room_for(face_shape, [start], []) == start
 }

@@ -33,6 +33,33 @@ pub fn Area.widened(self, margin: Int) -> Area {
   }
 }
 
+// For an area that's given around the origin.
+pub fn Area.placed_at(self, spot: Spot) -> Area {
+  Area {
+    left: @left + spot.x,
+    top: @top + spot.y,
+    right: @right + spot.x,
+    bottom: @bottom + spot.y,
+  }
+}
+
+// What's left above, below and to each side of the cover. No spot is in two of the parts.
+pub fn Area.without(self, cover: Area) -> List<Area> {
+  require cover.left < cover.right and cover.top < cover.bottom
+  claim every spot: Spot {
+    result.count(part => part.has(spot)) == if @has(spot) and not cover.has(spot) { 1 } else { 0 }
+  }
+
+  if not @overlaps(cover) { return [self] }
+  beside = Area { ..self, top: max(@top, cover.top), bottom: min(@bottom, cover.bottom) }
+  var parts = List<Area>()
+  if @top < cover.top { parts.push(Area { ..self, bottom: cover.top }) }
+  if cover.bottom < @bottom { parts.push(Area { ..self, top: cover.bottom }) }
+  if @left < cover.left { parts.push(Area { ..beside, right: cover.left }) }
+  if cover.right < @right { parts.push(Area { ..beside, left: cover.right }) }
+  parts
+}
+
 // The rules about covering all rest on `overlaps`, so this checks that it misses nothing.
 pub proof fn sharing_a_spot_is_overlapping(first: Area, second: Area, spot: Spot) {
   claim if first.has(spot) and second.has(spot) { first.overlaps(second) }

@@ -1,6 +1,6 @@
 // The morning, when the player can only watch.
 import icons { Icon }
-import ../art/thread { Thread }
+import ../art/thread { Threads }
 import ../game
 import ../playback
 import ../rules/pin { door_height, door_width }
@@ -29,7 +29,7 @@ pub view DayDoor() {
     for pin in @door.pins { <Pinned pin={pin}/> }
     if @visit is some(visit) {
       <Blinkers reader={visit.errand.reader}/>
-      <Thread door={visit.door} errand={visit.errand}/>
+      <Threads door={visit.door} errands={[visit.errand]}/>
     } else if heights.borrowed is some(reader) {
       <Blinkers reader={reader}/>
     }

@@ -1,5 +1,5 @@
 // The door at night, when its magnets can be moved.
-import ../art/thread { Thread }
+import ../art/thread { Threads }
 import ../hand
 import ../rules/geometry { Spot }
 import ../rules/night { reach }
@@ -25,9 +25,7 @@ pub view NightDoor() {
     for position, pin in hand.preview.door.pins {
       <Movable pin={pin} is_legible={is_legible(position)}/>
     }
-    for errand in hand.errands key errand.note_pin.magnet {
-      <Thread door={hand.preview.door} errand={errand}/>
-    }
+    <Threads door={hand.preview.door} errands={hand.errands}/>
     if heights.borrowed is some(reader) { <Blinkers reader={reader}/> }
   </svg>
 }
