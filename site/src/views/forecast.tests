@@ -1,10 +1,11 @@
 import json
 import test_tabs { BrowserTab, css, open_tab }
-import ../helpers { call_him, carry, drag, open_kitchen, point, say_yes, throw_out }
+import ../helpers { call_him, carry, drag, load, open_kitchen, point, say_yes, throw_out }
 import ../rules/family { Reader }
 import ../rules/night { Night, Slide }
 import ../rules/reading { can_read, is_covered }
 import ../rules/sheets { Verb, makes_sense }
+import ../story/helpers as weeks { perfect_nights }
 import ../story/progress { Progress }
 import ../story/tours { weeks_with_every_scene }
 import ../story/week { Week }
@@ -102,6 +103,12 @@ test "a note isn't said to have no paper in view while one is" {
   drag(tab, throw_out, 360, 170)
   expect plans(tab)[1] == "Dad: Throw this out → Gerald's invitation"
   expect plans(tab).last() == "Nobody: Say yes loses its paper to another note"
+}
+
+test "a note beside a paper that doesn't fit it isn't said to have no paper in view at all" {
+  tab = open_tab("/")
+  load(tab, perfect_nights()[..5])
+  expect plans(tab).last() == "Nobody: Don't forget! has no paper in view that fits"
 }
 
 // Whether anyone can read both this note and a paper that fits it, on the door as it stands.
