@@ -1,4 +1,3 @@
-import json
 import test_tabs { BrowserTab, css, open_tab }
 import ../helpers { call_him, carry, drag, load, open_kitchen, point, say_yes, throw_out }
 import ../rules/family { Reader }
@@ -6,7 +5,6 @@ import ../rules/night { Night, Slide }
 import ../rules/reading { can_read, is_covered }
 import ../rules/sheets { Verb, makes_sense }
 import ../story/helpers as weeks { perfect_nights }
-import ../story/progress { Progress }
 import ../story/tours { weeks_with_every_scene }
 import ../story/week { Week }
 
@@ -130,7 +128,7 @@ fn expect_it_to_be_explained(
   edit said: Set<Text>,
 ) {
   tonight = nights[count]
-  tab.store(:local, "refrigerator-door", json.encode(Progress { nights: nights[..count], tonight }))
+  load(tab, nights[..count], tonight: tonight)
 
   door = Night.after(Week.after(nights[..count]).door, tonight).door
   errands = Week.after(nights[..count + 1]).days[count].panels.map(panel => panel.visit.errand)
@@ -146,9 +144,15 @@ fn expect_it_to_be_explained(
     expect advice.contains("nobody can read") == (is_hidden and not is_used)
 
     if pin.sheet is :note(note) and not is_used {
-      is_alone = not is_hidden and not has_a_paper_in_view(door, position, note.verb)
-      expect reasons[unread].ends_with("is covered") == is_hidden
-      expect reasons[unread].ends_with("has no paper in view") == is_alone
+      reason = if is_hidden {
+        "is covered"
+      } else if has_a_paper_in_view(door, position, note.verb) {
+        "loses its paper to another note"
+      } else {
+        "has no paper in view that fits"
+      }
+
+      expect reasons[unread] == "Nobody: {note.verb.words()} {reason}"
       said.add(reasons[unread])
       unread += 1
     }
@@ -168,4 +172,5 @@ test "on every night of several weeks, what's said of each sheet fits the door a
   // Other weeks will be needed if these stop having the harder cases.
   expect said.any(line => line.contains("covered for now"))
   expect said.any(line => line.contains("loses its paper"))
+  expect said.any(line => line.contains("that fits"))
 }
