@@ -34,7 +34,7 @@ pub fn why_it_stays_up(door: Door, position: Size) -> Text {
   } else if could_be_acted_on(door, position) {
     "loses its paper to another note"
   } else {
-    "has no paper in view"
+    "has no paper in view that fits"
   }
 }
 

@@ -31,7 +31,7 @@ test "the forecast says why a note will be ignored" {
   tab = open_kitchen()
   drag(tab, say_yes, 226, 288)
   expect plans(tab)[2..]
-    == ["Nobody: Throw this out is covered", "Nobody: Say yes has no paper in view"]
+    == ["Nobody: Throw this out is covered", "Nobody: Say yes has no paper in view that fits"]
   expect tab.count(css(".thread")) == 2
 }
 
