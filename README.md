@@ -85,6 +85,8 @@ These hold for every door that the code can make, and for any slides, even those
   day before left. A paper or a note that was up on some night is still under the same magnet if no
   errand has removed it since, and is gone if one has. Clutter moves and removes nothing, and a
   sheet that the family tries to put up does go up unless no spot on their grid is bare.
+- **The goals.** Each is met exactly when one of the errands listed above has been run that week,
+  and an errand's star names a goal exactly when it's the first to earn it.
 - **The plumber** is on Sunday's list of guests exactly when someone has asked him to dinner.
 - **The forecast.** A day's errands are the forecast for the door that its night left. The door
   that's worked out for a drag is the one that saving its slide gives.
@@ -100,8 +102,9 @@ They take as given the sizes of the sheets and of their words, each person's ban
 which verbs make sense with which papers and which take their paper down. They say nothing about a
 call that panics, or, apart from the morning, one that never ends. They would still hold if a
 saved night's slides weren't played, if the family never tried to put anything up, or if an errand
-had the wrong scene or counted toward the wrong goal. They end at the values that the page is given,
-so what it draws and what it does with a press are only tested.
+had the wrong joke, or brought the wrong dish, present or guest in a way that changed no goal and
+wasn't the plumber. They end at the values that the page is given, so what it draws and what it does
+with a press are only tested.
 
 Three things are checked as the page runs, and panic if they're false: that the first door's magnets
 all grip, that the script has a scene for each errand, and that there's room for a face or a ring.
@@ -119,7 +122,10 @@ all grip, that the script has a scene for each errand, and that there's room for
   sheets, that most of its line shows, and that its face is at its note.
 - That each of the 114 scenes and six endings can be reached by drags that a player could make. An
   idle week forgets the birthday, and a perfect week is possible.
-- That a saved night's slides are all played.
+- That a saved night's slides are all played, and that the weeks which reach every scene and ending
+  still have the doors, errands, goals, endings and scrapbook that they always had.
+- That whoever is asked to dinner is a guest, in order, and has a seat. The exception is Mr. Dragon,
+  whom only a child can find.
 - That every sensible errand has a scene, which clutter arrives and where it goes, that no paper is
   up twice, and what leads to each ending.
 - That what the page says of a sheet fits the door and the morning, that a press holds, describes

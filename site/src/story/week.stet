@@ -5,6 +5,7 @@ import ../rules/night { Night, Slide }
 import ../rules/pin { Pin }
 import ../rules/reading { Errand }
 import ../rules/sheets { Paper }
+import ./earning { earns }
 import ./party { Goal, Party }
 import ./scene { Scene }
 import ./schedule { Weekday, add_arrivals, add_paper, first_door }
@@ -35,6 +36,12 @@ pub type Day {
 pub type Week { pub readonly days: List<Day>, pub readonly door: Door, pub readonly party: Party }
   claim every i in 1..@days.size { @days[i].night.dusk == @days[i - 1].evening }
   claim if @days.last() is some(day) { @door == day.evening }
+  // A goal is met exactly when one of the week's errands has earned it.
+  claim every goal: Goal {
+    @party.has(goal) == any day in @days {
+      any panel in day.panels { earns(panel.visit.errand, goal) }
+    }
+  }
   // The plumber is at Sunday dinner exactly when someone has asked him to it.
   claim @party.guests().has(:plumber) == any day in @days {
     any panel in day.panels { asks_the_plumber(panel.visit.errand) }
@@ -82,6 +89,10 @@ pub fn Week.live_through(edit self, slides: [Slide]) {
   for at, visit in visits {
     invariant only_adds(noon, @door)
     invariant panels.map(panel => panel.visit) == visits[..at]
+    invariant every goal: Goal {
+      @party.has(goal)
+        == ((old @party).has(goal) or any panel in panels { earns(panel.visit.errand, goal) })
+    }
     invariant @party.guests().has(:plumber)
       == ((old @party).guests().has(:plumber)
         or any panel in panels { asks_the_plumber(panel.visit.errand) })
@@ -96,6 +107,10 @@ pub fn Week.live_through(edit self, slides: [Slide]) {
 
 fn play_out(visit: Visit, edit party: Party, edit door: Door) -> Panel {
   claim result.visit == visit and only_adds(old door, door)
+  claim every goal: Goal {
+    party.has(goal) == ((old party).has(goal) or earns(visit.errand, goal))
+      and (result.earns == goal) == (earns(visit.errand, goal) and not (old party).has(goal))
+  }
   claim party.guests().has(:plumber)
     == ((old party).guests().has(:plumber) or asks_the_plumber(visit.errand))
 
