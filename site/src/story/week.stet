@@ -93,6 +93,7 @@ pub fn Week.live_through(edit self, slides: [Slide]) {
       @party.has(goal)
         == ((old @party).has(goal) or any panel in panels { earns(panel.visit.errand, goal) })
     }
+
     invariant @party.guests().has(:plumber)
       == ((old @party).guests().has(:plumber)
         or any panel in panels { asks_the_plumber(panel.visit.errand) })
@@ -107,23 +108,28 @@ pub fn Week.live_through(edit self, slides: [Slide]) {
 
 fn play_out(visit: Visit, edit party: Party, edit door: Door) -> Panel {
   claim result.visit == visit and only_adds(old door, door)
+  claim counts_toward(visit.errand, old party, party)
   claim every goal: Goal {
-    party.has(goal) == ((old party).has(goal) or earns(visit.errand, goal))
-      and (result.earns == goal) == (earns(visit.errand, goal) and not (old party).has(goal))
+    (result.earns == goal) == (earns(visit.errand, goal) and not (old party).has(goal))
   }
-  claim party.guests().has(:plumber)
-    == ((old party).guests().has(:plumber) or asks_the_plumber(visit.errand))
 
   errand = visit.errand
-  scene = scene_for(errand.note.verb, errand.paper, errand.reader.age)
-    else panic("the script lacks a scene")
   unmet = Goal.all.filter(goal => not party.has(goal))
-  if scene.deed is some(deed) { party.add(deed) }
+  scene = act_out(errand, edit party)
   if scene.leaves is some(paper) {
     add_paper(edit door, paper, errand.reader, errand.note_pin.at.x)
   }
 
   Panel { visit, scene, earns: unmet.first_where(goal => party.has(goal)) }
+}
+
+fn act_out(errand: Errand, edit party: Party) -> Scene {
+  claim counts_toward(errand, old party, party)
+
+  scene = scene_for(errand.note.verb, errand.paper, errand.reader.age)
+    else panic("the script lacks a scene")
+  if scene.deed is some(deed) { party.add(deed) }
+  scene
 }
 
 // Take any sheet, paper or note, that was up on some night of the week. It's under the same magnet
@@ -157,4 +163,10 @@ spec fn is_removed(panels: [Panel], pin: Pin) -> Bool {
 
 spec fn asks_the_plumber(errand: Errand) -> Bool {
   errand.note.verb == :invite and errand.paper == :plumber
+}
+
+// The errand adds just what it earns to the goals, and adds the plumber only if it asks him.
+spec fn counts_toward(errand: Errand, before: Party, after: Party) -> Bool {
+  after.guests().has(:plumber) == (before.guests().has(:plumber) or asks_the_plumber(errand))
+    and every goal: Goal { after.has(goal) == (before.has(goal) or earns(errand, goal)) }
 }
