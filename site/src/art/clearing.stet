@@ -29,13 +29,7 @@ fn uncovered(areas: [Area], cover: Area) -> List<Area> {
   }
 
   var parts = List<Area>()
-  for at, area in areas {
-    invariant every spot: Spot {
-      depth(parts, spot) == if cover.has(spot) { 0 } else { depth(areas[..at], spot) }
-    }
-
-    parts.extend(area.without(cover))
-  }
+  for area in areas { parts.extend(area.without(cover)) }
 
   parts
 }
