@@ -69,7 +69,9 @@ const bows = [90.0, 45.0, 15.0, -15.0, -45.0, -90.0]
 
 // The line hangs whichever way leaves the least of it hidden.
 fn slack_line(from: Loop, to: Loop, words: [Area]) -> Text {
-  curve = bows.map(degrees => bowed(from, to, degrees)).min_by(curve => hidden(curve, words))
+  curves = bows.map(degrees => bowed(from, to, degrees))
+  curve = curves.first_where(curve => hidden(curve, words) == 0)
+    else curves.min_by(curve => hidden(curve, words))
     else panic("there are several bows")
   points = curve.map(point => "{point.x} {point.y}")
   "M{points[0]}C{points[1..].join(" ")}"
@@ -104,6 +106,7 @@ fn rounded(number: F64) -> Int {
 // How many of some points along the curve can't be seen.
 fn hidden(curve: [Spot], words: [Area]) -> Int {
   steps = 40
+  whole = steps * steps * steps
   var count = 0
   for done in 0..=steps {
     left = steps - done
@@ -118,7 +121,7 @@ fn hidden(curve: [Spot], words: [Area]) -> Int {
       (x, y) = (x + point.x * weights[i], y + point.y * weights[i])
     }
 
-    if not is_in_the_open(Spot { x: x / steps.pow(3), y: y / steps.pow(3) }, words) { count += 1 }
+    if not is_in_the_open(Spot { x: x / whole, y: y / whole }, words) { count += 1 }
   }
 
   count
