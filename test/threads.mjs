@@ -14,7 +14,9 @@ const server = createServer(async (request, response) => {
   const file = join(process.env.SITE, request.url === "/" ? "index.html" : request.url);
   const body = await readFile(file).catch(() => null);
   response.writeHead(body ? 200 : 404, { "content-type": types[extname(file)] ?? "" }).end(body);
-}).listen(process.env.PORT, "127.0.0.1");
+}).listen(0, "127.0.0.1");
+await once(server, "listening");
+const url = `http://127.0.0.1:${server.address().port}/`;
 
 const profile = await mkdtemp(join(tmpdir(), "threads-"));
 
@@ -54,7 +56,7 @@ async function inPage(run, ...values) {
 }
 
 function visit() {
-  return Promise.all([next("Page.loadEventFired"), send("Page.navigate", { url: process.env.URL })]);
+  return Promise.all([next("Page.loadEventFired"), send("Page.navigate", { url })]);
 }
 
 // Goes to the last of these nights. Each slide is a magnet's number, and where it goes.
