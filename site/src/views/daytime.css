@@ -2,6 +2,6 @@
 
 /* Words aren't yet in their boxes while their sheets pop into view, so the thread waits. */
 .day-door :global(.threads) { animation: wait 0.5s step-end }
-@keyframes wait { from { visibility: hidden } }
+@keyframes wait { from { clip-path: circle(0) } }
 
 .clutter { flex: 1 1 200px; font-size: 0.875rem }
