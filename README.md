@@ -45,9 +45,9 @@ The page adds some of its own.
   anyone asks him to dinner, but not for being called or paid.
 - **Clutter** is dropped if the door is full, which is when no spot on a grid of 12 units is bare.
 - **Threads** never hide words that no sheet covers, even if the rest of that writing is covered.
-  A line bows around words if it can, and passes behind them if it can't. A face or a small ring
-  moves aside. In the morning, the first thread waits half a second for the sheets to pop into view.
-  Shadows may fall on words.
+  A line takes the clearest of six curves, and passes behind any words that are still in its way. A
+  face or a small ring moves aside. In the morning, the first thread waits half a second for the
+  sheets to pop into view. Shadows may fall on words.
 - **Saves** carry no version. They name magnets by number, so the week's first door and its arrivals
   are fixed, and must not change.
 - **A press** only changes the game that its tab is showing. If the tab was asleep while another
@@ -85,8 +85,9 @@ These hold for every door that the code can make, and for any slides, even those
   day before left. A paper or a note that was up on some night is still under the same magnet if no
   errand has removed it since, and is gone if one has. Clutter moves and removes nothing, and a
   sheet that the family tries to put up does go up unless no spot on their grid is bare.
-- **The goals.** Each is met exactly when one of the errands listed above has been run that week,
-  and an errand's star names a goal exactly when it's the first to earn it.
+- **The goals.** Each is met exactly when one of the errands listed above has been run that week.
+  The star that's worked out for an errand is for just the goal that it's the first to earn. That
+  the comic then shows that star is only tested.
 - **The plumber** is on Sunday's list of guests exactly when someone has asked him to dinner.
 - **The forecast.** A day's errands are the forecast for the door that its night left. The door
   that's worked out for a drag is the one that saving its slide gives.
