@@ -1,7 +1,7 @@
 # The Refrigerator Door
 
 You are whatever makes the magnets creep. Grandpa turns 80 on Sunday, nobody has noticed, and this
-family does whatever the fridge says. Each night you slide up to three magnets, so that "Call him"
+family does whatever the fridge says. Each night you slide a few magnets, so that "Call him"
 or "Throw this out" ends up beside a different paper. Each morning's errands become a comic, and
 leave new clutter on the door. There are 114 scenes to find, and six ways for Sunday to end.
 
@@ -10,6 +10,7 @@ leave new clutter on the door. There are 114 scenes to find, and six ways for Su
 - The **threads** show who will take which note to mean what. Tap a sheet to learn who can read it,
   or press a face to see the door as that person does.
 - **Let morning come** when you're ready. You can go back to any night from the week's comics.
+- **Other weeks** lists four weeks to play, each with its own twist, and your records in them.
 - The game and its scrapbook are saved in the browser.
 
 It's written in Stet, whose pages are experimental. It has only been tried in Chromium.
@@ -38,18 +39,19 @@ The brief gives three rules. Under each is what this page takes it to mean.
 
 The page adds some of its own.
 
-- **A night.** At most three magnets move, each by no more than 200 units on a door that's 680 wide.
-  Moving a magnet again is free. Several moves in a row of one magnet are one step for Undo, and if
-  they end exactly where they began they're cancelled, so its sheet doesn't come to the front.
+- **A night.** At most three magnets move, each by no more than 200 units on a door that's 680 wide
+  and 780 high. Week 4 has other limits. Moving a magnet again is free. Several moves in a row of
+  one magnet are one step for Undo, and if they end exactly where they began they're cancelled, so
+  its sheet doesn't come to the front.
 - **Guests** are listed and seated in the order that they were first asked. The plumber is one if
-  anyone asks him to dinner, but not for being called or paid.
+  anyone asks him to dinner, but not for being called or paid. Mr. Dragon only comes for a child.
 - **Clutter** is dropped if the door is full, which is when no spot on a grid of 12 units is bare.
 - **Threads** never hide words that no sheet covers, even if the rest of that writing is covered.
   A line takes the clearest of six curves, and passes behind any words that are still in its way. A
   face or a small ring moves aside. In the morning, the first thread waits half a second for the
   sheets to pop into view. Shadows may fall on words.
-- **Saves** carry no version. They name magnets by number, so the week's first door and its arrivals
-  are fixed, and must not change.
+- **Saves** carry no version. They name magnets by number, so each week's first door and its
+  arrivals are fixed, and must not change. A save from when there was one week opens as week 1.
 - **A press** only changes the game that its tab is showing. If the tab was asleep while another
   played on, its first press just brings it up to date.
 
@@ -63,6 +65,31 @@ These errands earn the goals, and no others do. The grown-ups are Dad and Mom.
 - **An old friend:** anyone calls the band, or asks it to dinner.
 - **The lights:** a grown-up pays the electric bill or the final notice.
 - **The floor:** a grown-up calls about the plumber's card, or anyone asks him to dinner.
+
+### The four weeks
+
+Each has its own first door and arrivals. Each can be won, and ends in "Nobody remembered" if nothing
+is moved. The brief's rules hold in all of them, for whoever is home and what they can then see.
+
+1. **An ordinary week.** Counting down from the top of the door, Dad sees from 0 to 260, Mom from
+   170 to 440, Josie from 350 to 620 and Pip from 530 to 780.
+2. **Mom's away** on the mornings of Tuesday to Friday, and reads nothing. On those mornings and the
+   nights that lead to them, her face is marked "away" and can't be pressed, and her band isn't
+   drawn. If you were looking through her eyes, that ends. Nobody else's view changes.
+3. **The step stool.** Pip sees from 90 to 340 and nothing lower, so he comes after Dad and before
+   Mom. He puts up his clutter at that height, unless no spot there is bare. He's still a child.
+4. **Fresh wax.** Only two magnets move each night, but each goes up to 300 units.
+
+- **Out of view.** In weeks 2 and 3 there are heights that nobody sees, and the advice and the
+  forecast say so of a sheet that's there. If it's also covered, they speak only of the covering.
+- **Choosing.** All four weeks are open from the start, and a new player begins in week 1. Choosing
+  one brings it back as a reload would, with tonight's moves and Undo. The choice is saved, and tabs
+  share it. Nothing done in one week changes another's doors, moves or records, but they all add to
+  one scrapbook.
+- **Records.** Each week keeps its best score, and its endings in the order that they were first
+  reached. A play counts once its Sunday dinner has been shown, even in a save from before there
+  were records. Nothing lowers a best score or takes an ending away.
+- **The page's words** are true of the week that's showing, which it names along with its twist.
 
 ## What's proved
 
