@@ -4,7 +4,7 @@
 //     stet build slow/find_weeks.stet && tmp/find_weeks
 import random
 import /site/src/rules/door { Door }
-import /site/src/rules/family { Reader }
+import /site/src/rules/family { Household, Reader }
 import /site/src/rules/geometry { Spot }
 import /site/src/rules/night { Night, Slide, magnets_a_night, reach }
 import /site/src/rules/sheets { Paper }
@@ -65,7 +65,7 @@ fn scene_score(week: Week, wanted: [Clipping]) -> Int {
 fn promise(door: Door, clipping: Clipping) -> Int {
   paper = door.find(:paper(clipping.paper)) else return 0
   readers = Reader.all.filter(reader => (clipping.only_for else reader.age) == reader.age)
-  climbs = readers.map(reader => (paper.center().y - (reader.top + reader.bottom) / 2).abs())
+  climbs = readers.map(reader => (paper.center().y - Household.usual.band(reader).middle()).abs())
   notes = door.pins.filter(pin => pin.sheet is :note(note) and note.verb == clipping.verb)
   gaps = notes.map(note => (note.at.x - paper.at.x).abs() + (note.at.y - paper.at.y).abs())
   300 - (climbs.min() else 0) / 10 - (gaps.min() else 1500) / 10

@@ -2,6 +2,7 @@
 import storage
 import ./hand
 import ./playback
+import ./rules/family { Household }
 import ./rules/night { Night, Slide }
 import ./story/progress { Progress }
 import ./story/week { Week }
@@ -14,6 +15,7 @@ live nights = @saved.value.nights
 pub live this_week = Week.after(@nights)
 pub live tonight = Night.after(@this_week.door, @saved.value.tonight)
 pub live today = if @saved.value.is_morning { @this_week.days.last() } else { none }
+pub live household = Household.usual
 pub live scrapbook = @saved.value.scrapbook
 
 // A drag or a playback mustn't outlast the door that it began on.

@@ -18,7 +18,7 @@ pub live held = @drag?.magnet
 
 // The night as it would be if the magnet were let go now.
 pub live preview = if @drag?.slide is some(slide) { game.preview(slide) } else { game.tonight }
-pub live errands = forecast(@preview.door)
+pub live errands = forecast(@preview.door, game.household)
 
 pub fn choose(magnet: Int) {
   if @drag is none { @chosen = magnet }

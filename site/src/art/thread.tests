@@ -22,7 +22,7 @@ fn in_door_units(box: BoundingBox, door: BoundingBox) -> Area {
 }
 
 fn expect_whole_faces(tab: BrowserTab, door: Door) {
-  errands = forecast(door)
+  errands = forecast(door, :usual)
   expect tab.count(css(".thread")) == errands.size
   if errands.is_empty() { return }
   faces = tab.bounding_boxes(css(".thread .ink"))
@@ -69,7 +69,7 @@ fn percent_broken(tab: BrowserTab, nights: [List<Slide>], tonight: [Slide]) -> I
   load(tab, nights, tonight: tonight)
   door = Night.after(Week.after(nights).door, tonight).door
   var most = 0
-  for i, errand in forecast(door) {
+  for i, errand in forecast(door, :usual) {
     points = points_on_line(tab, i)
     expect errand.note_pin.outline().widened(20).has(points[0])
     expect errand.paper_pin.outline().widened(20).has(points[99])

@@ -1,17 +1,21 @@
 // The family comes to the door one at a time, tallest first. What one of them takes down is gone
 // for the next, and whatever it was covering can then be read.
 import ./door { Door, without }
-import ./family { Reader }
-import ./pin { Pin }
+import ./family { Household, Reader }
+import ./pin { Pin, door_height }
 import ./reading { Errand, comes_first, has_nothing_to_do, is_fair, next_errand }
 
-// An errand, and the door as it was when the note was read. The comic is drawn from these alone.
-pub type Visit { pub readonly door: Door, pub readonly errand: Errand }
-  claim is_fair(@door, @errand.reader, @errand)
-  claim comes_first(@door, @errand)
+// An errand, and how things stood when the note was read. The comic is drawn from these alone.
+pub type Visit {
+  pub readonly door: Door,
+  pub readonly household: Household,
+  pub readonly errand: Errand,
+}
+  claim is_fair(@door, @household, @errand.reader, @errand)
+  claim comes_first(@door, @household, @errand)
 
-pub fn run_errands(edit door: Door) -> List<Visit> {
-  claim is_whole_morning(old door, result, door)
+pub fn run_errands(edit door: Door, household: Household) -> List<Visit> {
+  claim is_whole_morning(old door, household, result, door)
   claim keeps_the_rest(old door, door, result)
   claim clears_away(door, result)
   claim every pin in door.pins { (old door).pins.has(pin) }
@@ -19,19 +23,25 @@ pub fn run_errands(edit door: Door) -> List<Visit> {
   claim terminates
 
   var visits = List<Visit>()
-  for turn, reader in Reader.all {
+  readers = household.tallest_first()
+  for turn, reader in readers {
     invariant follows_on(old door, visits, door)
-    invariant takes_turns(visits, door, turn)
+    invariant takes_turns(
+      household,
+      visits,
+      door,
+      if turn < readers.size { household.band(readers[turn]).top } else { door_height },
+    )
     invariant keeps_the_rest(old door, door, visits)
     invariant clears_away(door, visits)
 
-    while next_errand(door, reader) is some(errand) {
+    while next_errand(door, household, reader) is some(errand) {
       invariant follows_on(old door, visits, door)
-      invariant takes_turns(visits, door, turn)
+      invariant takes_turns(household, visits, door, household.band(reader).top)
       invariant clears_away(door, visits)
       decreases door.pins.size
 
-      visits.push(Visit { door, errand })
+      visits.push(Visit { door, household, errand })
       door.take_down(errand.note_pin.magnet)
       if errand.note.verb.takes_paper { door.take_down(errand.paper_pin.magnet) }
     }
@@ -41,8 +51,8 @@ pub fn run_errands(edit door: Door) -> List<Visit> {
 }
 
 // What the family would do if the sun came up now.
-pub fn forecast(take door: Door) -> List<Errand> {
-  run_errands(edit door).map(visit => visit.errand)
+pub fn forecast(take door: Door, household: Household) -> List<Errand> {
+  run_errands(edit door, household).map(visit => visit.errand)
 }
 
 // The rest of this file states the rules of a morning for the claims above, apart from the code.
@@ -86,28 +96,37 @@ spec fn follows_on(dawn: Door, visits: [Visit], noon: Door) -> Bool {
     and every i in 0..visits.size { visits[i].door.pins == left_after(dawn, visits, i) }
 }
 
-// Whose turn it is once the first `count` visits are over, unless they find nothing more to do.
-spec fn turn_after(visits: [Visit], count: Int) -> Int {
+// A turn is named by the top of its reader's band, so the turns go down the door. This is whose it
+// is once the first `count` visits are over, unless they find nothing more to do.
+spec fn turn_after(household: Household, visits: [Visit], count: Int) -> Int {
   require 0 <= count <= visits.size
 
-  if count == 0 { 0 } else { Int(visits[count - 1].errand.reader) }
+  if count == 0 { 0 } else { household.band(visits[count - 1].errand.reader).top }
 }
 
 // The turn only passes down the family, and only from people who have nothing left to do.
-spec fn passes(door: Door, from: Int, to: Int) -> Bool {
+spec fn passes(door: Door, household: Household, from: Int, to: Int) -> Bool {
   from <= to and every reader: Reader {
-    if from <= Int(reader) < to { has_nothing_to_do(door, reader) }
+    if from <= household.band(reader).top < to { has_nothing_to_do(door, household, reader) }
   }
 }
 
-// The first `finished` people have had their turns, and have left the door as it is now.
-spec fn takes_turns(visits: [Visit], now: Door, finished: Int) -> Bool {
-  passes(now, turn_after(visits, visits.size), finished) and every i in 0..visits.size {
-    passes(visits[i].door, turn_after(visits, i), Int(visits[i].errand.reader))
-  }
+// Those whose bands begin above `height` have had their turns, and have left the door as it is now.
+spec fn takes_turns(household: Household, visits: [Visit], now: Door, height: Int) -> Bool {
+  passes(now, household, turn_after(household, visits, visits.size), height)
+    and every i in 0..visits.size {
+      turn = household.band(visits[i].errand.reader).top
+      visits[i].household == household
+        and passes(visits[i].door, household, turn_after(household, visits, i), turn)
+    }
 }
 
 // With Visit's claims, this leaves just one way for a morning to go.
-pub spec fn is_whole_morning(dawn: Door, visits: [Visit], noon: Door) -> Bool {
-  follows_on(dawn, visits, noon) and takes_turns(visits, noon, Reader.all.size)
+pub spec fn is_whole_morning(
+  dawn: Door,
+  household: Household,
+  visits: [Visit],
+  noon: Door,
+) -> Bool {
+  follows_on(dawn, visits, noon) and takes_turns(household, visits, noon, door_height)
 }

@@ -3,7 +3,8 @@ import ./helpers { door_with, note }
 import ./sheets { Paper, Sheet, Verb }
 
 fn summary(door: Door) -> List<Text> {
-  forecast(door).map(errand => "{errand.reader.name} {errand.note.verb.name} {errand.paper.name}")
+  forecast(door, :usual)
+    .map(errand => "{errand.reader.name} {errand.note.verb.name} {errand.paper.name}")
 }
 
 test "the tallest person who can act on a note uses it up" {
@@ -32,7 +33,7 @@ test "nobody comes back for a note that a shorter person uncovers" {
     (note(:pay), 300, 300),
   ])
   expect summary(door) == ["mom pay power_bill"]
-  _ = run_errands(edit door)
+  _ = run_errands(edit door, :usual)
   expect summary(door) == ["dad call dog"]
 }
 
@@ -45,7 +46,7 @@ test "a call leaves its paper up, a paid bill comes down, and an unused note sta
     (note(:call), 60, 20), (:paper(:dog), 190, 20), (note(:pay), 320, 20),
     (:paper(:power_bill), 450, 20), (note(:make), 600, 20),
   ])
-  _ = run_errands(edit door)
+  _ = run_errands(edit door, :usual)
   expect door.pins.map(pin => pin.sheet) == [:paper(:dog), note(:make)]
 }
 
@@ -56,7 +57,9 @@ test "on any door, the last reader leaves nothing undone" (sheets: List<(Sheet, 
   }
 
   notes = door.pins.count(pin => pin.sheet is :note(_))
-  visits = run_errands(edit door)
-  expect next_errand(door, :pip) is none
+  household = each(Household.usual, Household.mom_away, Household.pip_on_stool)
+  visits = run_errands(edit door, household)
+  expect next_errand(door, household, if household == :pip_on_stool { :josie } else { :pip })
+    is none
   expect door.pins.count(pin => pin.sheet is :note(_)) == notes - visits.size
 }

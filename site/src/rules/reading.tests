@@ -1,6 +1,6 @@
 import ./helpers { door_with, note }
 
-fn chosen(door: Door, reader: Reader) -> Paper? { next_errand(door, reader)?.paper }
+fn chosen(door: Door, reader: Reader) -> Paper? { next_errand(door, :usual, reader)?.paper }
 
 test "a note skips a nearer paper that makes no sense with its verb" {
   door = door_with([
@@ -55,13 +55,13 @@ test "a tie changes sides when the paper at the back comes to the front" {
 
 test "the highest note is read first" {
   door = door_with([(note(:toss), 60, 90), (note(:call), 500, 20), (:paper(:dog), 200, 20)])
-  expect next_errand(door, :dad)?.note.verb == :call
+  expect next_errand(door, :usual, :dad)?.note.verb == :call
 }
 
 test "of two equally high notes, the one further back is read first, on either side" {
   (back_x, front_x) = each((60, 500), (500, 60))
   door = door_with([(note(:toss), back_x, 20), (note(:call), front_x, 20), (:paper(:dog), 200, 20)])
-  expect next_errand(door, :dad)?.note.verb == :toss
+  expect next_errand(door, :usual, :dad)?.note.verb == :toss
 }
 
 expect chosen(Door(), :dad) is none

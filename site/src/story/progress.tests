@@ -64,7 +64,7 @@ test "Undo, going back and a reload each give back the very door that was there"
         progress.is_morning = false
         week = Week.after(progress.nights)
         expect week.days[past.size - 1].panels.map(panel => panel.visit.errand)
-          == forecast(evening.shown.door)
+          == forecast(evening.shown.door, :usual)
         evening = Evening { shown: Night(week.door) }
       }
       :go_back => {

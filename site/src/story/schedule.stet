@@ -1,7 +1,7 @@
 // What the family puts on the door in the ordinary course of the week.
 import ../rules/clutter { stick_up }
 import ../rules/door { Door, only_adds }
-import ../rules/family { Reader, first_to_see }
+import ../rules/family { Household, Reader }
 import ../rules/geometry { Spot }
 import ../rules/pin { door_width }
 import ../rules/sheets { Note, Paper, Sheet, Verb }
@@ -75,36 +75,45 @@ fn arrivals(evening: Weekday) -> List<Arrival> {
   }
 }
 
-pub fn add_arrivals(edit door: Door, evening: Weekday) {
+pub fn add_arrivals(edit door: Door, household: Household, evening: Weekday) {
   claim only_adds(old door, door)
 
   for arrival in arrivals(evening) {
     match arrival {
-      :paper(paper, reader, x) => add_paper(edit door, paper, reader, x)
-      :note(verb, about) => add_note(edit door, verb, about)
+      :paper(paper, reader, x) => add_paper(edit door, household, paper, reader, x)
+      :note(verb, about) => add_note(edit door, household, verb, about)
     }
   }
 }
 
 // The door never has two copies of a paper.
-pub fn add_paper(edit door: Door, paper: Paper, reader: Reader, x: Int) {
+pub fn add_paper(edit door: Door, household: Household, paper: Paper, reader: Reader, x: Int) {
   if door.find(:paper(paper)) is none {
-    stick_up(edit door, :paper(paper), eye_level(reader, x), reader)
+    stick_up(edit door, :paper(paper), eye_level(household, reader, x), household, reader)
   }
 }
 
 // If its paper has gone, the note gets written anyway, and left where Mom will see it.
-fn add_note(edit door: Door, verb: Verb, about: Paper) {
+fn add_note(edit door: Door, household: Household, verb: Verb, about: Paper) {
   if door.find(:paper(about)) is some(pin) {
     stick_up(
       edit door,
       note_about(verb, about),
       pin.center(),
-      first_to_see(pin.writing()) else :mom,
+      household,
+      household.first_to_see(pin.writing()) else :mom,
     )
   } else {
-    stick_up(edit door, :note(Note { verb }), eye_level(:mom, door_width / 2), :mom)
+    stick_up(
+      edit door,
+      :note(Note { verb }),
+      eye_level(household, :mom, door_width / 2),
+      household,
+      :mom,
+    )
   }
 }
 
-fn eye_level(reader: Reader, x: Int) -> Spot { Spot { x, y: (reader.top + reader.bottom) / 2 } }
+fn eye_level(household: Household, reader: Reader, x: Int) -> Spot {
+  Spot { x, y: household.band(reader).middle() }
+}

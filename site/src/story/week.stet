@@ -24,7 +24,7 @@ pub type Day {
   noon: Door,
   evening: Door,
 }
-  claim is_whole_morning(@night.door, @panels.map(panel => panel.visit), @noon)
+  claim is_whole_morning(@night.door, :usual, @panels.map(panel => panel.visit), @noon)
   claim only_adds(@noon, @evening) and @noon.next_magnet == @night.dusk.next_magnet
   // Each sheet that was up at dusk is still under the same magnet, unless an errand removed it.
   claim every pin in @night.dusk.pins { hangs(@evening, pin) != is_removed(@panels, pin) }
@@ -76,14 +76,15 @@ pub fn Week.live_through(edit self, slides: [Slide]) {
   }
 
   claim if (old self).tomorrow() is not none and @days.last() is some(day) {
-    day.panels.map(panel => panel.visit.errand) == forecast(Night.after(old @door, slides).door)
+    day.panels.map(panel => panel.visit.errand)
+      == forecast(Night.after(old @door, slides).door, :usual)
   }
 
   weekday = @tomorrow() else return
   night = Night.after(@door, slides)
   @door = copy night.door
   var panels = List<Panel>()
-  visits = run_errands(edit @door)
+  visits = run_errands(edit @door, :usual)
   noon = copy @door
   kept = @door.pins.size
   for at, visit in visits {
@@ -101,7 +102,7 @@ pub fn Week.live_through(edit self, slides: [Slide]) {
     panels.push(play_out(visit, edit @party, edit @door))
   }
 
-  add_arrivals(edit @door, weekday)
+  add_arrivals(edit @door, :usual, weekday)
   clutter = @door.pins[kept..].filter_map(pin => pin.sheet.as_paper())
   @days.push(Day { weekday, panels, clutter, night, noon, evening: @door })
 }
@@ -117,7 +118,7 @@ fn play_out(visit: Visit, edit party: Party, edit door: Door) -> Panel {
   unmet = Goal.all.filter(goal => not party.has(goal))
   scene = act_out(errand, edit party)
   if scene.leaves is some(paper) {
-    add_paper(edit door, paper, errand.reader, errand.note_pin.at.x)
+    add_paper(edit door, visit.household, paper, errand.reader, errand.note_pin.at.x)
   }
 
   Panel { visit, scene, earns: unmet.first_where(goal => party.has(goal)) }

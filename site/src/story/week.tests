@@ -71,7 +71,7 @@ test "however the magnets creep, no paper is doubled, and no sheet goes except b
       expect times_read == if week.door.pins.has(pin) { 0 } else { 1 }
     }
 
-    expect errands == forecast(night.door)
+    expect errands == forecast(night.door, :usual)
   }
 }
 

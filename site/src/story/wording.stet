@@ -1,6 +1,6 @@
 // The sentences that explain the door to the player.
 import ../rules/door { Door }
-import ../rules/family { Reader }
+import ../rules/family { Household }
 import ../rules/reading { Errand, can_read, could_be_acted_on, is_covered }
 import ../rules/sheets { Paper, Sheet, Verb, makes_sense }
 
@@ -15,7 +15,7 @@ pub fn capitalized(text: Str) -> Text {
 }
 
 // `errands` is the forecast, in which one errand may uncover the words for another.
-pub fn who_can_read(door: Door, position: Size, errands: [Errand]) -> Text {
+pub fn who_can_read(door: Door, household: Household, position: Size, errands: [Errand]) -> Text {
   if is_covered(door, position) {
     pin = door.pins[position]
     errand = errands.first_where(errand => errand.note_pin == pin or errand.paper_pin == pin)
@@ -23,15 +23,18 @@ pub fn who_can_read(door: Door, position: Size, errands: [Errand]) -> Text {
     return "Its words are covered for now, but {errand.reader.title} will get to read it."
   }
 
-  readers = Reader.all.filter(reader => can_read(door, reader, position))
+  readers = household.tallest_first().filter(reader => can_read(door, household, reader, position))
+  if readers.is_empty() { return "Nobody can read it at that height." }
   "{listed(readers.map(reader => reader.title))} can read it."
 }
 
 // This is for a note that's in none of the morning's errands.
-pub fn why_it_stays_up(door: Door, position: Size) -> Text {
+pub fn why_it_stays_up(door: Door, household: Household, position: Size) -> Text {
   if is_covered(door, position) {
     "is covered"
-  } else if could_be_acted_on(door, position) {
+  } else if household.first_to_see(door.pins[position].writing()) is none {
+    "is out of everyone's view"
+  } else if could_be_acted_on(door, household, position) {
     "loses its paper to another note"
   } else {
     "has no paper in view that fits"

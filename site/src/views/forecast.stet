@@ -1,10 +1,11 @@
 // What the family would make of the door as it stands.
 import ../art/people { Portrait }
 import ../rules/door { Door }
+import ../rules/family { Household }
 import ../rules/reading { Errand }
 import ../story/wording { why_it_stays_up }
 
-pub view Forecast(door: Door, errands: [Errand]) {
+pub view Forecast(door: Door, household: Household, errands: [Errand]) {
   <ul class="forecast" aria-label="What they'll do in the morning">
     for errand in errands key errand.note_pin.magnet {
       <li class.mixed-up={errand.mix_up() is not none}>
@@ -23,7 +24,7 @@ pub view Forecast(door: Door, errands: [Errand]) {
       <li class="unread">
         <span>
           "Nobody: " <mark>{note.verb.words()}</mark>
-          " {why_it_stays_up(door, position)}"
+          " {why_it_stays_up(door, household, position)}"
         </span>
       </li>
     }

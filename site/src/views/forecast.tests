@@ -111,10 +111,10 @@ test "a note beside a paper that doesn't fit it isn't said to have no paper in v
 
 // Whether anyone can read both this note and a paper that fits it, on the door as it stands.
 fn has_a_paper_in_view(door: Door, position: Size, verb: Verb) -> Bool {
-  for reader in Reader.all.filter(reader => can_read(door, reader, position)) {
+  for reader in Reader.all.filter(reader => can_read(door, :usual, reader, position)) {
     for other, pin in door.pins {
       :paper(paper) = pin.sheet else continue
-      if makes_sense(verb, paper) and can_read(door, reader, other) { return true }
+      if makes_sense(verb, paper) and can_read(door, :usual, reader, other) { return true }
     }
   }
 

@@ -1,5 +1,6 @@
 // The height chart on the wall, which shows the band of the door that each person sees.
 import ../art/people { Portrait, character_of }
+import ../game
 import ../rules/family { Reader }
 import ../rules/pin { door_height, door_width }
 
@@ -9,16 +10,17 @@ pub var borrowed: Reader? = none
 pub view HeightChart(is_night: Bool) {
   <div class="heights" role="group" aria-label="Who sees what">
     for lane, reader in Reader.all key lane {
+      band = game.household.band(reader)
       <div
         class="band"
         class.inner={lane % 2 == 1}
-        style.top="{percent(reader.top)}%"
-        style.height="{percent(reader.bottom - reader.top)}%"
+        style.top="{percent(band.top)}%"
+        style.height="{percent(band.bottom - band.top)}%"
         style.background-color={character_of(reader).shirt}
       ></div>
       <button
         class="plain"
-        style.top="{percent((reader.top + reader.bottom) / 2)}%"
+        style.top="{percent(band.middle())}%"
         aria-label="See what {reader.title} sees"
         aria-pressed={@borrowed == reader}
         on.click={@borrowed = if @borrowed == reader { none } else { reader }}
@@ -38,7 +40,8 @@ fn percent(height: Int) -> F64 { 100.0 * F64(height) / F64(door_height) }
 // The edges of everyone's band, ruled across the door.
 pub view SightLines() {
   for reader in Reader.all {
-    for y in [reader.top, reader.bottom] {
+    band = game.household.band(reader)
+    for y in [band.top, band.bottom] {
       if 0 < y < door_height {
         <path class="sight-line" d="M-10 {y}H{door_width}" stroke={character_of(reader).shirt}/>
       }
@@ -48,5 +51,7 @@ pub view SightLines() {
 
 // Darkens all that one person can't see. It runs past the door's edges, and the fridge trims it.
 pub view Blinkers(reader: Reader) {
-  <path class="blinker" d="M-99 {reader.top}h999v-999h-999ZM-99 {reader.bottom}h999v999h-999Z"/>
+  band = game.household.band(reader)
+
+  <path class="blinker" d="M-99 {band.top}h999v-999h-999ZM-99 {band.bottom}h999v999h-999Z"/>
 }

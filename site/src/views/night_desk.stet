@@ -15,7 +15,7 @@ pub view NightDesk(tomorrow: Weekday) {
       <MagnetsLeft/>
     </header>
     <p class="advice" id="how-to-move" role="status"><Advice/></p>
-    <Forecast door={hand.preview.door} errands={hand.errands}/>
+    <Forecast door={hand.preview.door} household={game.household} errands={hand.errands}/>
     <footer>
       <button disabled={game.tonight.moved.is_empty()} on.click={game.undo()}>
         <Icon name={icons.undo_2}/>"Undo"
@@ -33,7 +33,7 @@ view Advice() {
   if door.pins.find_where(pin => pin.magnet == hand.chosen) is some(position) {
     pin = door.pins[position]
     <b>"{capitalized(pin.sheet.title())}: "</b>
-    "{who_can_read(door, position, hand.errands)} "
+    "{who_can_read(door, game.household, position, hand.errands)} "
     if hand.preview.can_move(pin.magnet) {
       {what_it_goes_with(door, pin.sheet)}
     } else {

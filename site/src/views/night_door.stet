@@ -1,5 +1,6 @@
 // The door at night, when its magnets can be moved.
 import ../art/thread { Threads }
+import ../game
 import ../hand
 import ../rules/geometry { Spot }
 import ../rules/night { reach }
@@ -33,7 +34,7 @@ pub view NightDoor() {
 fn is_legible(position: Size) -> Bool {
   door = hand.preview.door
   if heights.borrowed is some(reader) {
-    can_read(door, reader, position)
+    can_read(door, game.household, reader, position)
   } else {
     not is_covered(door, position)
   }
