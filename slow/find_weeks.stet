@@ -6,7 +6,7 @@ import random
 import /site/src/rules/door { Door }
 import /site/src/rules/family { Household, Reader }
 import /site/src/rules/geometry { Spot }
-import /site/src/rules/night { Night, Slide, magnets_a_night, reach }
+import /site/src/rules/night { Night, Slide }
 import /site/src/rules/sheets { Paper }
 import /site/src/story/collection { Clipping, clippings_about, ids_found_in }
 import /site/src/story/party { Ending, Goal }
@@ -21,10 +21,11 @@ data Game { nights: List<List<Slide>>, week: Week, score: Int }
 
 // Up to three slides, each of a sheet that a pointer can take by its magnet or its middle.
 fn drawn_night(edit dice: random.Rng, dusk: Door) -> List<Slide> {
-  var night = Night(dusk), slides = List<Slide>()
-  while slides.size < magnets_a_night and dice.below(20) > 0 {
+  var night = Night(dusk, :dull), slides = List<Slide>()
+  while slides.size < night.surface.magnets_a_night and dice.below(20) > 0 {
     pin = night.door.pins[dice.below(night.door.pins.size)]
     if [pin.at, pin.center()].all(spot => night.door.front_pin_at(spot) != pin) { continue }
+    reach = night.surface.reach
     near = pin.at.plus(dice.between(-reach, reach), dice.between(-reach, reach))
     slide = Slide { magnet: pin.magnet, to: Spot { x: near.x / 10 * 10, y: near.y / 10 * 10 } }
     if slide.to == pin.at or night.moved.has(pin.magnet) { continue }
@@ -108,7 +109,7 @@ fn trimmed(take nights: List<List<Slide>>, is_enough: fn(Week) -> Bool) -> List<
 fn is_allowed(nights: [List<Slide>]) -> Bool {
   var week = Week.after([])
   for slides in nights {
-    var night = Night(week.door)
+    var night = Night(week.door, :dull)
     for slide in slides {
       pin = night.door.pin(slide.magnet) else return false
       if [pin.at, pin.center()].all(spot => night.door.front_pin_at(spot) != pin) { return false }

@@ -13,7 +13,7 @@ live saved = storage.slot("refrigerator-door", Progress {}, on.outside_change: s
 live nights = @saved.value.nights
 
 pub live this_week = Week.after(@nights)
-pub live tonight = Night.after(@this_week.door, @saved.value.tonight)
+pub live tonight = Night.after(@this_week.door, :dull, @saved.value.tonight)
 pub live today = if @saved.value.is_morning { @this_week.days.last() } else { none }
 pub live household = Household.usual
 pub live scrapbook = @saved.value.scrapbook
@@ -35,12 +35,12 @@ fn change(make_change: pure fn(edit Progress)) -> ignorable Bool {
   })
 }
 
-pub fn preview(move: Slide) -> Night { @saved.value.preview(move, @tonight.dusk) }
+pub fn preview(move: Slide) -> Night { @saved.value.preview(move, @tonight.dusk, @tonight.surface) }
 
 pub fn slide(move: Slide) {
   if not @tonight.allows(move) { return }
-  dusk = @tonight.dusk
-  change(game => game.add(move, dusk))
+  (dusk, surface) = (@tonight.dusk, @tonight.surface)
+  change(game => game.add(move, dusk, surface))
 }
 
 pub fn undo() {

@@ -5,7 +5,7 @@ import ./helpers {
 }
 import ./rules/door { Door }
 import ./rules/helpers as doors { slide }
-import ./rules/night { Night, reach }
+import ./rules/night { Night }
 import ./rules/pin { Pin }
 import ./story/schedule { first_door }
 import ./story/tours { weeks_with_every_scene }
@@ -107,7 +107,7 @@ test "wherever a press lands near an edge, just one sheet is held, described and
   tab = open_kitchen()
   drag(tab, call_him, 560, 270)
   dusk = first_door()
-  door = Night.after(dusk, [slide(call_him, 560, 270)]).door
+  door = Night.after(dusk, :dull, [slide(call_him, 560, 270)]).door
 
   // These cross the note's bottom and right edges, and the dragon's left, each over another sheet.
   for offset in -3..=4 {
@@ -156,7 +156,7 @@ test "no shortcut of the browser's or the system's moves a magnet" {
 // Lines a magnet up with a spot by the keys alone, first across and then down.
 fn steer(tab: BrowserTab, magnet: Int, x: Int, y: Int) {
   tab.focus(css("#magnet-{magnet}"))
-  for _ in 0..4 * reach {
+  for _ in 0..800 {
     (now_x, now_y) = position(tab, magnet)
     if (now_x, now_y) == (x, y) { return }
     across = if now_x < x { "right" } else { "left" }
@@ -178,7 +178,7 @@ test "on drawn doors, the keys can put a magnet wherever a drag can" {
   count = each(1..=6)
   var dice = random.new(count)
   nights = weeks_with_every_scene()[count][..count]
-  night = Night(Week.after(nights).door)
+  night = Night(Week.after(nights).door, :dull)
 
   // A drag that's aimed at another sheet ends up against an edge, where there's the least room.
   pins = night.door.pins

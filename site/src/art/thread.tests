@@ -42,7 +42,10 @@ test "each thread has its face, which is at its note and clear of the words" wit
   for nights in [perfect_nights()] + weeks_with_every_scene()[..4] {
     for count in 0..nights.size {
       load(tab, nights[..count], tonight: nights[count])
-      expect_whole_faces(tab, Night.after(Week.after(nights[..count]).door, nights[count]).door)
+      expect_whole_faces(
+        tab,
+        Night.after(Week.after(nights[..count]).door, :dull, nights[count]).door,
+      )
     }
   }
 }
@@ -67,7 +70,7 @@ fn points_on_line(tab: BrowserTab, errand: Size) -> List<Spot> {
 // Checks that each line joins its two sheets, and returns the most of any that's behind words.
 fn percent_broken(tab: BrowserTab, nights: [List<Slide>], tonight: [Slide]) -> Int {
   load(tab, nights, tonight: tonight)
-  door = Night.after(Week.after(nights).door, tonight).door
+  door = Night.after(Week.after(nights).door, :dull, tonight).door
   var most = 0
   for i, errand in forecast(door, :usual) {
     points = points_on_line(tab, i)

@@ -1,6 +1,6 @@
 // Turns a rough gesture into a slide that the night allows.
 import ./geometry { Spot }
-import ./night { Night, Slide, reach }
+import ./night { Night, Slide }
 import ./pin { Pin, door_height, door_width }
 
 const search_step = 5
@@ -12,6 +12,7 @@ pub fn toward(night: Night, magnet: Int, wanted: Spot) -> Slide? {
   if night.allows(Slide { magnet, to: wanted }) { return Slide { magnet, to: wanted } }
 
   start = try night.dusk.pin(magnet)
+  reach = night.surface.reach
   var best: Slide? = none
   for down in -reach..=reach by search_step {
     for across in -reach..=reach by search_step {
@@ -30,7 +31,7 @@ pub fn toward(night: Night, magnet: Int, wanted: Spot) -> Slide? {
 // One step in a direction, or as many as it takes to get past the sheets that are in the way.
 pub fn nudge(night: Night, magnet: Int, across: Int, down: Int) -> Slide? {
   pin = try night.door.pin(magnet)
-  for distance in nudge_step..=2 * reach by search_step {
+  for distance in nudge_step..=2 * night.surface.reach by search_step {
     slide = Slide { magnet, to: pin.at.plus(across * distance, down * distance) }
     if night.allows(slide) { return slide }
   }
@@ -97,6 +98,7 @@ fn nearest_in_column(night: Night, start: Pin, wanted: Spot) -> Slide? {
     }
   }
 
+  reach = night.surface.reach
   if (wanted.x - start.at.x).abs() > reach { return none }
   var best: Slide? = none
   for y in start.at.y - reach..=start.at.y + reach {

@@ -2,7 +2,7 @@ import ./helpers { door_with, note, slide }
 
 // The photo spans 138 to 262 across, and 286 to 426 down.
 fn beside_a_photo() -> Night {
-  Night(door_with([(note(:call), 120, 350), (:paper(:dog), 200, 300)]))
+  Night(door_with([(note(:call), 120, 350), (:paper(:dog), 200, 300)]), :dull)
 }
 
 test "a dragged magnet goes where it's wanted, or else as near as it can" {
@@ -30,4 +30,13 @@ test "the smallest step skirts a sheet sideways, hops it downward, and stops at 
   expect inch(night, 0, 0, 1) == slide(0, 125, 440)
   expect night.slide(slide(0, 56, 350))
   expect inch(night, 0, -1, 0) is none
+}
+
+test "on wax, a drag and both sizes of step all go as far as 300" {
+  var night = Night(door_with([(note(:call), 120, 350)]), :waxed)
+  expect toward(night, 0, Spot { x: 120, y: 3000 }) == slide(0, 120, 650)
+  expect night.slide(slide(0, 400, 350)) and nudge(night, 0, 1, 0) == slide(0, 420, 350)
+  expect night.slide(slide(0, 419, 350)) and inch(night, 0, 1, 0) == slide(0, 420, 350)
+  expect night.slide(slide(0, 420, 350))
+  expect nudge(night, 0, 1, 0) is none and inch(night, 0, 1, 0) is none
 }

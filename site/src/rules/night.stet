@@ -4,46 +4,55 @@ import ./door { Door, without }
 import ./geometry { Spot }
 import ./pin { Pin }
 
-pub const magnets_a_night = 3
-pub const reach = 200
+// How many magnets can creep in a night, and how far each can go.
+pub table Surface | magnets_a_night: Size | reach: Int {
+  dull            | 3                     | 200
+  waxed           | 2                     | 300
+}
 
 pub data Slide { magnet: Int, to: Spot }
 Slide is Json
 
 // `dusk` is the door as the family left it, and `moved` has the magnets that have crept since.
-pub type Night { pub readonly dusk: Door, pub readonly door: Door, pub readonly moved: List<Int> }
-  claim @moved.size <= magnets_a_night
+pub type Night {
+  pub readonly surface: Surface,
+  pub readonly dusk: Door,
+  pub readonly door: Door,
+  pub readonly moved: List<Int>,
+}
+  claim @moved.size <= @surface.magnets_a_night
   // Every sheet is still there, under the magnet that it had at dusk, and nothing has been added.
   claim @door.pins.size == @dusk.pins.size and @door.next_magnet == @dusk.next_magnet
   claim every before in @dusk.pins {
-    any after in @door.pins { could_become(before, after, @moved) }
+    any after in @door.pins { could_become(before, after, @moved, @surface.reach) }
   }
   claim every after in @door.pins {
-    any before in @dusk.pins { could_become(before, after, @moved) }
+    any before in @dusk.pins { could_become(before, after, @moved, @surface.reach) }
   }
 
-spec fn could_become(before: Pin, after: Pin, moved: [Int]) -> Bool {
+spec fn could_become(before: Pin, after: Pin, moved: [Int], reach: Int) -> Bool {
   is_same = after.magnet == before.magnet and after.sheet == before.sheet
   has_crept = moved.has(before.magnet) and before.at.squared_distance(after.at) <= reach * reach
   is_same and (after.at == before.at or has_crept)
 }
 
-pub fn Night.new(dusk: Door) -> Night {
+pub fn Night.new(dusk: Door, surface: Surface) -> Night {
+  claim result.surface == surface
   claim result.dusk == dusk and result.door == dusk and result.moved.is_empty()
 
-  Night { dusk: copy dusk, door: copy dusk, moved: [] }
+  Night { surface, dusk: copy dusk, door: copy dusk, moved: [] }
 }
 
 // A slide that breaks the rules is skipped, so a save that was edited by hand can't break them.
-pub fn Night.after(dusk: Door, slides: [Slide]) -> Night {
-  claim result.dusk == dusk
+pub fn Night.after(dusk: Door, surface: Surface, slides: [Slide]) -> Night {
+  claim result.dusk == dusk and result.surface == surface
 
-  var night = Night(dusk)
+  var night = Night(dusk, surface)
   for slide in slides { _ = night.slide(slide) }
   night
 }
 
-pub fn Night.magnets_left(self) -> Int { magnets_a_night - @moved.size }
+pub fn Night.magnets_left(self) -> Int { @surface.magnets_a_night - @moved.size }
 
 // A magnet that has already crept tonight can be adjusted for free.
 pub fn Night.can_move(self, magnet: Int) -> Bool { @moved.has(magnet) or @magnets_left() > 0 }
@@ -52,12 +61,12 @@ pub fn Night.allows(self, slide: Slide) -> Bool {
   start = @dusk.pin(slide.magnet) else return false
   @can_move(slide.magnet)
     and @door.grips(start.moved_to(slide.to))
-    and start.at.squared_distance(slide.to) <= reach * reach
+    and start.at.squared_distance(slide.to) <= @surface.reach * @surface.reach
 }
 
 pub fn Night.slide(edit self, slide: Slide) -> Bool {
   claim result == (old self).allows(slide)
-  claim @dusk == old @dusk
+  claim @dusk == old @dusk and @surface == old @surface
   claim if not result { identical(self, old self) }
 
   // A slide is only refused for one of the reasons that the house rules give.
@@ -87,8 +96,9 @@ pub fn Night.slide(edit self, slide: Slide) -> Bool {
 spec fn is_within_the_rules(night: Night, start: Pin, to: Spot) -> Bool {
   (across, down) = (to.x - start.at.x, to.y - start.at.y)
   moved = start.moved_to(to)
-  (night.moved.has(start.magnet) or night.moved.size < 3)
-    and across * across + down * down <= 200 * 200
+  is_waxed = night.surface == :waxed
+  (night.moved.has(start.magnet) or night.moved.size < if is_waxed { 2 } else { 3 })
+    and across * across + down * down <= if is_waxed { 300 * 300 } else { 200 * 200 }
     and moved.is_within_door()
     and every other in night.door.pins {
       other.magnet == start.magnet or not moved.footprint().overlaps(other.outline())

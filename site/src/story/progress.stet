@@ -1,7 +1,7 @@
 // All that has to be remembered about a game. The rest is worked out by playing the nights again.
 import json { Json }
 import ../rules/door { Door }
-import ../rules/night { Night, Slide }
+import ../rules/night { Night, Slide, Surface }
 import ./collection { ids_found_in }
 import ./week { Week }
 
@@ -17,29 +17,32 @@ Progress is Json
 
 // Adjusting the magnet that was moved last is part of the same step, as far as Undo goes.
 // Putting it back where it was cancels the step.
-fn Progress.tonight_with(self, slide: Slide, dusk: Door) -> List<Slide> {
+fn Progress.tonight_with(self, slide: Slide, dusk: Door, surface: Surface) -> List<Slide> {
   var slides = copy @tonight
   if slides.last()?.magnet == slide.magnet { _ = slides.pop() }
-  if Night.after(dusk, slides).door.pin(slide.magnet)?.at != slide.to { slides.push(slide) }
+  if Night.after(dusk, surface, slides).door.pin(slide.magnet)?.at != slide.to {
+    slides.push(slide)
+  }
+
   slides
 }
 
 // The night as it would be if this slide were added.
-pub fn Progress.preview(self, slide: Slide, dusk: Door) -> Night {
-  Night.after(dusk, @tonight_with(slide, dusk))
+pub fn Progress.preview(self, slide: Slide, dusk: Door, surface: Surface) -> Night {
+  Night.after(dusk, surface, @tonight_with(slide, dusk, surface))
 }
 
-pub fn Progress.add(edit self, slide: Slide, dusk: Door) {
-  claim Night.after(dusk, @tonight) == (old self).preview(slide, dusk)
+pub fn Progress.add(edit self, slide: Slide, dusk: Door, surface: Surface) {
+  claim Night.after(dusk, surface, @tonight) == (old self).preview(slide, dusk, surface)
   claim identical(self, Progress { ..old self, tonight: @tonight })
 
   // The slide is saved unless its magnet is already there, and no other magnet's slide is lost.
   claim @tonight.last() == slide
-    or Night.after(dusk, @tonight).door.pin(slide.magnet)?.at == slide.to
+    or Night.after(dusk, surface, @tonight).door.pin(slide.magnet)?.at == slide.to
   claim @tonight.filter(other => other.magnet != slide.magnet)
     == (old @tonight).filter(other => other.magnet != slide.magnet)
 
-  @tonight = @tonight_with(slide, dusk)
+  @tonight = @tonight_with(slide, dusk, surface)
 }
 
 pub fn Progress.undo(edit self) {

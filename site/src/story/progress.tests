@@ -44,13 +44,13 @@ fn drawn_slide(edit dice: random.Rng, step: Step, evening: Evening) -> Slide? {
 test "Undo, going back and a reload each give back the very door that was there" (seed: u32) {
   set_time_limit(120s)
   var dice = random.new(seed), progress = Progress {}, week = Week.after([])
-  var evening = Evening { shown: Night(week.door) }, past = List<(Week, Evening)>()
+  var evening = Evening { shown: Night(week.door, :dull) }, past = List<(Week, Evening)>()
   for _ in 0..40 {
     step = steps[dice.below(steps.size)]
     match step {
       :slide | :adjust | :put_back => {
         slide = drawn_slide(edit dice, step, evening) else continue
-        progress.add(slide, week.door)
+        progress.add(slide, week.door, :dull)
         evening.slide(slide)
       }
       :undo => {
@@ -65,7 +65,7 @@ test "Undo, going back and a reload each give back the very door that was there"
         week = Week.after(progress.nights)
         expect week.days[past.size - 1].panels.map(panel => panel.visit.errand)
           == forecast(evening.shown.door, :usual)
-        evening = Evening { shown: Night(week.door) }
+        evening = Evening { shown: Night(week.door, :dull) }
       }
       :go_back => {
         if past.is_empty() { continue }
@@ -81,7 +81,7 @@ test "Undo, going back and a reload each give back the very door that was there"
       }
     }
 
-    expect Night.after(week.door, progress.tonight) == evening.shown
+    expect Night.after(week.door, :dull, progress.tonight) == evening.shown
   }
 }
 
@@ -91,12 +91,12 @@ fn play(edit progress: Progress, nights: [List<Slide>]) {
   for slides in nights {
     dusk = Week.after(progress.nights).door
     for slide in slides {
-      night = Night.after(dusk, progress.tonight)
+      night = Night.after(dusk, :dull, progress.tonight)
       pin = night.door.pin(slide.magnet) else panic("no such magnet")
       grips = [pin.at, pin.at.plus(-6, 0), pin.center()]
       expect grips.any(spot => night.door.front_pin_at(spot) == pin)
       expect aiming.toward(night, slide.magnet, slide.to) == slide
-      progress.add(slide, dusk)
+      progress.add(slide, dusk, :dull)
     }
 
     progress.end_night()

@@ -49,7 +49,7 @@ pub type Week { pub readonly days: List<Day>, pub readonly door: Door, pub reado
 
 pub fn Week.after(nights: [List<Slide>]) -> Week {
   claim result.days.size == min(nights.size, Weekday.all.size)
-  claim every i, day in result.days { day.night == Night.after(day.night.dusk, nights[i]) }
+  claim every i, day in result.days { day.night == Night.after(day.night.dusk, :dull, nights[i]) }
   claim (result.days.first()?.night.dusk else result.door) == first_door()
 
   var week = Week { days: [], door: first_door(), party: Party() }
@@ -72,16 +72,16 @@ pub fn Week.live_through(edit self, slides: [Slide]) {
   } else {
     @days.last() is some(day)
       and @days == old @days + [day]
-      and day.night == Night.after(old @door, slides)
+      and day.night == Night.after(old @door, :dull, slides)
   }
 
   claim if (old self).tomorrow() is not none and @days.last() is some(day) {
     day.panels.map(panel => panel.visit.errand)
-      == forecast(Night.after(old @door, slides).door, :usual)
+      == forecast(Night.after(old @door, :dull, slides).door, :usual)
   }
 
   weekday = @tomorrow() else return
-  night = Night.after(@door, slides)
+  night = Night.after(@door, :dull, slides)
   @door = copy night.door
   var panels = List<Panel>()
   visits = run_errands(edit @door, :usual)

@@ -48,7 +48,7 @@ expect Week.after(idle_nights(9)) == Week.after(idle_nights(7))
 test "however the magnets creep, no paper is doubled, and no sheet goes except by an errand" {
   var dice = random.new(each(1..=20)), week = Week.after([])
   for day in 0..7 {
-    var night = Night(week.door), slides = List<Slide>()
+    var night = Night(week.door, :dull), slides = List<Slide>()
     for _ in 0..3 {
       pin = night.door.pins[dice.below(night.door.pins.size)]
       wanted = Spot { x: dice.below(680), y: dice.below(780) }

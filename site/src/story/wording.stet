@@ -1,6 +1,7 @@
 // The sentences that explain the door to the player.
 import ../rules/door { Door }
 import ../rules/family { Household }
+import ../rules/night { Surface }
 import ../rules/reading { Errand, can_read, could_be_acted_on, is_covered }
 import ../rules/sheets { Paper, Sheet, Verb, makes_sense }
 
@@ -12,6 +13,11 @@ pub fn listed(items: [Text]) -> Text {
 pub fn capitalized(text: Str) -> Text {
   first = text.first_bytes(1)
   first.upper_ascii() + text[first.size..]
+}
+
+pub table magnets_in_words(surface: Surface) -> Str {
+  :dull  => "three magnets"
+  :waxed => "two magnets"
 }
 
 // `errands` is the forecast, in which one errand may uncover the words for another.

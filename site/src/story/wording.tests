@@ -18,7 +18,7 @@ fn plans(door: Door, household: Household) -> List<Text> {
 }
 
 test "while Mom is away, the notes that only she could read stay up" {
-  door = Night.after(first_door(), [slide(4, 440, 250)]).door
+  door = Night.after(first_door(), :dull, [slide(4, 440, 250)]).door
   expect plans(door, :usual)
     == ["dad accept slide_show", "mom call grandpa", "mom toss menu", "pip frame dragon"]
   expect plans(door, :mom_away) == [
@@ -30,9 +30,9 @@ test "while Mom is away, the notes that only she could read stay up" {
 }
 
 test "a note comes into Josie's view just as its words are wholly inside her band" {
-  above = Night.after(first_door(), [slide(4, 440, 250), slide(6, 226, 326)]).door
+  above = Night.after(first_door(), :dull, [slide(4, 440, 250), slide(6, 226, 326)]).door
   expect plans(above, :mom_away).last() == "Throw this out is out of everyone's view"
-  inside = Night.after(first_door(), [slide(4, 440, 250), slide(6, 226, 327)]).door
+  inside = Night.after(first_door(), :dull, [slide(4, 440, 250), slide(6, 226, 327)]).door
   expect plans(inside, :mom_away) == [
     "dad accept slide_show",
     "josie toss dog",
@@ -63,4 +63,13 @@ test "of a sheet that's both covered and out of view, only the covering is menti
   door = door_with([(note(:toss), 100, 260), (:paper(:dog), 100, 220)])
   expect who_can_read(door, :mom_away, 0, []) == "Its words are covered, so nobody can read it."
   expect plans(door, :mom_away) == ["Throw this out is covered"]
+}
+
+test "on wax, “Call him” reaches Josie, and the second magnet is the last" {
+  var night = Night(first_door(), :waxed)
+  expect not night.slide(slide(4, 462, 405)) and night.slide(slide(4, 462, 404))
+  expect plans(night.door, :usual).has("josie call grandpa")
+  expect night.slide(slide(8, 120, 560)) and night.magnets_left() == 0
+  expect not night.can_move(0) and magnets_in_words(night.surface) == "two magnets"
+  expect night.slide(slide(8, 120, 600))
 }

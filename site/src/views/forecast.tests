@@ -130,7 +130,7 @@ fn expect_it_to_be_explained(
   tonight = nights[count]
   load(tab, nights[..count], tonight: tonight)
 
-  door = Night.after(Week.after(nights[..count]).door, tonight).door
+  door = Night.after(Week.after(nights[..count]).door, :dull, tonight).door
   errands = Week.after(nights[..count + 1]).days[count].panels.map(panel => panel.visit.errand)
   reasons = tab.texts(css(".forecast .unread"))
   var unread = 0

@@ -3,9 +3,8 @@ import icons { Icon }
 import ../art/sheet { MagnetArt }
 import ../game
 import ../hand
-import ../rules/night { magnets_a_night }
 import ../story/schedule { Weekday }
-import ../story/wording { capitalized, what_it_goes_with, who_can_read }
+import ../story/wording { capitalized, magnets_in_words, what_it_goes_with, who_can_read }
 import ./forecast { Forecast }
 
 pub view NightDesk(tomorrow: Weekday) {
@@ -37,7 +36,7 @@ view Advice() {
     if hand.preview.can_move(pin.magnet) {
       {what_it_goes_with(door, pin.sheet)}
     } else {
-      "It won't budge, since three magnets have already crept tonight."
+      "It won't budge, since {magnets_in_words(hand.preview.surface)} have already crept tonight."
     }
   } else if game.this_week.days.is_empty() and game.tonight.moved.is_empty() {
     "Nobody has noticed Grandpa's birthday, but this family does whatever the fridge says. "
@@ -59,7 +58,7 @@ view MagnetsLeft() {
   left = hand.preview.magnets_left()
 
   <p class="magnets-left">
-    for magnet in 0..magnets_a_night {
+    for magnet in 0..hand.preview.surface.magnets_a_night {
       <svg viewBox="-16 -16 32 32" class.spent={magnet >= left} aria-hidden="true">
         <MagnetArt magnet={magnet}/>
       </svg>

@@ -3,7 +3,6 @@ import ../art/thread { Threads }
 import ../game
 import ../hand
 import ../rules/geometry { Spot }
-import ../rules/night { reach }
 import ../rules/pin { Pin, door_height, door_width }
 import ../rules/reading { can_read, is_covered }
 import ./fridge { Pinned }
@@ -94,7 +93,7 @@ view Reach(magnet: Int) {
 
   if not hand.preview.can_move(magnet) { return }
   <svg width={door_width} height={door_height} aria-hidden="true">
-    <circle class="reach" cx={start.at.x} cy={start.at.y} r={reach}/>
+    <circle class="reach" cx={start.at.x} cy={start.at.y} r={hand.preview.surface.reach}/>
   </svg>
 }
 
