@@ -10,7 +10,7 @@ import /site/src/rules/night { Night, Slide }
 import /site/src/rules/sheets { Paper }
 import /site/src/story/collection { Clipping, clippings_about, ids_found_in }
 import /site/src/story/party { Ending, Goal }
-import /site/src/story/schedule { Weekday }
+import /site/src/story/twist { Weekday }
 import /site/src/story/week { Week }
 
 const games_kept = 16
@@ -37,7 +37,7 @@ fn drawn_night(edit dice: random.Rng, dusk: Door) -> List<Slide> {
 
 // Each night, this tries many slides on each of the best games so far.
 fn search(edit dice: random.Rng, score: fn(Week) -> Int) -> List<List<Slide>> {
-  var games: List<Game> = [Game { nights: [], week: Week.after([]), score: 0 }]
+  var games: List<Game> = [Game { nights: [], week: Week.after(:ordinary, []), score: 0 }]
   for _ in Weekday.all {
     var next = List<Game>()
     for game in games {
@@ -99,7 +99,7 @@ fn trimmed(take nights: List<List<Slide>>, is_enough: fn(Week) -> Bool) -> List<
     for i in reverse 0..nights[day].size {
       var fewer = copy nights
       _ = fewer[day].remove(i)
-      if is_allowed(fewer) and is_enough(Week.after(fewer)) { nights = fewer }
+      if is_allowed(fewer) and is_enough(Week.after(:ordinary, fewer)) { nights = fewer }
     }
   }
 
@@ -107,7 +107,7 @@ fn trimmed(take nights: List<List<Slide>>, is_enough: fn(Week) -> Bool) -> List<
 }
 
 fn is_allowed(nights: [List<Slide>]) -> Bool {
-  var week = Week.after([])
+  var week = Week.after(:ordinary, [])
   for slides in nights {
     var night = Night(week.door, :dull)
     for slide in slides {
@@ -135,7 +135,7 @@ fn main() -> u8 {
   for _ in 0..most_searches {
     if wanted.is_empty() { break }
     nights = search(edit dice, week => scene_score(week, wanted))
-    seen = ids_found_in(Week.after(nights))
+    seen = ids_found_in(Week.after(:ordinary, nights))
     gained = wanted.map(clipping => clipping.id()).filter(id => seen.has(id))
     if gained.is_empty() { continue }
     print_week(
@@ -149,7 +149,7 @@ fn main() -> u8 {
   for ending in [Ending.party, :accident, :dinner, :no_grandpa] {
     nights = search(edit dice, week => ending_score(week, ending))
     print_week(
-      Week.after(nights).party.ending().name,
+      Week.after(:ordinary, nights).party.ending().name,
       trimmed(nights, week => week.party.ending() == ending),
     )
   }

@@ -12,7 +12,7 @@ live saved = storage.slot("refrigerator-door", Progress {}, on.outside_change: s
 // This is separate so that a slide tonight doesn't replay the whole week.
 live nights = @saved.value.nights
 
-pub live this_week = Week.after(@nights)
+pub live this_week = Week.after(:ordinary, @nights)
 pub live tonight = Night.after(@this_week.door, :dull, @saved.value.tonight)
 pub live today = if @saved.value.is_morning { @this_week.days.last() } else { none }
 pub live household = Household.usual

@@ -106,7 +106,7 @@ test "wherever a press lands near an edge, just one sheet is held, described and
   is_finger = each(false, true)
   tab = open_kitchen()
   drag(tab, call_him, 560, 270)
-  dusk = first_door()
+  dusk = first_door(:ordinary)
   door = Night.after(dusk, :dull, [slide(call_him, 560, 270)]).door
 
   // These cross the note's bottom and right edges, and the dragon's left, each over another sheet.
@@ -134,7 +134,7 @@ test "the sheet that's held stays chosen, wherever the focus goes" {
   tab = open_kitchen()
   carry(tab, dog, 120, 560)
   tab.press(each("tab", "shift+tab"))
-  expect_chosen(tab, first_door().pins[dog], first_door())
+  expect_chosen(tab, first_door(:ordinary).pins[dog], first_door(:ordinary))
 }
 
 test "Alt and the left arrow is the browser's Back, and doesn't use up a magnet" {
@@ -178,7 +178,7 @@ test "on drawn doors, the keys can put a magnet wherever a drag can" {
   count = each(1..=6)
   var dice = random.new(count)
   nights = weeks_with_every_scene()[count][..count]
-  night = Night(Week.after(nights).door, :dull)
+  night = Night(Week.after(:ordinary, nights).door, :dull)
 
   // A drag that's aimed at another sheet ends up against an edge, where there's the least room.
   pins = night.door.pins

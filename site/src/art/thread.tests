@@ -44,7 +44,7 @@ test "each thread has its face, which is at its note and clear of the words" wit
       load(tab, nights[..count], tonight: nights[count])
       expect_whole_faces(
         tab,
-        Night.after(Week.after(nights[..count]).door, :dull, nights[count]).door,
+        Night.after(Week.after(:ordinary, nights[..count]).door, :dull, nights[count]).door,
       )
     }
   }
@@ -70,7 +70,7 @@ fn points_on_line(tab: BrowserTab, errand: Size) -> List<Spot> {
 // Checks that each line joins its two sheets, and returns the most of any that's behind words.
 fn percent_broken(tab: BrowserTab, nights: [List<Slide>], tonight: [Slide]) -> Int {
   load(tab, nights, tonight: tonight)
-  door = Night.after(Week.after(nights).door, :dull, tonight).door
+  door = Night.after(Week.after(:ordinary, nights).door, :dull, tonight).door
   var most = 0
   for i, errand in forecast(door, :usual) {
     points = points_on_line(tab, i)
@@ -86,7 +86,7 @@ test "on the perfect week's Saturday, all four threads go around the words" with
   tab = open_kitchen()
   expect percent_broken(tab, perfect_nights()[..5], []) == 0
   expect tab.count(css(".thread")) == 4
-  expect_whole_faces(tab, Week.after(perfect_nights()[..5]).door)
+  expect_whole_faces(tab, Week.after(:ordinary, perfect_nights()[..5]).door)
 }
 
 test "each line joins its note to its paper, and most of it shows" with test_tabs {

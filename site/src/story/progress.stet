@@ -65,7 +65,7 @@ pub fn Progress.end_night(edit self) {
   if @is_morning and not @nights.is_empty() { return }
   @nights.push(replace(edit @tonight, []))
   @is_morning = true
-  for id in ids_found_in(Week.after(@nights)) {
+  for id in ids_found_in(Week.after(:ordinary, @nights)) {
     if not @scrapbook.has(id) { @scrapbook.push(id) }
   }
 }

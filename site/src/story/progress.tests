@@ -43,7 +43,7 @@ fn drawn_slide(edit dice: random.Rng, step: Step, evening: Evening) -> Slide? {
 
 test "Undo, going back and a reload each give back the very door that was there" (seed: u32) {
   set_time_limit(120s)
-  var dice = random.new(seed), progress = Progress {}, week = Week.after([])
+  var dice = random.new(seed), progress = Progress {}, week = Week.after(:ordinary, [])
   var evening = Evening { shown: Night(week.door, :dull) }, past = List<(Week, Evening)>()
   for _ in 0..40 {
     step = steps[dice.below(steps.size)]
@@ -62,7 +62,7 @@ test "Undo, going back and a reload each give back the very door that was there"
         past.push((week, evening))
         progress.end_night()
         progress.is_morning = false
-        week = Week.after(progress.nights)
+        week = Week.after(:ordinary, progress.nights)
         expect week.days[past.size - 1].panels.map(panel => panel.visit.errand)
           == forecast(evening.shown.door, :usual)
         evening = Evening { shown: Night(week.door, :dull) }
@@ -73,7 +73,7 @@ test "Undo, going back and a reload each give back the very door that was there"
         progress.return_to_night(number)
         (week, evening) = past[number]
         past.truncate(number)
-        expect Week.after(progress.nights) == week
+        expect Week.after(:ordinary, progress.nights) == week
       }
       :reload => {
         saved = json.decode<Progress>(json.encode(progress))
@@ -89,7 +89,7 @@ test "Undo, going back and a reload each give back the very door that was there"
 fn play(edit progress: Progress, nights: [List<Slide>]) {
   progress.start_over()
   for slides in nights {
-    dusk = Week.after(progress.nights).door
+    dusk = Week.after(:ordinary, progress.nights).door
     for slide in slides {
       night = Night.after(dusk, :dull, progress.tonight)
       pin = night.door.pin(slide.magnet) else panic("no such magnet")
@@ -117,7 +117,7 @@ test "each of the six endings can be reached in play" {
   for ending in Ending.all {
     var progress = Progress {}
     play(edit progress, nights_ending_in(ending))
-    week = Week.after(progress.nights)
+    week = Week.after(:ordinary, progress.nights)
     expect week.tomorrow() is none and week.party.ending() == ending
   }
 }

@@ -1,5 +1,6 @@
 // The whole game is a function of the slides that were made each night.
 import ../rules/door { Door, only_adds }
+import ../rules/family { Household }
 import ../rules/morning { Visit, forecast, is_whole_morning, removes, run_errands }
 import ../rules/night { Night, Slide }
 import ../rules/pin { Pin }
@@ -8,8 +9,9 @@ import ../rules/sheets { Paper }
 import ./earning { earns }
 import ./party { Goal, Party }
 import ./scene { Scene }
-import ./schedule { Weekday, add_arrivals, add_paper, first_door }
+import ./schedule { add_arrivals, add_paper, first_door }
 import ./script { scene_for }
+import ./twist { Twist, Weekday, household_on }
 
 // `earns` is the goal that this errand was the first to meet.
 pub data Panel { visit: Visit, scene: Scene, earns: Goal? }
@@ -20,11 +22,12 @@ pub type Day {
   pub readonly weekday: Weekday,
   pub readonly panels: List<Panel>,
   pub readonly clutter: List<Paper>,
+  household: Household,
   night: Night,
   noon: Door,
   evening: Door,
 }
-  claim is_whole_morning(@night.door, :usual, @panels.map(panel => panel.visit), @noon)
+  claim is_whole_morning(@night.door, @household, @panels.map(panel => panel.visit), @noon)
   claim only_adds(@noon, @evening) and @noon.next_magnet == @night.dusk.next_magnet
   // Each sheet that was up at dusk is still under the same magnet, unless an errand removed it.
   claim every pin in @night.dusk.pins { hangs(@evening, pin) != is_removed(@panels, pin) }
@@ -33,9 +36,20 @@ pub type Day {
   }
 
 // Each night begins with the door that the day before left, and the last day left `door`.
-pub type Week { pub readonly days: List<Day>, pub readonly door: Door, pub readonly party: Party }
+pub type Week {
+  pub readonly twist: Twist,
+  pub readonly days: List<Day>,
+  pub readonly door: Door,
+  pub readonly party: Party,
+}
   claim every i in 1..@days.size { @days[i].night.dusk == @days[i - 1].evening }
   claim if @days.last() is some(day) { @door == day.evening }
+  // Each night and each morning has the rules that the twist gives it.
+  claim @days.size <= Weekday.all.size and every i, day in @days {
+    Int(day.weekday) == i
+      and day.household == household_on(@twist, day.weekday)
+      and day.night.surface == @twist.surface
+  }
   // A goal is met exactly when one of the week's errands has earned it.
   claim every goal: Goal {
     @party.has(goal) == any day in @days {
@@ -47,12 +61,15 @@ pub type Week { pub readonly days: List<Day>, pub readonly door: Door, pub reado
     any panel in day.panels { asks_the_plumber(panel.visit.errand) }
   }
 
-pub fn Week.after(nights: [List<Slide>]) -> Week {
-  claim result.days.size == min(nights.size, Weekday.all.size)
-  claim every i, day in result.days { day.night == Night.after(day.night.dusk, :dull, nights[i]) }
-  claim (result.days.first()?.night.dusk else result.door) == first_door()
+pub fn Week.after(twist: Twist, nights: [List<Slide>]) -> Week {
+  claim result.twist == twist and result.days.size == min(nights.size, Weekday.all.size)
+  claim every i, day in result.days {
+    day.night == Night.after(day.night.dusk, twist.surface, nights[i])
+  }
 
-  var week = Week { days: [], door: first_door(), party: Party() }
+  claim (result.days.first()?.night.dusk else result.door) == first_door(twist)
+
+  var week = Week { twist, days: [], door: first_door(twist), party: Party() }
   for slides in nights { week.live_through(slides) }
   week
 }
@@ -67,24 +84,28 @@ pub fn Week.mix_ups(self) -> Int {
 }
 
 pub fn Week.live_through(edit self, slides: [Slide]) {
+  claim @twist == old @twist
   claim if (old self).tomorrow() is none {
     identical(self, old self)
   } else {
     @days.last() is some(day)
       and @days == old @days + [day]
-      and day.night == Night.after(old @door, :dull, slides)
+      and day.night == Night.after(old @door, @twist.surface, slides)
   }
 
-  claim if (old self).tomorrow() is not none and @days.last() is some(day) {
-    day.panels.map(panel => panel.visit.errand)
-      == forecast(Night.after(old @door, :dull, slides).door, :usual)
+  claim if (old self).tomorrow() is some(weekday) and @days.last() is some(day) {
+    day.panels.map(panel => panel.visit.errand) == forecast(
+      Night.after(old @door, @twist.surface, slides).door,
+      household_on(@twist, weekday),
+    )
   }
 
   weekday = @tomorrow() else return
-  night = Night.after(@door, :dull, slides)
+  night = Night.after(@door, @twist.surface, slides)
   @door = copy night.door
   var panels = List<Panel>()
-  visits = run_errands(edit @door, :usual)
+  household = household_on(@twist, weekday)
+  visits = run_errands(edit @door, household)
   noon = copy @door
   kept = @door.pins.size
   for at, visit in visits {
@@ -102,9 +123,9 @@ pub fn Week.live_through(edit self, slides: [Slide]) {
     panels.push(play_out(visit, edit @party, edit @door))
   }
 
-  add_arrivals(edit @door, :usual, weekday)
+  add_arrivals(edit @door, @twist, weekday)
   clutter = @door.pins[kept..].filter_map(pin => pin.sheet.as_paper())
-  @days.push(Day { weekday, panels, clutter, night, noon, evening: @door })
+  @days.push(Day { weekday, panels, clutter, household, night, noon, evening: @door })
 }
 
 fn play_out(visit: Visit, edit party: Party, edit door: Door) -> Panel {

@@ -18,7 +18,7 @@ fn summary(day: Day) -> List<Text> {
 }
 
 test "left alone, the family keeps the house running and forgets the birthday" {
-  week = Week.after(idle_nights(7))
+  week = Week.after(:ordinary, idle_nights(7))
   expect summary(week.days[0])
     == ["dad call plumber", "dad accept slide_show", "mom toss menu", "pip frame dragon"]
   expect week.days.all(day => day.panels.size == 4)
@@ -27,26 +27,26 @@ test "left alone, the family keeps the house running and forgets the birthday" {
 }
 
 test "every goal can be met in one week" {
-  week = Week.after(perfect_nights())
+  week = Week.after(:ordinary, perfect_nights())
   expect week.party.ending() == :perfect
   expect week.days[0].panels.map(panel => panel.visit.errand.mix_up())
     == [none, :plumber, none, none]
 }
 
 test "a bill that was missed all week can still be paid on Sunday" {
-  week = Week.after(idle_nights(1) + [[doors.slide(0, 157, 225)]] + idle_nights(5))
+  week = Week.after(:ordinary, idle_nights(1) + [[doors.slide(0, 157, 225)]] + idle_nights(5))
   expect week.days[6].panels.any(panel => panel.earns == :lights)
 }
 
 test "an errand brings home new clutter" {
-  expect Week.after(perfect_nights()[..1]).door.find(:paper(:lemon_cake)) is not none
-  expect Week.after(idle_nights(1)).door.find(:paper(:lemon_cake)) is none
+  expect Week.after(:ordinary, perfect_nights()[..1]).door.find(:paper(:lemon_cake)) is not none
+  expect Week.after(:ordinary, idle_nights(1)).door.find(:paper(:lemon_cake)) is none
 }
 
-expect Week.after(idle_nights(9)) == Week.after(idle_nights(7))
+expect Week.after(:ordinary, idle_nights(9)) == Week.after(:ordinary, idle_nights(7))
 
 test "however the magnets creep, no paper is doubled, and no sheet goes except by an errand" {
-  var dice = random.new(each(1..=20)), week = Week.after([])
+  var dice = random.new(each(1..=20)), week = Week.after(:ordinary, [])
   for day in 0..7 {
     var night = Night(week.door, :dull), slides = List<Slide>()
     for _ in 0..3 {
@@ -77,7 +77,7 @@ test "however the magnets creep, no paper is doubled, and no sheet goes except b
 
 // All that a saved week stands for, apart from who sits at the table.
 fn transcript(nights: [List<Slide>]) -> Text {
-  var lines = List<Text>(), week = Week.after([])
+  var lines = List<Text>(), week = Week.after(:ordinary, [])
   for slides in nights {
     week.live_through(slides)
     day = week.days[week.days.size - 1]
@@ -95,7 +95,7 @@ fn place(pin: Pin) -> Text { "{pin.magnet} {pin.sheet.title()} {pin.at.x} {pin.a
 // Saves carry no version, so whatever changes this digest changes players' saved games too.
 test "a saved week has the doors, errands, goals, ending and scrapbook that it always had" {
   weeks = weeks_with_every_scene() + Ending.all.map(nights_ending_in)
-  played = first_door().pins.map(place) + weeks.map(nights => transcript(nights))
+  played = first_door(:ordinary).pins.map(place) + weeks.map(nights => transcript(nights))
   expect codec.hex(sha256.sha256(played.join("\n")))
     == "cd3867e424a14162ce844ff3b16caeb59437b53a420703177d9f17a07daa643f"
 }

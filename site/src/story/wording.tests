@@ -18,7 +18,7 @@ fn plans(door: Door, household: Household) -> List<Text> {
 }
 
 test "while Mom is away, the notes that only she could read stay up" {
-  door = Night.after(first_door(), :dull, [slide(4, 440, 250)]).door
+  door = Night.after(first_door(:ordinary), :dull, [slide(4, 440, 250)]).door
   expect plans(door, :usual)
     == ["dad accept slide_show", "mom call grandpa", "mom toss menu", "pip frame dragon"]
   expect plans(door, :mom_away) == [
@@ -30,9 +30,9 @@ test "while Mom is away, the notes that only she could read stay up" {
 }
 
 test "a note comes into Josie's view just as its words are wholly inside her band" {
-  above = Night.after(first_door(), :dull, [slide(4, 440, 250), slide(6, 226, 326)]).door
+  above = Night.after(first_door(:ordinary), :dull, [slide(4, 440, 250), slide(6, 226, 326)]).door
   expect plans(above, :mom_away).last() == "Throw this out is out of everyone's view"
-  inside = Night.after(first_door(), :dull, [slide(4, 440, 250), slide(6, 226, 327)]).door
+  inside = Night.after(first_door(:ordinary), :dull, [slide(4, 440, 250), slide(6, 226, 327)]).door
   expect plans(inside, :mom_away) == [
     "dad accept slide_show",
     "josie toss dog",
@@ -49,14 +49,16 @@ test "on his stool, Pip comes before Mom, and gets a bill that's wholly in his v
 }
 
 test "with Pip on his stool, nobody sees the bottom of the door" {
-  expect plans(first_door(), :pip_on_stool) == [
+  expect plans(first_door(:ordinary), :pip_on_stool) == [
     "dad call plumber",
     "dad accept slide_show",
     "mom toss menu",
     "Frame this is out of everyone's view",
   ]
-  expect who_can_read(first_door(), :pip_on_stool, 10, []) == "Nobody can read it at that height."
-  expect who_can_read(first_door(), :pip_on_stool, 2, []) == "Dad, Pip and Mom can read it."
+  expect who_can_read(first_door(:ordinary), :pip_on_stool, 10, [])
+    == "Nobody can read it at that height."
+  expect who_can_read(first_door(:ordinary), :pip_on_stool, 2, [])
+    == "Dad, Pip and Mom can read it."
 }
 
 test "of a sheet that's both covered and out of view, only the covering is mentioned" {
@@ -66,7 +68,7 @@ test "of a sheet that's both covered and out of view, only the covering is menti
 }
 
 test "on wax, “Call him” reaches Josie, and the second magnet is the last" {
-  var night = Night(first_door(), :waxed)
+  var night = Night(first_door(:ordinary), :waxed)
   expect not night.slide(slide(4, 462, 405)) and night.slide(slide(4, 462, 404))
   expect plans(night.door, :usual).has("josie call grandpa")
   expect night.slide(slide(8, 120, 560)) and night.magnets_left() == 0

@@ -1,7 +1,7 @@
 // The week's comics so far, each with a way back to the night before it.
 import widgets/dialog
 import widgets/tabs
-import ../story/schedule { Weekday }
+import ../story/twist { Weekday }
 import ../story/week { Day }
 import ./comic { Comic }
 

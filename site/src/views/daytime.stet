@@ -4,7 +4,7 @@ import ../art/thread { Threads }
 import ../game
 import ../playback
 import ../rules/pin { door_height, door_width }
-import ../story/schedule { Weekday }
+import ../story/twist { Weekday }
 import ../story/week { Day }
 import ../story/wording { listed }
 import ./comic { Comic }

@@ -2,7 +2,7 @@
 import icons { Icon }
 import widgets/dialog
 import ../game
-import ../story/schedule { Weekday }
+import ../story/twist { Weekday }
 import ./back_issues { BackIssues }
 import ./daytime { redo_night_before }
 import ./scrapbook { Scrapbook }

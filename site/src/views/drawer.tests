@@ -1,7 +1,7 @@
 import test_tabs { BrowserTab, css, open_tab, wait }
 import ../helpers { load, wake_up }
 import ../story/helpers as weeks { idle_nights }
-import ../story/schedule { Weekday }
+import ../story/twist { Weekday }
 import ../story/tours { weeks_with_every_scene }
 
 with test_tabs

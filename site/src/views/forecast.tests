@@ -130,8 +130,9 @@ fn expect_it_to_be_explained(
   tonight = nights[count]
   load(tab, nights[..count], tonight: tonight)
 
-  door = Night.after(Week.after(nights[..count]).door, :dull, tonight).door
-  errands = Week.after(nights[..count + 1]).days[count].panels.map(panel => panel.visit.errand)
+  door = Night.after(Week.after(:ordinary, nights[..count]).door, :dull, tonight).door
+  errands =
+    Week.after(:ordinary, nights[..count + 1]).days[count].panels.map(panel => panel.visit.errand)
   reasons = tab.texts(css(".forecast .unread"))
   var unread = 0
   for position, pin in door.pins {

@@ -51,7 +51,7 @@ test "each sheet is drawn inside its outline, and its words inside their box" {
   var measured = Set<(Text, Int)>()
   for nights in weeks_with_every_scene() {
     for count in 0..nights.size {
-      pins = Week.after(nights[..count]).door.pins
+      pins = Week.after(:ordinary, nights[..count]).door.pins
         .filter(pin => not measured.has((pin.sheet.writing(), pin.magnet % 5)))
       if pins.is_empty() { continue }
       load(tab, nights[..count])
@@ -81,9 +81,9 @@ test "by night and by day, sheets are drawn where the rules have them, from back
   count = each(1, 3, 5)
   tab = open_tab("/")
   load(tab, nights[..count])
-  expect places(tab) == places_on(Week.after(nights[..count]).door)
+  expect places(tab) == places_on(Week.after(:ordinary, nights[..count]).door)
   tab.click("Let morning come")
-  week = Week.after(nights[..count] + idle_nights(1))
+  week = Week.after(:ordinary, nights[..count] + idle_nights(1))
   for panel in week.days[count].panels {
     expect places(tab) == places_on(panel.visit.door)
     wait(2250ms)

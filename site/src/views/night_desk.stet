@@ -3,7 +3,7 @@ import icons { Icon }
 import ../art/sheet { MagnetArt }
 import ../game
 import ../hand
-import ../story/schedule { Weekday }
+import ../story/twist { Weekday }
 import ../story/wording { capitalized, magnets_in_words, what_it_goes_with, who_can_read }
 import ./forecast { Forecast }
 

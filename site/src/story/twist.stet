@@ -1,0 +1,20 @@
+// The ways that the week can go, and the rules that each has on each day.
+import ../rules/family { Household }
+import ../rules/night { Surface }
+
+pub table Weekday | title: Str {
+  monday          | "Monday"
+  tuesday         | "Tuesday"
+  wednesday       | "Wednesday"
+  thursday        | "Thursday"
+  friday          | "Friday"
+  saturday        | "Saturday"
+  sunday          | "Sunday"
+}
+
+pub table Twist | title: Str         | surface: Surface | sentence: Str {
+  ordinary      | "An ordinary week" | :dull            | "Everyone is home, and three magnets creep each night."
+}
+
+// This is for that day's morning, and for the night that leads to it.
+pub table household_on(twist: Twist, weekday: Weekday) -> Household { _ | _ => :usual }
