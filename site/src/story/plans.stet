@@ -26,12 +26,26 @@ pub fn first_sheets(twist: Twist) -> List<(Sheet, Int, Int)> {
       (:paper(:dragon), 450, 626),
       (note_about(:frame, :dragon), 604, 660),
     ]
+    :mom_away => [
+      (:paper(:slide_show), 90, 30),
+      (note_about(:accept, :slide_show), 236, 44),
+      (:paper(:blower), 596, 30),
+      (:paper(:power_bill), 80, 220),
+      (note_about(:call, :plumber), 410, 240),
+      (:paper(:plumber), 600, 226),
+      (:paper(:grandpa), 270, 410),
+      (:paper(:birthday), 530, 490),
+      (:paper(:volcano), 590, 456),
+      (:paper(:dog), 90, 620),
+      (note_about(:remember, :dog), 230, 660),
+    ]
   }
 }
 
 pub fn arrivals(twist: Twist, evening: Weekday) -> List<Arrival> {
   match twist {
     :ordinary => ordinary_arrivals(evening)
+    :mom_away => arrivals_without_mom(evening)
   }
 }
 
@@ -61,6 +75,37 @@ fn ordinary_arrivals(evening: Weekday) -> List<Arrival> {
       :paper(:menu, :mom, 110), :paper(:slide_show, :dad, 90), :note(:make, :menu),
       :note(:invite, :dog), :note(:toss, :dentist), :note(:remember, :slide_show),
       :note(:pay, :hay_bill),
+    ]
+    :sunday => []
+  }
+}
+
+// What's left at Mom's height waits for Saturday, unless it creeps up to Dad or down to Josie.
+fn arrivals_without_mom(evening: Weekday) -> List<Arrival> {
+  match evening {
+    :monday => [
+      :paper(:kale, :mom, 330), :paper(:dentist, :dad, 330), :note(:pay, :power_bill),
+      :note(:make, :kale), :note(:call, :dentist), :note(:call, :dog),
+    ]
+    :tuesday => [
+      :paper(:pirates, :pip, 600), :note(:accept, :pirates), :note(:remember, :volcano),
+      :note(:buy, :blower), :note(:call, :gerald),
+    ]
+    :wednesday => [
+      :paper(:binoculars, :josie, 90), :note(:buy, :binoculars), :note(:make, :volcano),
+      :note(:remember, :dentist), :note(:call, :magician),
+    ]
+    :thursday => [
+      :paper(:pony, :pip, 330), :paper(:menu, :dad, 590), :note(:accept, :pony),
+      :note(:make, :menu), :note(:invite, :gerald),
+    ]
+    :friday => [
+      :paper(:dragon, :pip, 330), :note(:frame, :dragon), :note(:invite, :dentist),
+      :note(:pay, :plumber_bill), :note(:call, :gerald),
+    ]
+    :saturday => [
+      :paper(:slide_show, :dad, 590), :note(:remember, :slide_show), :note(:invite, :dog),
+      :note(:toss, :dentist),
     ]
     :sunday => []
   }

@@ -4,6 +4,22 @@ import ../rules/helpers as doors { slide }
 import ../rules/night { Slide }
 import ./helpers { idle_nights, perfect_nights }
 import ./party { Ending }
+import ./twist { Twist }
+
+pub fn winning_nights(twist: Twist) -> List<List<Slide>> {
+  match twist {
+    :ordinary => perfect_nights()
+    :mom_away => [
+      [slide(6, 330, 220), slide(4, 430, 180)],
+      [slide(18, 230, 540), slide(6, 220, 280), slide(5, 480, 110)],
+      [slide(8, 400, 480)],
+      [slide(7, 480, 520), slide(5, 320, 230), slide(32, 280, 610)],
+      [slide(12, 490, 70)],
+      [slide(5, 220, 220), slide(40, 570, 280), slide(26, 450, 250)],
+      [slide(44, 340, 150)],
+    ]
+  }
+}
 
 pub fn nights_ending_in(ending: Ending) -> List<List<Slide>> {
   match ending {

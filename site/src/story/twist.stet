@@ -14,7 +14,11 @@ pub table Weekday | title: Str {
 
 pub table Twist | title: Str         | surface: Surface | sentence: Str {
   ordinary      | "An ordinary week" | :dull            | "Everyone is home, and three magnets creep each night."
+  mom_away | "Mom's away" | :dull | "Mom is gone from Tuesday to Friday, and reads nothing until Saturday."
 }
 
 // This is for that day's morning, and for the night that leads to it.
-pub table household_on(twist: Twist, weekday: Weekday) -> Household { _ | _ => :usual }
+pub table household_on(twist: Twist, weekday: Weekday) -> Household {
+  :mom_away | :tuesday or :wednesday or :thursday or :friday => :mom_away
+  _ | _ => :usual
+}

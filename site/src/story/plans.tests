@@ -1,0 +1,43 @@
+import ../rules/aiming
+import ../rules/night { Night }
+import ./helpers { idle_nights }
+import ./tours { winning_nights }
+import ./twist { household_on }
+import ./week { Week }
+
+test "every week is forgotten if nothing is moved, and has errands to watch each morning" {
+  for twist in Twist.all {
+    week = Week.after(twist, idle_nights(7))
+    expect week.party.ending() == :forgotten
+    expect week.days.all(day => not day.panels.is_empty())
+  }
+}
+
+test "every week can be won by drags that a player could make" {
+  for twist in Twist.all {
+    var week = Week.after(twist, [])
+    for slides in winning_nights(twist) {
+      var night = Night(week.door, twist.surface)
+      for slide in slides {
+        pin = night.door.pin(slide.magnet) else panic("no such magnet")
+        grips = [pin.at, pin.at.plus(-6, 0), pin.center()]
+        expect grips.any(spot => night.door.front_pin_at(spot) == pin)
+        expect aiming.toward(night, slide.magnet, slide.to) == slide and night.slide(slide)
+      }
+
+      week.live_through(slides)
+    }
+
+    expect week.tomorrow() is none and week.party.score() == 7 and week.party.ending() == :perfect
+  }
+}
+
+test "Mom is away on the mornings of Tuesday to Friday in her week, and runs no errands on them" {
+  away = Weekday.all.filter(weekday => not household_on(:mom_away, weekday).is_home(:mom))
+  expect away == [:tuesday, :wednesday, :thursday, :friday]
+
+  // Her bill and her recipe are at her height from Monday evening on.
+  days = Week.after(:mom_away, idle_nights(7)).days
+  busy = days.filter(day => day.panels.any(panel => panel.visit.errand.reader == :mom))
+  expect busy.map(day => day.weekday) == [:monday, :saturday]
+}
