@@ -39,6 +39,20 @@ pub fn first_sheets(twist: Twist) -> List<(Sheet, Int, Int)> {
       (:paper(:dog), 90, 620),
       (note_about(:remember, :dog), 230, 660),
     ]
+    :step_stool => [
+      (:paper(:plumber), 90, 30),
+      (note_about(:call, :plumber), 230, 44),
+      (:paper(:menu), 596, 26),
+      (note_about(:toss, :menu), 460, 40),
+      (note_about(:pay, :power_bill), 84, 256),
+      (:paper(:power_bill), 222, 204),
+      (:paper(:grandpa), 590, 206),
+      (:paper(:dog), 100, 440),
+      (note_about(:remember, :dog), 240, 490),
+      (:paper(:dragon), 110, 640),
+      (note_about(:frame, :dragon), 266, 680),
+      (:paper(:birthday), 560, 650),
+    ]
   }
 }
 
@@ -46,6 +60,7 @@ pub fn arrivals(twist: Twist, evening: Weekday) -> List<Arrival> {
   match twist {
     :ordinary => ordinary_arrivals(evening)
     :mom_away => arrivals_without_mom(evening)
+    :step_stool => arrivals_with_the_stool(evening)
   }
 }
 
@@ -106,6 +121,38 @@ fn arrivals_without_mom(evening: Weekday) -> List<Arrival> {
     :saturday => [
       :paper(:slide_show, :dad, 590), :note(:remember, :slide_show), :note(:invite, :dog),
       :note(:toss, :dentist),
+    ]
+    :sunday => []
+  }
+}
+
+// Pip gets first to much that was meant for Mom, so she has to be reached from below.
+fn arrivals_with_the_stool(evening: Weekday) -> List<Arrival> {
+  match evening {
+    :monday => [
+      :paper(:slide_show, :dad, 590), :paper(:kale, :mom, 400), :paper(:volcano, :josie, 590),
+      :note(:accept, :slide_show), :note(:make, :kale), :note(:call, :dog),
+      :note(:remember, :volcano),
+    ]
+    :tuesday => [
+      :paper(:dentist, :pip, 400), :paper(:blower, :dad, 400), :note(:call, :dentist),
+      :note(:buy, :blower), :note(:pay, :plumber_bill), :note(:make, :volcano),
+    ]
+    :wednesday => [
+      :paper(:binoculars, :pip, 90), :paper(:pirates, :josie, 400), :note(:buy, :binoculars),
+      :note(:accept, :pirates), :note(:call, :gerald), :note(:remember, :dentist),
+    ]
+    :thursday => [
+      :paper(:pony, :pip, 400), :note(:accept, :pony), :note(:invite, :gerald),
+      :note(:call, :magician), :note(:pay, :final_notice),
+    ]
+    :friday => [
+      :paper(:menu, :mom, 400), :note(:make, :menu), :note(:invite, :dog), :note(:frame, :gerald),
+      :note(:call, :dentist),
+    ]
+    :saturday => [
+      :paper(:slide_show, :dad, 590), :note(:remember, :slide_show), :note(:invite, :magician),
+      :note(:toss, :dentist), :note(:buy, :dog),
     ]
     :sunday => []
   }

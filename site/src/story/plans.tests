@@ -41,3 +41,11 @@ test "Mom is away on the mornings of Tuesday to Friday in her week, and runs no 
   busy = days.filter(day => day.panels.any(panel => panel.visit.errand.reader == :mom))
   expect busy.map(day => day.weekday) == [:monday, :saturday]
 }
+
+test "Pip is on his stool all week, and what he brings home goes up at that height" {
+  expect Weekday.all.all(weekday => household_on(:step_stool, weekday) == :pip_on_stool)
+  week = Week.after(:step_stool, idle_nights(1))
+  expect week.panels().map(panel => panel.visit.errand.reader) == [:dad, :dad, :pip, :josie]
+  notice = week.door.find(:paper(:final_notice)) else panic("Pip didn't pay the bill")
+  expect notice.writing().top >= 90 and notice.writing().bottom <= 340
+}

@@ -18,6 +18,15 @@ pub fn winning_nights(twist: Twist) -> List<List<Slide>> {
       [slide(5, 220, 220), slide(40, 570, 280), slide(26, 450, 250)],
       [slide(44, 340, 150)],
     ]
+    :step_stool => [
+      [slide(5, 270, 280)],
+      [slide(18, 70, 350), slide(16, 360, 200), slide(14, 360, 380)],
+      [slide(22, 510, 170), slide(6, 500, 140)],
+      [slide(31, 210, 310), slide(7, 130, 560)],
+      [slide(41, 300, 330), slide(40, 190, 360)],
+      [slide(11, 610, 490)],
+      [slide(11, 500, 330)],
+    ]
   }
 }
 

@@ -3,8 +3,8 @@ import random
 import sha256
 import ../rules/aiming
 import ../rules/geometry { Spot }
-import ../rules/helpers as doors
-import ../rules/sheets { Paper }
+import ../rules/helpers as doors { door_with, note }
+import ../rules/sheets { Paper, Verb }
 import ./collection { ids_found_in }
 import ./helpers { idle_nights, perfect_nights }
 import ./party { Ending }
@@ -73,6 +73,31 @@ test "however the magnets creep, no paper is doubled, and no sheet goes except b
 
     expect errands == forecast(night.door, :usual)
   }
+}
+
+// Runs the one errand that there is with these two sheets side by side.
+fn only_errand(household: Household, verb: Verb, paper: Paper, y: Int) -> (Panel, Party) {
+  var door = door_with([(note(verb), 200, 230), (:paper(paper), 340, y)]), party = Party()
+  [visit] = run_errands(edit door, household) else panic("there isn't just one errand")
+  panel = play_out(visit, edit party, edit door)
+  (panel, party)
+}
+
+test "on his stool Pip is still a child, so only Mom's payment keeps the lights on" {
+  (household, bill_y, reader, goal) = each<(Household, Int, Str, Goal?)>(
+    (:pip_on_stool, 237, "Pip", none),
+    (:pip_on_stool, 238, "Mom", :lights),
+    (:usual, 237, "Mom", :lights),
+    (:usual, 238, "Mom", :lights),
+  )
+  (panel, _) = only_errand(household, :pay, :power_bill, bill_y)
+  expect panel.visit.errand.reader.title == reader and panel.earns == goal
+}
+
+test "Mr. Dragon comes for Pip on his stool, but not for a grown-up beside him" {
+  expect only_errand(:pip_on_stool, :invite, :dragon, 217).1.guests() == [:dragon]
+  (panel, party) = only_errand(:pip_on_stool, :invite, :dragon, 218)
+  expect panel.visit.errand.reader == :mom and party.guests() == []
 }
 
 // All that a saved week stands for, apart from who sits at the table.
