@@ -53,6 +53,19 @@ pub fn first_sheets(twist: Twist) -> List<(Sheet, Int, Int)> {
       (note_about(:frame, :dragon), 266, 680),
       (:paper(:birthday), 560, 650),
     ]
+    :fresh_wax => [
+      (:paper(:plumber), 78, 26),
+      (note_about(:call, :plumber), 214, 44),
+      (:paper(:grandpa), 604, 30),
+      (:paper(:kale), 78, 262),
+      (note_about(:make, :kale), 214, 290),
+      (:paper(:dog), 606, 400),
+      (note_about(:remember, :dog), 470, 450),
+      (:paper(:power_bill), 76, 650),
+      (:paper(:birthday), 606, 662),
+      (:paper(:pony), 510, 636),
+      (note_about(:accept, :pony), 360, 690),
+    ]
   }
 }
 
@@ -61,6 +74,7 @@ pub fn arrivals(twist: Twist, evening: Weekday) -> List<Arrival> {
     :ordinary => ordinary_arrivals(evening)
     :mom_away => arrivals_without_mom(evening)
     :step_stool => arrivals_with_the_stool(evening)
+    :fresh_wax => arrivals_on_wax(evening)
   }
 }
 
@@ -153,6 +167,37 @@ fn arrivals_with_the_stool(evening: Weekday) -> List<Arrival> {
     :saturday => [
       :paper(:slide_show, :dad, 590), :note(:remember, :slide_show), :note(:invite, :magician),
       :note(:toss, :dentist), :note(:buy, :dog),
+    ]
+    :sunday => []
+  }
+}
+
+// What Sunday needs is out at the edges of the door, so it takes long slides to bring it together.
+fn arrivals_on_wax(evening: Weekday) -> List<Arrival> {
+  match evening {
+    :monday => [
+      :paper(:slide_show, :mom, 590), :paper(:dentist, :josie, 90), :note(:accept, :slide_show),
+      :note(:call, :dentist), :note(:call, :dog), :note(:pay, :power_bill),
+    ]
+    :tuesday => [
+      :paper(:volcano, :josie, 330), :paper(:blower, :dad, 400), :note(:remember, :volcano),
+      :note(:make, :volcano), :note(:buy, :blower), :note(:call, :gerald),
+    ]
+    :wednesday => [
+      :paper(:binoculars, :pip, 590), :paper(:pirates, :pip, 330), :note(:buy, :binoculars),
+      :note(:accept, :pirates), :note(:pay, :plumber_bill), :note(:remember, :dentist),
+    ]
+    :thursday => [
+      :paper(:dragon, :josie, 330), :note(:make, :dragon), :note(:invite, :gerald),
+      :note(:call, :magician), :note(:buy, :menu),
+    ]
+    :friday => [
+      :paper(:menu, :mom, 90), :note(:make, :menu), :note(:invite, :dentist),
+      :note(:frame, :gerald), :note(:call, :dog),
+    ]
+    :saturday => [
+      :paper(:slide_show, :dad, 330), :note(:remember, :slide_show), :note(:invite, :dog),
+      :note(:toss, :dentist), :note(:pay, :magician),
     ]
     :sunday => []
   }

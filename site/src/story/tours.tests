@@ -27,6 +27,15 @@ pub fn winning_nights(twist: Twist) -> List<List<Slide>> {
       [slide(11, 610, 490)],
       [slide(11, 500, 330)],
     ]
+    :fresh_wax => [
+      [slide(2, 340, 110), slide(8, 460, 400)],
+      [slide(7, 100, 360), slide(15, 420, 540)],
+      [slide(22, 590, 570), slide(12, 230, 420)],
+      [slide(7, 240, 110), slide(5, 480, 330)],
+      [slide(11, 270, 390)],
+      [slide(8, 480, 320)],
+      [],
+    ]
   }
 }
 

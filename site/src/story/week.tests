@@ -8,7 +8,7 @@ import ../rules/sheets { Paper, Verb }
 import ./collection { ids_found_in }
 import ./helpers { idle_nights, perfect_nights }
 import ./party { Ending }
-import ./tours { nights_ending_in, weeks_with_every_scene }
+import ./tours { nights_ending_in, weeks_with_every_scene, winning_nights }
 
 fn summary(day: Day) -> List<Text> {
   day.panels.map(panel => {
@@ -46,9 +46,10 @@ test "an errand brings home new clutter" {
 expect Week.after(:ordinary, idle_nights(9)) == Week.after(:ordinary, idle_nights(7))
 
 test "however the magnets creep, no paper is doubled, and no sheet goes except by an errand" {
-  var dice = random.new(each(1..=20)), week = Week.after(:ordinary, [])
+  twist = Twist.all[each(0..Twist.all.size)]
+  var dice = random.new(each(1..=20)), week = Week.after(twist, [])
   for day in 0..7 {
-    var night = Night(week.door, :dull), slides = List<Slide>()
+    var night = Night(week.door, twist.surface), slides = List<Slide>()
     for _ in 0..3 {
       pin = night.door.pins[dice.below(night.door.pins.size)]
       wanted = Spot { x: dice.below(680), y: dice.below(780) }
@@ -71,7 +72,7 @@ test "however the magnets creep, no paper is doubled, and no sheet goes except b
       expect times_read == if week.door.pins.has(pin) { 0 } else { 1 }
     }
 
-    expect errands == forecast(night.door, :usual)
+    expect errands == forecast(night.door, household_on(twist, Weekday.all[day]))
   }
 }
 
@@ -101,8 +102,8 @@ test "Mr. Dragon comes for Pip on his stool, but not for a grown-up beside him" 
 }
 
 // All that a saved week stands for, apart from who sits at the table.
-fn transcript(nights: [List<Slide>]) -> Text {
-  var lines = List<Text>(), week = Week.after(:ordinary, [])
+fn transcript(twist: Twist, nights: [List<Slide>]) -> Text {
+  var lines = List<Text>(), week = Week.after(twist, [])
   for slides in nights {
     week.live_through(slides)
     day = week.days[week.days.size - 1]
@@ -120,7 +121,18 @@ fn place(pin: Pin) -> Text { "{pin.magnet} {pin.sheet.title()} {pin.at.x} {pin.a
 // Saves carry no version, so whatever changes this digest changes players' saved games too.
 test "a saved week has the doors, errands, goals, ending and scrapbook that it always had" {
   weeks = weeks_with_every_scene() + Ending.all.map(nights_ending_in)
-  played = first_door(:ordinary).pins.map(place) + weeks.map(nights => transcript(nights))
+  played =
+    first_door(:ordinary).pins.map(place) + weeks.map(nights => transcript(:ordinary, nights))
   expect codec.hex(sha256.sha256(played.join("\n")))
     == "cd3867e424a14162ce844ff3b16caeb59437b53a420703177d9f17a07daa643f"
+}
+
+test "the three later weeks also go on playing as they did when they were first saved" {
+  played = [Twist.mom_away, :step_stool, :fresh_wax].flat_map(twist => {
+    first_door(twist).pins.map(place)
+      + [transcript(twist, idle_nights(7)), transcript(twist, winning_nights(twist))]
+  })
+
+  expect codec.hex(sha256.sha256(played.join("\n")))
+    == "af07fbeb08d21139c3c4d51b2c0d6936604a351b71b28e974bb13b721396cf42"
 }
