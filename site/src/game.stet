@@ -2,21 +2,27 @@
 import storage
 import ./hand
 import ./playback
-import ./rules/family { Household }
 import ./rules/night { Night, Slide }
+import ./story/play { Play }
 import ./story/progress { Progress }
+import ./story/twist { Twist, household_on }
 import ./story/week { Week }
 
 live saved = storage.slot("refrigerator-door", Progress {}, on.outside_change: settle())
 
-// This is separate so that a slide tonight doesn't replay the whole week.
-live nights = @saved.value.nights
+pub live twist = @saved.value.showing
+live play = @saved.value.play(@twist)
 
-pub live this_week = Week.after(:ordinary, @nights)
-pub live tonight = Night.after(@this_week.door, :dull, @saved.value.tonight)
-pub live today = if @saved.value.is_morning { @this_week.days.last() } else { none }
-pub live household = Household.usual
+// This is separate so that a slide tonight doesn't replay the whole week.
+live nights = @play.nights
+
+pub live this_week = Week.after(@twist, @nights)
+pub live tonight = Night.after(@this_week.door, @twist.surface, @play.tonight)
+pub live today = if @play.is_morning { @this_week.days.last() } else { none }
 pub live scrapbook = @saved.value.scrapbook
+
+// This is for the morning that's showing, or else the one that's coming.
+pub live household = household_on(@twist, @today?.weekday else @this_week.tomorrow() else :sunday)
 
 // A drag or a playback mustn't outlast the door that it began on.
 fn settle() {
@@ -35,17 +41,19 @@ fn change(make_change: pure fn(edit Progress)) -> ignorable Bool {
   })
 }
 
-pub fn preview(move: Slide) -> Night { @saved.value.preview(move, @tonight.dusk, @tonight.surface) }
+fn change_play(make_change: pure fn(edit Play)) { change(game => game.change_play(make_change)) }
+
+pub fn preview(move: Slide) -> Night { @play.preview(move, @tonight.dusk, @tonight.surface) }
 
 pub fn slide(move: Slide) {
   if not @tonight.allows(move) { return }
   (dusk, surface) = (@tonight.dusk, @tonight.surface)
-  change(game => game.add(move, dusk, surface))
+  change_play(play => play.add(move, dusk, surface))
 }
 
 pub fn undo() {
   settle()
-  change(game => game.undo())
+  change_play(play => play.undo())
 }
 
 pub fn end_night() {
@@ -55,15 +63,20 @@ pub fn end_night() {
 
 pub fn end_day() {
   settle()
-  change(game => game.is_morning = false)
+  change_play(play => play.is_morning = false)
 }
 
 pub fn return_to_night(number: Size) {
   settle()
-  change(game => game.return_to_night(number))
+  change_play(play => play.return_to_night(number))
 }
 
 pub fn start_over() {
   settle()
   change(game => game.start_over())
+}
+
+pub fn choose(chosen: Twist) {
+  settle()
+  change(game => game.choose(chosen))
 }

@@ -1,7 +1,8 @@
 import random
 import test_tabs { BrowserTab, css, open_tab }
 import ./helpers {
-  call_him, carry, dog, drag, grandpa, load, menu, open_kitchen, point, position, throw_out,
+  call_him, carry, dog, drag, grandpa, load, magnet_of, menu, open_kitchen, point, position,
+  throw_out,
 }
 import ./rules/door { Door }
 import ./rules/helpers as doors { slide }
@@ -190,4 +191,28 @@ test "on drawn doors, the keys can put a magnet wherever a drag can" {
   load(tab, nights)
   steer(tab, magnet, dragged.to.x, dragged.to.y)
   expect position(tab, magnet) == (dragged.to.x, dragged.to.y)
+}
+
+test "on fresh wax, two magnets move, and each goes 300 by drag or by keys" {
+  tab = open_kitchen()
+  load(tab, [], twist: :fresh_wax)
+  expect left(tab) == "2 left" and tab.count(css(".magnets-left svg")) == 2
+  call = magnet_of(tab, "“Call him”")
+  carry(tab, call, 640, 44)
+  expect tab.attribute(css(".reach"), "r") == "300" and position(tab, call) == (514, 44)
+  tab.pointer_up()
+
+  make = magnet_of(tab, "“Make this”")
+  for _ in 0..20 { tab.press_in("“Make this”", "right") }
+  expect position(tab, make) == (514, 290) and left(tab) == "0 left"
+
+  bill = magnet_of(tab, "the electric bill")
+  drag(tab, bill, 76, 500)
+  expect position(tab, bill) == (76, 650)
+  expect tab.has_text(
+    css(".advice"),
+    "It won't budge, since two magnets have already crept tonight.",
+  )
+  drag(tab, make, 300, 290)
+  expect position(tab, make) == (300, 290)
 }

@@ -1,7 +1,9 @@
 import json
 import test_tabs { BrowserTab, css, open_tab }
 import ./rules/night { Slide }
+import ./story/play { Play }
 import ./story/progress { Progress }
+import ./story/twist { Twist }
 
 pub fn open_kitchen() -> BrowserTab {
   tab = open_tab("/")
@@ -62,6 +64,13 @@ pub fn pass_nights(tab: BrowserTab, count: Size) {
 }
 
 // Goes to the night that follows these, as if another tab had played them.
-pub fn load(tab: BrowserTab, nights: [List<Slide>], tonight: [Slide] = []) {
-  tab.store(:local, "refrigerator-door", json.encode(Progress { nights, tonight }))
+pub fn load(
+  tab: BrowserTab,
+  nights: [List<Slide>],
+  tonight: [Slide] = [],
+  twist: Twist = :ordinary,
+) {
+  var progress = Progress { showing: twist }
+  progress.set_play(Play { nights, tonight })
+  tab.store(:local, "refrigerator-door", json.encode(progress))
 }

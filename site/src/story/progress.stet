@@ -1,92 +1,77 @@
-// All that has to be remembered about a game. The rest is worked out by playing the nights again.
+// All that has to be remembered about a game: a play of each week, and the one scrapbook.
 import json { Json }
-import ../rules/door { Door }
-import ../rules/night { Night, Slide, Surface }
+import ../rules/night { Slide }
 import ./collection { ids_found_in }
+import ./play { Play }
+import ./twist { Twist }
 import ./week { Week }
 
 pub data Progress {
+  // These three are week 1's play, which stays where saves have always had it.
   nights: List<List<Slide>> = [],
   tonight: List<Slide> = [],
   is_morning: Bool = false,
-  // The ids of the scenes that have been seen, in this week or any other.
+  // The ids of the scenes that have been seen, in any week.
   scrapbook: List<Text> = [],
+  showing: Twist = :ordinary,
+  later_weeks: Map<Twist, Play> = Map(),
 }
 
 Progress is Json
 
-// Adjusting the magnet that was moved last is part of the same step, as far as Undo goes.
-// Putting it back where it was cancels the step.
-fn Progress.tonight_with(self, slide: Slide, dusk: Door, surface: Surface) -> List<Slide> {
-  var slides = copy @tonight
-  if slides.last()?.magnet == slide.magnet { _ = slides.pop() }
-  if Night.after(dusk, surface, slides).door.pin(slide.magnet)?.at != slide.to {
-    slides.push(slide)
+pub fn Progress.play(self, twist: Twist) -> Play {
+  if twist == :ordinary {
+    Play { nights: @nights, tonight: @tonight, is_morning: @is_morning }
+  } else {
+    @later_weeks.get(twist) else Play {}
   }
-
-  slides
 }
 
-// The night as it would be if this slide were added.
-pub fn Progress.preview(self, slide: Slide, dusk: Door, surface: Surface) -> Night {
-  Night.after(dusk, surface, @tonight_with(slide, dusk, surface))
+// Every change to a play is saved by this, so none of them can reach another week.
+pub fn Progress.set_play(edit self, play: Play) {
+  claim @play(@showing) == play and @scrapbook == old @scrapbook
+  claim keeps_to_its_week(old self, self)
+
+  if @showing == :ordinary {
+    (@nights, @tonight, @is_morning) = (play.nights, play.tonight, play.is_morning)
+  } else {
+    @later_weeks[@showing] = play
+  }
 }
 
-pub fn Progress.add(edit self, slide: Slide, dusk: Door, surface: Surface) {
-  claim Night.after(dusk, surface, @tonight) == (old self).preview(slide, dusk, surface)
-  claim identical(self, Progress { ..old self, tonight: @tonight })
-
-  // The slide is saved unless its magnet is already there, and no other magnet's slide is lost.
-  claim @tonight.last() == slide
-    or Night.after(dusk, surface, @tonight).door.pin(slide.magnet)?.at == slide.to
-  claim @tonight.filter(other => other.magnet != slide.magnet)
-    == (old @tonight).filter(other => other.magnet != slide.magnet)
-
-  @tonight = @tonight_with(slide, dusk, surface)
-}
-
-pub fn Progress.undo(edit self) {
-  claim @tonight == (old @tonight)[..max((old @tonight).size - 1, 0)]
-  claim identical(self, Progress { ..old self, tonight: @tonight })
-
-  _ = @tonight.pop()
+pub fn Progress.change_play(edit self, make_change: fn(edit Play)) {
+  var play = @play(@showing)
+  make_change(edit play)
+  @set_play(play)
 }
 
 pub fn Progress.end_night(edit self) {
-  claim if old @is_morning and not (old @nights).is_empty() {
-    identical(self, old self)
-  } else {
-    @nights == old @nights + [old @tonight] and @tonight.is_empty() and @is_morning
-  }
-
   claim @scrapbook.starts_with(old @scrapbook)
+  claim keeps_to_its_week(old self, self)
 
-  // A damaged save can say that it's morning before the first night, which the page shows as night.
-  if @is_morning and not @nights.is_empty() { return }
-  @nights.push(replace(edit @tonight, []))
-  @is_morning = true
-  for id in ids_found_in(Week.after(:ordinary, @nights)) {
+  @change_play(play => play.end_night())
+  for id in ids_found_in(Week.after(@showing, @play(@showing).nights)) {
     if not @scrapbook.has(id) { @scrapbook.push(id) }
   }
 }
 
-// That night's slides are kept, so that they can be adjusted or undone.
-pub fn Progress.return_to_night(edit self, number: Size) {
-  claim if number < (old @nights).size {
-    @nights == (old @nights)[..number] and @tonight == (old @nights)[number] and not @is_morning
-  } else {
-    identical(self, old self)
-  }
+pub fn Progress.start_over(edit self) {
+  claim @play(@showing) == Play {} and @scrapbook == old @scrapbook
+  claim keeps_to_its_week(old self, self)
 
-  claim @scrapbook == old @scrapbook
-
-  @tonight = @nights.get(number) else return
-  @nights.truncate(number)
-  @is_morning = false
+  @set_play(Play {})
 }
 
-pub fn Progress.start_over(edit self) {
-  claim @nights.is_empty() and @tonight.is_empty() and @scrapbook == old @scrapbook
+pub fn Progress.choose(edit self, twist: Twist) {
+  claim @showing == twist and @scrapbook == old @scrapbook
+  claim every week: Twist { @play(week) == (old self).play(week) }
 
-  self = Progress { scrapbook: @scrapbook }
+  @showing = twist
+}
+
+// The same week is showing, and the others are as they were.
+spec fn keeps_to_its_week(before: Progress, after: Progress) -> Bool {
+  after.showing == before.showing and every twist: Twist {
+    twist == before.showing or after.play(twist) == before.play(twist)
+  }
 }

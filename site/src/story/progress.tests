@@ -1,10 +1,13 @@
 import random
 import ../rules/aiming
+import ../rules/helpers as doors
 import ../rules/morning { forecast }
+import ../rules/night { Night }
 import ../rules/sheets { Paper }
 import ./collection { clippings_about }
 import ./party { Ending }
-import ./tours { nights_ending_in, weeks_with_every_scene }
+import ./tours { nights_ending_in, weeks_with_every_scene, winning_nights }
+import ./twist { Weekday, household_on }
 
 type Step = slide | adjust | put_back | undo | sleep | go_back | reload
 
@@ -35,7 +38,8 @@ fn drawn_slide(edit dice: random.Rng, step: Step, evening: Evening) -> Slide? {
   wanted = if step == :put_back {
     try evening.history.last()?.before.door.pin(pin.magnet)?.at
   } else {
-    pin.at.plus(dice.below(401) - 200, dice.below(401) - 200)
+    reach = evening.shown.surface.reach
+    pin.at.plus(dice.between(-reach, reach), dice.between(-reach, reach))
   }
 
   aiming.toward(evening.shown, pin.magnet, wanted)
@@ -43,37 +47,38 @@ fn drawn_slide(edit dice: random.Rng, step: Step, evening: Evening) -> Slide? {
 
 test "Undo, going back and a reload each give back the very door that was there" (seed: u32) {
   set_time_limit(120s)
-  var dice = random.new(seed), progress = Progress {}, week = Week.after(:ordinary, [])
-  var evening = Evening { shown: Night(week.door, :dull) }, past = List<(Week, Evening)>()
+  twist = Twist.all[seed % 4]
+  var dice = random.new(seed), progress = Progress { showing: twist }, week = Week.after(twist, [])
+  var evening = Evening { shown: Night(week.door, twist.surface) }, past = List<(Week, Evening)>()
   for _ in 0..40 {
     step = steps[dice.below(steps.size)]
     match step {
       :slide | :adjust | :put_back => {
         slide = drawn_slide(edit dice, step, evening) else continue
-        progress.add(slide, week.door, :dull)
+        progress.change_play(play => play.add(slide, week.door, twist.surface))
         evening.slide(slide)
       }
       :undo => {
-        progress.undo()
+        progress.change_play(play => play.undo())
         evening.undo()
       }
       :sleep => {
         if week.tomorrow() is none { continue }
         past.push((week, evening))
         progress.end_night()
-        progress.is_morning = false
-        week = Week.after(:ordinary, progress.nights)
+        progress.change_play(play => play.is_morning = false)
+        week = Week.after(twist, progress.play(twist).nights)
         expect week.days[past.size - 1].panels.map(panel => panel.visit.errand)
-          == forecast(evening.shown.door, :usual)
-        evening = Evening { shown: Night(week.door, :dull) }
+          == forecast(evening.shown.door, household_on(twist, Weekday.all[past.size - 1]))
+        evening = Evening { shown: Night(week.door, twist.surface) }
       }
       :go_back => {
         if past.is_empty() { continue }
         number = dice.below(past.size)
-        progress.return_to_night(number)
+        progress.change_play(play => play.return_to_night(number))
         (week, evening) = past[number]
         past.truncate(number)
-        expect Week.after(:ordinary, progress.nights) == week
+        expect Week.after(twist, progress.play(twist).nights) == week
       }
       :reload => {
         saved = json.decode<Progress>(json.encode(progress))
@@ -81,12 +86,12 @@ test "Undo, going back and a reload each give back the very door that was there"
       }
     }
 
-    expect Night.after(week.door, :dull, progress.tonight) == evening.shown
+    expect Night.after(week.door, twist.surface, progress.play(twist).tonight) == evening.shown
   }
 }
 
 // Plays a week with nothing but drags that a player could make.
-fn play(edit progress: Progress, nights: [List<Slide>]) {
+fn play_week(edit progress: Progress, nights: [List<Slide>]) {
   progress.start_over()
   for slides in nights {
     dusk = Week.after(:ordinary, progress.nights).door
@@ -96,17 +101,17 @@ fn play(edit progress: Progress, nights: [List<Slide>]) {
       grips = [pin.at, pin.at.plus(-6, 0), pin.center()]
       expect grips.any(spot => night.door.front_pin_at(spot) == pin)
       expect aiming.toward(night, slide.magnet, slide.to) == slide
-      progress.add(slide, dusk, :dull)
+      progress.change_play(play => play.add(slide, dusk, :dull))
     }
 
     progress.end_night()
-    progress.is_morning = false
+    progress.change_play(play => play.is_morning = false)
   }
 }
 
 test "each of the 114 scenes can be reached in play" {
   var progress = Progress {}
-  for nights in weeks_with_every_scene() { play(edit progress, nights) }
+  for nights in weeks_with_every_scene() { play_week(edit progress, nights) }
   ids = Paper.all.flat_map(clippings_about).map(clipping => clipping.id())
   expect ids.filter(id => not progress.scrapbook.has(id)) == []
   expect ids.size == 114 and progress.scrapbook.size == 114
@@ -116,8 +121,36 @@ test "each of the six endings can be reached in play" {
   expect Ending.all.size == 6
   for ending in Ending.all {
     var progress = Progress {}
-    play(edit progress, nights_ending_in(ending))
+    play_week(edit progress, nights_ending_in(ending))
     week = Week.after(:ordinary, progress.nights)
     expect week.tomorrow() is none and week.party.ending() == ending
   }
+}
+
+test "a save from when there was one week opens as week 1, just where it was" {
+  saved = json.decode<Progress>(
+    `{"nights":[[]],"tonight":[{"magnet":8,"to":{"x":120,"y":560}}],"is_morning":true,"scrapbook":["a"]}`
+  )
+  expect saved.showing == :ordinary and saved.scrapbook == ["a"]
+  expect saved.play(:ordinary)
+    == Play { nights: [[]], tonight: [doors.slide(8, 120, 560)], is_morning: true }
+  expect Twist.all[1..].all(twist => saved.play(twist) == Play {})
+}
+
+test "the four weeks can be played a night at a time in turn, and share one scrapbook" {
+  var progress = Progress {}
+  for night in 0..7 {
+    for twist in Twist.all {
+      progress.choose(twist)
+      progress.change_play(play => play.tonight = winning_nights(twist)[night])
+      progress.end_night()
+      progress.change_play(play => play.is_morning = false)
+    }
+  }
+
+  found = Twist.all.flat_map(twist => ids_found_in(Week.after(twist, winning_nights(twist))))
+  expect progress.scrapbook.sorted() == Set.of(found).keys().sorted()
+  progress.start_over()
+  expect progress.play(:fresh_wax) == Play {}
+  expect Twist.all[..3].all(twist => progress.play(twist) == Play { nights: winning_nights(twist) })
 }
