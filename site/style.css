@@ -19,7 +19,7 @@
   --fridge-width: clamp(560px, (100dvh - 70px) * 680 / 780 + 136px, 1000px);
 
   display: grid;
-  grid-template-columns: minmax(0, min(var(--fridge-width), 42vw)) minmax(330px, clamp(640px, 88dvh, 900px));
+  grid-template-columns: minmax(360px, min(var(--fridge-width), 42vw)) minmax(330px, clamp(640px, 88dvh, 900px));
   grid-template-rows: auto auto 1fr;
   grid-template-areas: "fridge title" "fridge desk" "fridge drawer";
   justify-content: center;

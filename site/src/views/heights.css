@@ -17,7 +17,27 @@ button {
   translate: 0 -50%;
 }
 
-button:hover, button[aria-pressed="true"] { background: #8885 }
+button:enabled:hover, button[aria-pressed="true"] { background: #8885 }
+
+button:disabled { opacity: 1 }
+button:disabled > :global(svg) { opacity: 0.7; filter: grayscale(0.8) }
+
+.away {
+  position: absolute;
+  top: 0;
+  left: 50%;
+  padding: 0 0.2em;
+  border-radius: 4px;
+  color: var(--ink);
+  background: var(--sticky);
+  line-height: 1.25;
+  transform: translate(-50%, -20%) rotate(-8deg);
+}
+
+/* With Pip on his stool, three bands overlap, and the faces shrink to fit a short door. */
+.crowded { flex-basis: 96px; container-type: size }
+.crowded button { width: min(58px, 12cqh); padding-block: 2px; font-size: clamp(0.6rem, 3cqh, 0.9rem) }
+.band.raised { right: 25px }
 
 .sight-line { stroke-width: 2; stroke-dasharray: 3 7; stroke-linecap: round }
 .blinker { fill: #1e2140; opacity: 0.5; pointer-events: none }
@@ -27,4 +47,7 @@ button:hover, button[aria-pressed="true"] { background: #8885 }
   .band { right: 5px; width: 3px }
   .band.inner { right: 1px }
   button { width: 28px; padding: 10px 0; font-size: 0.6rem }
+  .crowded { flex-basis: 40px }
+  .crowded button { width: 28px; padding-block: 4px; font-size: 0.6rem }
+  .band.raised { right: 9px }
 }

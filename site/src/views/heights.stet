@@ -1,45 +1,96 @@
 // The height chart on the wall, which shows the band of the door that each person sees.
 import ../art/people { Portrait, character_of }
 import ../game
-import ../rules/family { Reader }
+import ../rules/family { Household, Reader }
 import ../rules/pin { door_height, door_width }
 
 // The person whose eyes the player is looking through.
 pub var borrowed: Reader? = none
 
+// Nobody's eyes are kept for another week, or once their owner has left.
+task give_back_for_another_week {
+  restart on game.twist
+
+  give_back()
+}
+
+task give_back_on_leaving {
+  run while @borrowed is some(reader) and not game.household.is_home(reader)
+
+  give_back()
+}
+
+pub fn give_back() { @borrowed = none }
+
 pub view HeightChart(is_night: Bool) {
-  <div class="heights" role="group" aria-label="Who sees what">
-    for lane, reader in Reader.all key lane {
-      band = game.household.band(reader)
-      <div
-        class="band"
-        class.inner={lane % 2 == 1}
-        style.top="{percent(band.top)}%"
-        style.height="{percent(band.bottom - band.top)}%"
-        style.background-color={character_of(reader).shirt}
-      ></div>
-      <button
-        class="plain"
-        style.top="{percent(band.middle())}%"
-        aria-label="See what {reader.title} sees"
-        aria-pressed={@borrowed == reader}
-        on.click={@borrowed = if @borrowed == reader { none } else { reader }}
-      >
-        <Portrait
-          reader={reader}
-          mood={if is_night and @borrowed != reader { :asleep } else { :calm }}
-        />
-        {reader.title}
-      </button>
+  household = game.household
+
+  <div
+    class="heights"
+    class.crowded={household == :pip_on_stool}
+    role="group"
+    aria-label="Who sees what"
+  >
+    for reader in household.tallest_first() {
+      band = household.band(reader)
+      if household.is_home(reader) {
+        <div
+          class="band"
+          class.inner={reader is :mom | :pip}
+          class.raised={household.is_on_stool(reader)}
+          style.top="{percent(band.top)}%"
+          style.height="{percent(band.bottom - band.top)}%"
+          style.background-color={character_of(reader).shirt}
+        ></div>
+      }
+      <FaceButton household={household} reader={reader} is_night={is_night}/>
     }
   </div>
+}
+
+view FaceButton(household: Household, reader: Reader, is_night: Bool) {
+  is_home = household.is_home(reader)
+
+  <button
+    class="plain"
+    style.top="{percent(face_height(household, reader))}%"
+    aria-label={if is_home { "See what {reader.title} sees" } else { "{reader.title} is away" }}
+    aria-pressed={@borrowed == reader}
+    disabled={not is_home}
+    on.click={@borrowed = if @borrowed == reader { none } else { reader }}
+  >
+    <Portrait
+      reader={reader}
+      mood={if is_night and @borrowed != reader { :asleep } else { :calm }}
+    />
+    if household.is_on_stool(reader) { <Stool/> }
+    {reader.title}
+    if not is_home { <span class="away">"away"</span> }
+  </button>
+}
+
+// A face is at the middle of its band, except that the others make room for Pip and his stool.
+fn face_height(household: Household, reader: Reader) -> Int {
+  match (household, reader) {
+    (:pip_on_stool, :dad) => 55
+    (:pip_on_stool, :mom) => 375
+    (:pip_on_stool, :josie) => 530
+    else => household.band(reader).middle()
+  }
+}
+
+view Stool() {
+  <svg class="ink stool" viewBox="0 0 76 30" role="img" aria-label="The step stool">
+    <path d="M17 9 11 29H20L24 22H52L56 29H65L59 9Z" fill="#c99a6b"/>
+    <rect x="9" y="1" width="58" height="9" rx="4" fill="#e8554e"/>
+  </svg>
 }
 
 fn percent(height: Int) -> F64 { 100.0 * F64(height) / F64(door_height) }
 
 // The edges of everyone's band, ruled across the door.
 pub view SightLines() {
-  for reader in Reader.all {
+  for reader in Reader.all.filter(reader => game.household.is_home(reader)) {
     band = game.household.band(reader)
     for y in [band.top, band.bottom] {
       if 0 < y < door_height {

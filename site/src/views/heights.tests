@@ -1,0 +1,96 @@
+import test_tabs { BoundingBox, BrowserTab, css, open_tab, wait }
+import ../helpers { load, pass_nights, wake_up }
+import ../story/helpers as weeks { idle_nights }
+import ../story/twist { Weekday }
+
+with test_tabs
+
+const moms_color = "#ea6a62"
+
+fn expect_mom(tab: BrowserTab, is_away: Bool) {
+  expect tab.texts(css(".heights .away")) == if is_away { ["away"] } else { List<Text>() }
+  expect tab.count(css(".heights button:disabled")) == if is_away { 1 } else { 0 }
+  expect tab.is_disabled(if is_away { "Mom is away" } else { "See what Mom sees" }) == is_away
+  expect tab.count(css(".band")) == if is_away { 3 } else { 4 }
+}
+
+test "Mom is marked away from Tuesday, 3 a.m. through Friday's comic, and is at Sunday dinner" {
+  tab = open_tab("/")
+  load(tab, [], twist: :mom_away)
+  for weekday in Weekday.all {
+    is_away = weekday is :tuesday | :wednesday | :thursday | :friday
+    expect tab.is_visible("{weekday.title}, 3 a.m.")
+    expect_mom(tab, is_away)
+    expect tab.count(css(".sight-line[stroke='{moms_color}']")) == if is_away { 0 } else { 2 }
+    wake_up(tab)
+    expect_mom(tab, is_away)
+    tab.click(if weekday == :sunday { "Dinner time" } else { "Lights out" })
+  }
+
+  expect tab.count(css(".dinner [data-who=mom]")) == 1
+}
+
+test "looking through Mom's eyes ends when she leaves, and doesn't start again when she's back" {
+  tab = open_tab("/")
+  load(tab, [], twist: :mom_away)
+  tab.click("See what Mom sees")
+  wake_up(tab)
+  expect tab.count(css(".blinker")) == 1
+  tab.click("Lights out")
+  expect tab.count(css(".blinker, .heights [aria-pressed=true]")) == 0
+  tab.click("See what Josie sees")
+  expect tab.attribute(css(".blinker"), "d") == "M-99 350h999v-999h-999ZM-99 620h999v999h-999Z"
+  tab.click("See what Josie sees")
+  pass_nights(tab, 4)
+  expect tab.is_visible("Saturday, 3 a.m.") and tab.count(css(".blinker")) == 0
+}
+
+test "on his stool, Pip's view is from 90 to 340, by night and during his errand" {
+  raised = "M-99 90h999v-999h-999ZM-99 340h999v999h-999Z"
+  tab = open_tab("/")
+  expect tab.count(css(".stool")) == 0
+  load(tab, [], twist: :step_stool)
+  expect tab.count(css("[aria-label='See what Pip sees'] .stool")) == 1
+  expect tab.count(css(".sight-line[d^='M-10 90H'], .sight-line[d^='M-10 340H']")) == 2
+  expect tab.count(css(".sight-line[d^='M-10 530H']")) == 0
+  tab.click("See what Pip sees")
+  expect tab.attribute(css(".blinker"), "d") == raised
+  tab.click("See what Pip sees")
+  tab.click("Let morning come")
+  wait(4500ms)
+  expect tab.attribute(css(".thread"), "data-reader") == "pip"
+  expect tab.attribute(css(".blinker"), "d") == raised
+}
+
+fn are_apart(a: BoundingBox, b: BoundingBox) -> Bool {
+  a.x + a.width <= b.x or b.x + b.width <= a.x or a.y + a.height <= b.y or b.y + b.height <= a.y
+}
+
+fn expect_a_clear_chart(tab: BrowserTab) {
+  door = tab.bounding_box(css(".door"))
+  scale = 780.0 / door.height
+  (faces, bands) = (tab.bounding_boxes(css(".heights button")), tab.bounding_boxes(css(".band")))
+  for i, (top, bottom) in [(0.0, 260.0), (90.0, 340.0), (170.0, 440.0), (350.0, 620.0)] {
+    expect ((bands[i].y - door.y) * scale).round() == top
+    expect ((bands[i].y + bands[i].height - door.y) * scale).round() == bottom
+    expect top < (faces[i].y + faces[i].height / 2.0 - door.y) * scale < bottom
+  }
+
+  boxes = faces + bands
+  for i, box in boxes { expect boxes[..i].all(other => are_apart(box, other)) }
+  expect not tab.overflows_horizontally(css("html"))
+}
+
+test "with the stool, no face or band touches another, in any size of window" {
+  set_time_limit(120s)
+  tab = open_tab("/")
+  load(tab, idle_nights(1), twist: :step_stool)
+  for _ in ["night", "morning"] {
+    for (width, height) in [(320, 600), (390, 800), (601, 800), (861, 600), (1400, 900)] {
+      tab.resize(width, height)
+      expect_a_clear_chart(tab)
+    }
+
+    if tab.is_visible("Let morning come") { wake_up(tab) }
+  }
+}
