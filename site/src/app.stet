@@ -16,17 +16,19 @@ view Page() {
     class.night={game.today is none}
     on.keydown.escape={hand.clear()}
   >
-    <header><Masthead/></header>
+    <header><Masthead twist={game.twist}/></header>
     if game.today is some(today) {
       <Fridge is_night={false}><DayDoor/></Fridge>
       <div class="desk"><DayDesk day={today}/></div>
     } else if game.this_week.tomorrow() is some(tomorrow) {
       <Fridge is_night={true}><NightDoor/></Fridge>
-      <div class="desk"><NightDesk tomorrow={tomorrow}/><Goals party={game.this_week.party}/></div>
+      <div class="desk">
+        <NightDesk tomorrow={tomorrow}/><Goals twist={game.twist} party={game.this_week.party}/>
+      </div>
     } else {
       <Finale week={game.this_week}/>
       <div class="desk">
-        <Reckoning week={game.this_week}/><Goals party={game.this_week.party}/>
+        <Reckoning week={game.this_week}/><Goals twist={game.twist} party={game.this_week.party}/>
       </div>
     }
     <Drawer/>

@@ -3,6 +3,7 @@ import random
 import test_tabs { BrowserTab, css, open_tab }
 import ./helpers { call_him, carry, dog, load, open_kitchen, position, wake_up }
 import ./story/helpers as weeks { idle_nights, perfect_nights }
+import ./story/twist { Twist }
 
 with test_tabs
 
@@ -173,24 +174,35 @@ fn expect_the_forecast_to_come_true(tab: BrowserTab) {
 
 test "on drawn nights, the forecast comes true, and each way back shows the door that was there" {
   set_time_limit(120s)
-  var dice = random.new(each(1..=4))
+  (seed, week) = each(
+    (1, Twist.ordinary),
+    (2, Twist.ordinary),
+    (3, Twist.ordinary),
+    (4, Twist.ordinary),
+    (5, Twist.mom_away),
+    (6, Twist.step_stool),
+    (7, Twist.fresh_wax),
+  )
+  var dice = random.new(seed)
   tab = open_tab("/")
+  load(tab, [], twist: week)
+  moves = week.surface.magnets_a_night
 
   // For each night, the door at dusk and after each step.
   var history = List<List<List<Text>>>()
   for _ in 0..3 {
     var doors: List<List<Text>> = [sheets(tab)], used = List<Text>()
-    while doors.size <= 3 {
+    while doors.size <= moves {
       if creep(tab, edit dice, edit used) { doors.push(sheets(tab)) }
     }
 
     tab.reload()
-    expect sheets(tab) == doors[3]
+    expect sheets(tab) == doors[moves]
     expect_the_forecast_to_come_true(tab)
     tab.click("Redo last night")
-    expect sheets(tab) == doors[3]
+    expect sheets(tab) == doors[moves]
     tab.click("Undo")
-    expect sheets(tab) == doors[2]
+    expect sheets(tab) == doors[moves - 1]
     expect_the_forecast_to_come_true(tab)
     tab.click("Lights out")
     history.push(doors)
@@ -201,7 +213,7 @@ test "on drawn nights, the forecast comes true, and each way back shows the door
   tab.click(["Monday", "Tuesday", "Wednesday"][number])
   tab.click("Go back to the night before")
   tab.click("Go back")
-  for steps in reverse 0..3 {
+  for steps in reverse 0..moves {
     expect sheets(tab) == history[number][steps]
     if steps > 0 { tab.click("Undo") }
   }

@@ -2,7 +2,7 @@
 import ./scene { Deed, Figure }
 
 pub table Goal | title: Str              | hint: Str {
-  remembered   | "A grown-up remembers"  | "The date starts out behind the dragon, far too low. A grown-up needs it beside “Don't forget!” or “Call him”."
+  remembered   | "A grown-up remembers"  | "A grown-up needs it beside “Don't forget!” or “Call him”."
   invited      | "Grandpa is asked over" | "Get “Ask to dinner” next to his photo. That note turns up late in the week, so keep the photo safe."
   cake         | "The cake he misses"    | "He'd give the recipe to a grown-up who called him. Then a grown-up has to make it."
   present      | "A present he'd use"    | "He watches birds, badly. A grown-up could buy what he needs, or anyone could make it."

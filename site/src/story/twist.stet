@@ -22,6 +22,8 @@ pub table Twist | title: Str         | surface: Surface | sentence: Str {
 
 Twist is Json
 
+pub fn Twist.heading(self) -> Text { "Week {Int(self) + 1}: {@title}" }
+
 // This is for that day's morning, and for the night that leads to it.
 pub table household_on(twist: Twist, weekday: Weekday) -> Household {
   :step_stool | _ => :pip_on_stool

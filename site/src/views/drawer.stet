@@ -2,7 +2,8 @@
 import icons { Icon }
 import widgets/dialog
 import ../game
-import ../story/twist { Weekday }
+import ../story/twist { Twist, Weekday }
+import ../story/wording { capitalized, magnets_in_words }
 import ./back_issues { BackIssues }
 import ./daytime { redo_night_before }
 import ./scrapbook { Scrapbook }
@@ -43,17 +44,17 @@ pub view Drawer() {
       match keepsake {
         :comics => <BackIssues days={game.this_week.days} on.return_to={return_to(value)}/>
         :scrapbook => <Scrapbook found={game.scrapbook}/>
-        :rules => <HouseRules/>
+        :rules => <HouseRules twist={game.twist}/>
       }
     </dialog.Dialog>
   }
   <dialog.ConfirmDialog/>
 }
 
-view HouseRules() {
+view HouseRules(twist: Twist) {
   <ul class="house-rules">
     <li>
-      <b>"Three magnets creep each night,"</b>
+      <b>"{capitalized(magnets_in_words(twist.surface))} creep each night,"</b>
       " each as far as its dotted circle. Drag one, or Tab to it and use the arrow keys, with Shift for small steps. Tap a sheet to learn who can read it."
     </li>
     <li>
@@ -64,6 +65,17 @@ view HouseRules() {
       <b>"People read at their own height."</b>
       " The words have to be wholly inside their colored band, and not covered at all. Press a face to see what that person sees."
     </li>
+    if twist == :mom_away {
+      <li>
+        <b>"Mom is away from Tuesday to Friday,"</b>
+        " and her face can't be pressed then. On those mornings, nobody can read words that fall between Dad's band and Josie's."
+      </li>
+    } else if twist == :step_stool {
+      <li>
+        <b>"Pip is on a stool all week,"</b>
+        " which makes him taller than Mom but no older. He comes after Dad, and nobody can read words that hang below Josie's band."
+      </li>
+    }
     <li>
       <b>"A note means the nearest paper"</b>
       " that its reader can see and that makes sense, measured from middle to middle. You can't pay a dog."

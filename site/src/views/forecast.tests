@@ -1,11 +1,13 @@
 import test_tabs { BrowserTab, css, open_tab }
 import ../helpers { call_him, carry, drag, load, open_kitchen, point, say_yes, throw_out }
-import ../rules/family { Reader }
+import ../rules/family { Household, Reader }
+import ../rules/geometry { Area }
 import ../rules/night { Night, Slide }
 import ../rules/reading { can_read, is_covered }
 import ../rules/sheets { Verb, makes_sense }
 import ../story/helpers as weeks { perfect_nights }
-import ../story/tours { weeks_with_every_scene }
+import ../story/tours { weeks_with_every_scene, winning_nights }
+import ../story/twist { Twist, Weekday, household_on }
 import ../story/week { Week }
 
 with test_tabs
@@ -110,29 +112,39 @@ test "a note beside a paper that doesn't fit it isn't said to have no paper in v
 }
 
 // Whether anyone can read both this note and a paper that fits it, on the door as it stands.
-fn has_a_paper_in_view(door: Door, position: Size, verb: Verb) -> Bool {
-  for reader in Reader.all.filter(reader => can_read(door, :usual, reader, position)) {
+fn has_a_paper_in_view(door: Door, household: Household, position: Size, verb: Verb) -> Bool {
+  for reader in Reader.all.filter(reader => can_read(door, household, reader, position)) {
     for other, pin in door.pins {
       :paper(paper) = pin.sheet else continue
-      if makes_sense(verb, paper) and can_read(door, :usual, reader, other) { return true }
+      if makes_sense(verb, paper) and can_read(door, household, reader, other) { return true }
     }
   }
 
   false
 }
 
+fn is_in_a_blind_spot(household: Household, words: Area) -> Bool {
+  match household {
+    :usual => false
+    :mom_away => words.bottom > 260 and words.top < 350
+    :pip_on_stool => words.bottom > 620
+  }
+}
+
 fn expect_it_to_be_explained(
   tab: BrowserTab,
+  twist: Twist,
   nights: [List<Slide>],
   count: Size,
   edit said: Set<Text>,
 ) {
   tonight = nights[count]
-  load(tab, nights[..count], tonight: tonight)
+  load(tab, nights[..count], tonight: tonight, twist: twist)
+  household = household_on(twist, Weekday.all[count])
 
-  door = Night.after(Week.after(:ordinary, nights[..count]).door, :dull, tonight).door
+  door = Night.after(Week.after(twist, nights[..count]).door, twist.surface, tonight).door
   errands =
-    Week.after(:ordinary, nights[..count + 1]).days[count].panels.map(panel => panel.visit.errand)
+    Week.after(twist, nights[..count + 1]).days[count].panels.map(panel => panel.visit.errand)
   reasons = tab.texts(css(".forecast .unread"))
   var unread = 0
   for position, pin in door.pins {
@@ -143,11 +155,15 @@ fn expect_it_to_be_explained(
     said.add(advice)
     expect advice.contains("covered") == is_hidden
     expect advice.contains("nobody can read") == (is_hidden and not is_used)
+    is_unseen = is_in_a_blind_spot(household, pin.writing())
+    expect advice.contains("Nobody can read it at that height.") == (is_unseen and not is_hidden)
 
     if pin.sheet is :note(note) and not is_used {
       reason = if is_hidden {
         "is covered"
-      } else if has_a_paper_in_view(door, position, note.verb) {
+      } else if is_unseen {
+        "is out of everyone's view"
+      } else if has_a_paper_in_view(door, household, position, note.verb) {
         "loses its paper to another note"
       } else {
         "has no paper in view that fits"
@@ -167,11 +183,27 @@ test "on every night of several weeks, what's said of each sheet fits the door a
   tab = open_tab("/")
   var said = Set<Text>()
   for nights in weeks_with_every_scene()[..6] {
-    for count in 0..nights.size { expect_it_to_be_explained(tab, nights, count, edit said) }
+    for count in 0..nights.size {
+      expect_it_to_be_explained(tab, :ordinary, nights, count, edit said)
+    }
   }
 
   // Other weeks will be needed if these stop having the harder cases.
   expect said.any(line => line.contains("covered for now"))
   expect said.any(line => line.contains("loses its paper"))
   expect said.any(line => line.contains("that fits"))
+}
+
+test "that's also so on every night of the weeks with a twist" {
+  set_time_limit(120s)
+  tab = open_tab("/")
+  var said = Set<Text>()
+  for twist in Twist.all[1..] {
+    for count in 0..7 {
+      expect_it_to_be_explained(tab, twist, winning_nights(twist), count, edit said)
+    }
+  }
+
+  expect said.any(line => line.contains("at that height"))
+  expect said.any(line => line.contains("everyone's view"))
 }

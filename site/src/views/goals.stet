@@ -1,7 +1,9 @@
 import icons { Icon }
+import ../story/hints { hint }
 import ../story/party { Goal, Party }
+import ../story/twist { Twist }
 
-pub view Goals(party: Party) {
+pub view Goals(twist: Twist, party: Party) {
   <section class="pad" aria-label="The birthday">
     <header>
       <h2>"Grandpa turns 80 on Sunday"</h2>
@@ -17,7 +19,7 @@ pub view Goals(party: Party) {
               if party.has(goal) { "done" } else { "hint" }
             </small>
           </summary>
-          <p>{goal.hint}</p>
+          <p>{hint(twist, goal)}</p>
         </details>
       }
     </div>

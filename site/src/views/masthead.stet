@@ -1,9 +1,10 @@
 // The title, in plastic alphabet magnets.
 import ../art/lettering { strokes }
+import ../story/twist { Twist }
 
 const colors: List<Literal> = ["#ff6b62", "#ffd23f", "#5aa9f5", "#63cc7e", "#ffa23f", "#c192f2"]
 
-pub view Masthead() {
+pub view Masthead(twist: Twist) {
   <h1>
     <svg viewBox="0 0 202 17" role="img" aria-label="The Refrigerator Door">
       for i, letter in "THE REFRIGERATOR DOOR".bytes key i {
@@ -18,4 +19,5 @@ pub view Masthead() {
     </svg>
   </h1>
   <p>"You are whatever makes the magnets creep."</p>
+  <p class="twist"><b>"{twist.heading()}."</b>" {twist.sentence}"</p>
 }

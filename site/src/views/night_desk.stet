@@ -3,6 +3,7 @@ import icons { Icon }
 import ../art/sheet { MagnetArt }
 import ../game
 import ../hand
+import ../story/hints { first_advice }
 import ../story/twist { Weekday }
 import ../story/wording { capitalized, magnets_in_words, what_it_goes_with, who_can_read }
 import ./forecast { Forecast }
@@ -40,7 +41,7 @@ view Advice() {
     }
   } else if game.this_week.days.is_empty() and game.tonight.moved.is_empty() {
     "Nobody has noticed Grandpa's birthday, but this family does whatever the fridge says. "
-    <b>"Try dragging “Call him” down beside his photo,"</b>
+    <b>{first_advice(game.twist)}</b>
     " and then let morning come."
   } else {
     "Drag a magnet, or use the arrow keys (Shift for small steps). The family reads tallest first, each at their own height, and takes a note to mean the nearest paper that fits."
