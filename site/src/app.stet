@@ -23,12 +23,14 @@ view Page() {
     } else if game.this_week.tomorrow() is some(tomorrow) {
       <Fridge is_night={true}><NightDoor/></Fridge>
       <div class="desk">
-        <NightDesk tomorrow={tomorrow}/><Goals twist={game.twist} party={game.this_week.party}/>
+        <NightDesk tomorrow={tomorrow}/>
+        <Goals key={game.twist} twist={game.twist} party={game.this_week.party}/>
       </div>
     } else {
       <Finale week={game.this_week}/>
       <div class="desk">
-        <Reckoning week={game.this_week}/><Goals twist={game.twist} party={game.this_week.party}/>
+        <Reckoning week={game.this_week}/>
+        <Goals key={game.twist} twist={game.twist} party={game.this_week.party}/>
       </div>
     }
     <Drawer/>

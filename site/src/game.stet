@@ -10,8 +10,9 @@ import ./story/week { Week }
 
 live saved = storage.slot("refrigerator-door", Progress {}, on.outside_change: settle())
 
-pub live twist = @saved.value.showing
-live play = @saved.value.play(@twist)
+pub live progress = @saved.value
+pub live twist = @progress.showing
+live play = @progress.play(@twist)
 
 // This is separate so that a slide tonight doesn't replay the whole week.
 live nights = @play.nights

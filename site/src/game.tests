@@ -1,7 +1,7 @@
 import json
 import random
 import test_tabs { BrowserTab, css, open_tab }
-import ./helpers { call_him, carry, dog, load, open_kitchen, position, wake_up }
+import ./helpers { call_him, carry, choose_week, dog, load, open_kitchen, position, wake_up }
 import ./story/helpers as weeks { idle_nights, perfect_nights }
 import ./story/twist { Twist }
 
@@ -84,9 +84,12 @@ fn each_screen() -> List<Progress> {
   ]
 }
 
-// Each way to use the screen is a run of steps, where "down" is that key on a note.
+// Each way to use the screen is a run of steps, where "down" is that key on a note, and "week" is
+// choosing another.
 fn ways_to_use(tab: BrowserTab) -> List<List<Text>> {
-  var ways: List<List<Text>> = tab.texts(css(".desk button")).map(label => [label])
+  var ways: List<List<Text>> =
+    tab.texts(css(".desk button")).filter(label => label != "Other weeks").map(label => [label])
+  ways.push(["week"])
   ways.push(["This week's comics", "Go back to the night before", "Go back"])
   if tab.count(css(".movable")) > 0 { ways.push(["down"]) }
   ways
@@ -109,7 +112,11 @@ test "no control changes a game that its tab isn't showing, and each brings the 
     tab.store(:local, "refrigerator-door", json.encode(shown))
     save_unheard(tab, newer)
     for step in steps {
-      if step == "down" { tab.press_in(css("#magnet-18"), step) } else { tab.click(step) }
+      match step {
+        "down" => tab.press_in(css("#magnet-18"), step)
+        "week" => choose_week(tab, 3)
+        else => tab.click(step)
+      }
     }
 
     expect tab.stored(:local, "refrigerator-door") == json.encode(newer)

@@ -74,3 +74,10 @@ pub fn load(
   progress.set_play(Play { nights, tonight })
   tab.store(:local, "refrigerator-door", json.encode(progress))
 }
+
+pub fn open_the_weeks(tab: BrowserTab) { tab.click(css(".drawer button", text: "Other weeks")) }
+
+pub fn choose_week(tab: BrowserTab, number: Int) {
+  open_the_weeks(tab)
+  tab.click(css(".weeks li:nth-child({number}) button"))
+}

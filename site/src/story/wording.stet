@@ -4,6 +4,8 @@ import ../rules/family { Household }
 import ../rules/night { Surface }
 import ../rules/reading { Errand, can_read, could_be_acted_on, is_covered }
 import ../rules/sheets { Paper, Sheet, Verb, makes_sense }
+import ./play { Play }
+import ./twist { Weekday }
 
 pub fn listed(items: [Text]) -> Text {
   last = items.last() else return ""
@@ -58,6 +60,14 @@ pub fn what_it_goes_with(door: Door, sheet: Sheet) -> Text {
   if partners.is_empty() { return "It goes with nothing on the door." }
   if sheet is :note(note) and note.verb == :toss { return "It goes with any paper." }
   "It goes with {listed(partners)}."
+}
+
+pub fn how_far(play: Play) -> Text {
+  if play.nights.is_empty() and play.tonight.is_empty() { return "At the start" }
+  lived = min(play.nights.size, Weekday.all.size)
+  if play.is_morning and lived > 0 { return "{Weekday.all[lived - 1].title}'s comic" }
+  tomorrow = Weekday.all.get(lived) else return "Sunday dinner"
+  "{tomorrow.title}, 3 a.m."
 }
 
 fn papers_on(door: Door) -> List<Paper> {

@@ -1,6 +1,7 @@
 // The week's comics so far, each with a way back to the night before it.
 import widgets/dialog
 import widgets/tabs
+import ../game
 import ../story/twist { Weekday }
 import ../story/week { Day }
 import ./comic { Comic }
@@ -11,13 +12,15 @@ pub view BackIssues(days: [Day], on.return_to: Weekday) {
   action ask_to_return(weekday: Weekday) {
     skip if running
 
+    twist = game.twist
     detail = "Everything that has happened since will be undone."
     if await dialog.confirm(
       "Go back to {weekday.title}, 3 a.m.?",
       detail: detail,
       accept: "Go back",
     ) {
-      await on.return_to(weekday)
+      // Another tab may have chosen a different week while the question was up.
+      if game.twist == twist { await on.return_to(weekday) }
     }
   }
 

@@ -82,6 +82,6 @@ fn go_on(click: PointerEvent) {
 
 // On a phone, the comic has left the door far above the top of the window.
 pub fn look_at_the_door() {
-  Window.focus("tonight")
+  Window.focus(if game.today is none { "tonight" } else { "today" })
   Window.scroll_to("kitchen")
 }

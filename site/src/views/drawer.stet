@@ -5,21 +5,33 @@ import ../game
 import ../story/twist { Twist, Weekday }
 import ../story/wording { capitalized, magnets_in_words }
 import ./back_issues { BackIssues }
-import ./daytime { redo_night_before }
+import ./daytime { look_at_the_door, redo_night_before }
+import ./heights
+import ./other_weeks { OtherWeeks }
 import ./scrapbook { Scrapbook }
 
 table Keepsake | title: Str {
   comics       | "This week's comics"
   scrapbook    | "Scrapbook"
   rules        | "House rules"
+  weeks        | "Other weeks"
 }
 
-pub view Drawer() {
-  var open: Keepsake? = none
+var open: Keepsake? = none
 
+pub fn show_other_weeks() { @open = :weeks }
+
+pub view Drawer() {
   fn return_to(weekday: Weekday) {
     @open = none
     redo_night_before(weekday)
+  }
+
+  fn choose(twist: Twist) {
+    @open = none
+    game.choose(twist)
+    heights.give_back()
+    look_at_the_door()
   }
 
   <div class="drawer">
@@ -45,6 +57,7 @@ pub view Drawer() {
         :comics => <BackIssues days={game.this_week.days} on.return_to={return_to(value)}/>
         :scrapbook => <Scrapbook found={game.scrapbook}/>
         :rules => <HouseRules twist={game.twist}/>
+        :weeks => <OtherWeeks progress={game.progress} on.choose={choose(value)}/>
       }
     </dialog.Dialog>
   }

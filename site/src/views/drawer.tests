@@ -87,7 +87,7 @@ test "nothing in the drawer has to be scrolled sideways, however narrow the wind
   tab.resize(each(320, 390, 600), 800)
   load(tab, idle_nights(7))
   for keepsake in Keepsake.all {
-    tab.click(keepsake.title)
+    tab.click(css(".drawer button", text: keepsake.title))
     wait(1s)
     expect not tab.overflows_horizontally(css("dialog, dialog :is(div, section, ul, footer)"))
 

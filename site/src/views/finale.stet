@@ -4,6 +4,7 @@ import ../story/scene { Figure }
 import ../story/week { Week }
 import ../story/wording { capitalized, listed }
 import ./daytime { look_at_the_door }
+import ./drawer { show_other_weeks }
 
 pub view Finale(week: Week) {
   party = week.party
@@ -29,6 +30,7 @@ pub view Reckoning(week: Week) {
     </dl>
     <footer>
       <button class="primary" on.click={start_over(event)}>"Haunt the week again"</button>
+      <button on.click={open_the_list(event)}>"Other weeks"</button>
     </footer>
   </section>
 }
@@ -38,6 +40,11 @@ fn start_over(click: PointerEvent) {
   if click.click_count > 1 { return }
   game.start_over()
   look_at_the_door()
+}
+
+fn open_the_list(click: PointerEvent) {
+  // That double click can land here too, and would hide the ending.
+  if click.click_count <= 1 { show_other_weeks() }
 }
 
 fn names(figures: [Figure], if_empty: Str) -> Text {
