@@ -1,4 +1,5 @@
 // What the week's errands add up to on Sunday evening.
+import json { Json }
 import ./scene { Deed, Figure }
 
 pub table Goal | title: Str              | hint: Str {
@@ -19,6 +20,8 @@ pub table Ending | title: Str               | story: Str {
   no_grandpa     | "Surprise!"              | "Everyone hides behind the sofa at six. At half past eight, Josie asks who told Grandpa to come. They sing to him over the phone."
   forgotten      | "Nobody remembered"      | "Across town, Grandpa puts a candle in a muffin and keeps the phone where he can reach it. They're very busy, he tells the cat. They have so much on that fridge."
 }
+
+Ending is Json
 
 pub type Party { deeds: List<Deed> = [] }
 

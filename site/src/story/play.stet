@@ -2,6 +2,7 @@
 import json { Json }
 import ../rules/door { Door }
 import ../rules/night { Night, Slide, Surface }
+import ./twist { Weekday }
 
 pub data Play {
   nights: List<List<Slide>> = [],
@@ -10,6 +11,8 @@ pub data Play {
 }
 
 Play is Json
+
+pub fn Play.is_at_dinner(self) -> Bool { @nights.size >= Weekday.all.size and not @is_morning }
 
 // Adjusting the magnet that was moved last is part of the same step, as far as Undo goes.
 // Putting it back where it was cancels the step.

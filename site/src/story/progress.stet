@@ -1,8 +1,9 @@
-// All that has to be remembered about a game: a play of each week, and the one scrapbook.
+// All that has to be remembered about a game: each week's play and record, and the scrapbook.
 import json { Json }
 import ../rules/night { Slide }
 import ./collection { ids_found_in }
 import ./play { Play }
+import ./record { Record }
 import ./twist { Twist }
 import ./week { Week }
 
@@ -15,6 +16,8 @@ pub data Progress {
   scrapbook: List<Text> = [],
   showing: Twist = :ordinary,
   later_weeks: Map<Twist, Play> = Map(),
+  // These leave out a play that's still at its dinner, which `record` adds.
+  past_records: Map<Twist, Record> = Map(),
 }
 
 Progress is Json
@@ -27,11 +30,22 @@ pub fn Progress.play(self, twist: Twist) -> Play {
   }
 }
 
-// Every change to a play is saved by this, so none of them can reach another week.
+// A play counts from when its dinner is shown, even if it was saved before there were records.
+pub fn Progress.record(self, twist: Twist) -> Record {
+  with_play(@past_records.get(twist) else Record {}, twist, @play(twist))
+}
+
+fn with_play(record: Record, twist: Twist, play: Play) -> Record {
+  if play.is_at_dinner() { record.counting(Week.after(twist, play.nights).party) } else { record }
+}
+
+// Every change to a play is saved by this, so none of them can reach another week or lose a record.
 pub fn Progress.set_play(edit self, play: Play) {
   claim @play(@showing) == play and @scrapbook == old @scrapbook
   claim keeps_to_its_week(old self, self)
+  claim @record(@showing) == with_play((old self).record(@showing), @showing, play)
 
+  if @play(@showing).is_at_dinner() { @past_records[@showing] = @record(@showing) }
   if @showing == :ordinary {
     (@nights, @tonight, @is_morning) = (play.nights, play.tonight, play.is_morning)
   } else {
@@ -64,14 +78,20 @@ pub fn Progress.start_over(edit self) {
 
 pub fn Progress.choose(edit self, twist: Twist) {
   claim @showing == twist and @scrapbook == old @scrapbook
-  claim every week: Twist { @play(week) == (old self).play(week) }
+  claim every week: Twist { is_same_week(old self, self, week) }
 
   @showing = twist
 }
 
-// The same week is showing, and the others are as they were.
+// The same week is showing, nothing has gone from its record, and the others are as they were.
 spec fn keeps_to_its_week(before: Progress, after: Progress) -> Bool {
-  after.showing == before.showing and every twist: Twist {
-    twist == before.showing or after.play(twist) == before.play(twist)
-  }
+  after.showing == before.showing
+    and after.record(before.showing).includes(before.record(before.showing))
+    and every twist: Twist {
+      twist == before.showing or is_same_week(before, after, twist)
+    }
+}
+
+spec fn is_same_week(before: Progress, after: Progress, twist: Twist) -> Bool {
+  after.play(twist) == before.play(twist) and after.record(twist) == before.record(twist)
 }

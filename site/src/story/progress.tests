@@ -5,6 +5,7 @@ import ../rules/morning { forecast }
 import ../rules/night { Night }
 import ../rules/sheets { Paper }
 import ./collection { clippings_about }
+import ./helpers { idle_nights }
 import ./party { Ending }
 import ./tours { nights_ending_in, weeks_with_every_scene, winning_nights }
 import ./twist { Weekday, household_on }
@@ -153,4 +154,52 @@ test "the four weeks can be played a night at a time in turn, and share one scra
   progress.start_over()
   expect progress.play(:fresh_wax) == Play {}
   expect Twist.all[..3].all(twist => progress.play(twist) == Play { nights: winning_nights(twist) })
+}
+
+type Press = choose(Twist) | finish(is_winning: Bool) | go_on | go_back(u8) | start_over
+
+// The model keeps each week apart, and writes down the party whenever a dinner is shown.
+data Diary { play: Play = Play {}, scores: List<Int> = [], endings: List<Ending> = [] }
+
+test "each week's record is that of the dinners shown in it, whatever is done in the others" (
+  presses: [Press; 12],
+) {
+  set_time_limit(120s)
+  var progress = Progress {}, diaries = List.filled(4, Diary {})
+  for press in presses {
+    twist = progress.showing
+    edit diary = diaries[Int(twist)]
+    match press {
+      :choose(other) => progress.choose(other)
+      :finish(is_winning) => {
+        nights = if is_winning { winning_nights(twist) } else { idle_nights(7) }
+        diary.play = Play { nights, is_morning: true }
+        progress.set_play(diary.play)
+      }
+      :go_on => {
+        progress.change_play(play => play.is_morning = false)
+        diary.play.is_morning = false
+        if diary.play.nights.size == 7 {
+          party = Week.after(twist, diary.play.nights).party
+          diary.scores.push(party.score())
+          if not diary.endings.has(party.ending()) { diary.endings.push(party.ending()) }
+        }
+      }
+      :go_back(number) => {
+        progress.change_play(play => play.return_to_night(number % 7))
+        diary.play.return_to_night(number % 7)
+      }
+      :start_over => {
+        progress.start_over()
+        diary.play = Play {}
+      }
+    }
+
+    progress = json.decode<Progress>(json.encode(progress))
+    for i, kept in diaries {
+      expect progress.play(Twist.all[i]) == kept.play
+      expect progress.record(Twist.all[i])
+        == Record { best: kept.scores.max(), endings: kept.endings }
+    }
+  }
 }

@@ -20,3 +20,6 @@ button[aria-current="true"] { border-color: var(--ink); background: #fff6d6 }
 b { font: 700 1.05rem var(--font-comic) }
 .how-far { color: var(--muted-foreground); font-size: 0.875rem }
 .sentence { flex-basis: 100% }
+
+.record { display: flex; flex-wrap: wrap; align-items: baseline; gap: 4px 6px; color: var(--muted-foreground); font-size: 0.875rem }
+.record strong { margin-right: 4px; color: #23793c }

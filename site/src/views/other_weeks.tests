@@ -1,10 +1,14 @@
+import json
 import test_tabs { BrowserTab, css, open_tab, wait }
 import ../helpers {
-  call_him, carry, choose_week, dog, drag, load, open_kitchen, open_the_weeks, pass_nights,
+  call_him, carry, choose_week, dog, drag, load, open_kitchen, open_the_weeks, pass_nights, point,
   position, wake_up,
 }
-import ../story/helpers as weeks { idle_nights }
+import ../rules/night { Night, Slide }
+import ../story/helpers as weeks { idle_nights, perfect_nights }
+import ../story/tours { winning_nights }
 import ../story/twist { Twist }
+import ../story/week { Week }
 
 with test_tabs
 
@@ -135,4 +139,88 @@ test "going back isn't done to a week that another tab chose while the question 
   choose_week(second, 1)
   first.click("Go back")
   expect listed(second, ".how-far")[..2] == ["Wednesday, 3 a.m.", "Wednesday, 3 a.m."]
+}
+
+const no_record = "No score or endings yet"
+
+// This is all that the page saved when there was one week.
+fn save_as_before(tab: BrowserTab, is_morning: Bool) {
+  nights = json.encode(perfect_nights())
+  tab.store(
+    :local,
+    "refrigerator-door",
+    "\{\"nights\":{nights},\"tonight\":[],\"is_morning\":{is_morning},\"scrapbook\":[]}",
+  )
+  tab.reload()
+}
+
+test "an old save that's at Sunday dinner counts, and a worse play takes nothing away" {
+  tab = open_tab("/")
+  save_as_before(tab, false)
+  expect tab.is_visible("The best one yet") and showing(tab) == "Week 1: An ordinary week."
+  expect listed(tab, ".record")[0] == "Best: 7 of 7 The best one yet"
+  tab.click("Haunt the week again")
+  pass_nights(tab, 7)
+  expect tab.texts(css(".score")) == ["2 of 7"]
+  tab.reload()
+  expect listed(tab, ".record")
+    == ["Best: 7 of 7 The best one yet Nobody remembered", no_record, no_record, no_record]
+}
+
+test "an old save that's still at Sunday's comic doesn't count if that night is redone" {
+  tab = open_tab("/")
+  save_as_before(tab, true)
+  tab.click("Redo last night")
+  expect listed(tab, ".record")[0] == no_record
+}
+
+test "a play counts once its dinner is shown, and still does after going back" {
+  tab = open_tab("/")
+  pass_nights(tab, 6)
+  wake_up(tab)
+  expect listed(tab, ".record")[0] == no_record
+  tab.click("Dinner time")
+  expect listed(tab, ".record")[0] == "Best: 2 of 7 Nobody remembered"
+  tab.click("This week's comics")
+  tab.click("Wednesday")
+  tab.click("Go back to the night before")
+  tab.click("Go back")
+  expect tab.is_visible("Wednesday, 3 a.m.")
+  expect listed(tab, ".record")[0] == "Best: 2 of 7 Nobody remembered"
+}
+
+// A sheet whose magnet is hidden is taken by its middle.
+fn drag_by_what_shows(tab: BrowserTab, night: Night, slide: Slide) {
+  pin = night.door.pin(slide.magnet) else panic("no such magnet")
+  grip = if night.door.front_pin_at(pin.at) == pin { pin.at } else { pin.center() }
+  point(tab, grip.x, grip.y)
+  tab.pointer_down()
+  point(tab, grip.x + slide.to.x - pin.at.x, grip.y + slide.to.y - pin.at.y)
+  tab.pointer_up()
+  expect position(tab, slide.magnet) == (slide.to.x, slide.to.y)
+}
+
+test "each later week is forgotten if nothing moves, and has drags that make it the best one yet" {
+  set_time_limit(120s)
+  number = each(2..=4)
+  tab = open_kitchen()
+  choose_week(tab, number)
+  pass_nights(tab, 7)
+  expect tab.texts(css(".finale h2")) == ["Nobody remembered"]
+  tab.click("Haunt the week again")
+  var week = Week.after(Twist.all[number - 1], [])
+  for slides in winning_nights(week.twist) {
+    for i, slide in slides {
+      drag_by_what_shows(tab, Night.after(week.door, week.twist.surface, slides[..i]), slide)
+    }
+
+    week.live_through(slides)
+    pass_nights(tab, 1)
+  }
+
+  expect tab.texts(css(".finale h2")) == ["The best one yet"]
+  for i, record in listed(tab, ".record") {
+    expect record
+      == if i == number - 1 { "Best: 7 of 7 Nobody remembered The best one yet" } else { no_record }
+  }
 }
