@@ -38,6 +38,7 @@ pub fn run_errands(edit door: Door, household: Household) -> List<Visit> {
     while next_errand(door, household, reader) is some(errand) {
       invariant follows_on(old door, visits, door)
       invariant takes_turns(household, visits, door, household.band(reader).top)
+      invariant keeps_the_rest(old door, door, visits)
       invariant clears_away(door, visits)
       decreases door.pins.size
 

@@ -30,20 +30,24 @@ pub fn Progress.play(self, twist: Twist) -> Play {
   }
 }
 
+fn Progress.past_record(self, twist: Twist) -> Record { @past_records.get(twist) else Record {} }
+
 // A play counts from when its dinner is shown, even if it was saved before there were records.
 pub fn Progress.record(self, twist: Twist) -> Record {
-  with_play(@past_records.get(twist) else Record {}, twist, @play(twist))
-}
+  claim result.includes(@past_record(twist))
+  claim if not @play(twist).is_at_dinner() { result == @past_record(twist) }
 
-fn with_play(record: Record, twist: Twist, play: Play) -> Record {
-  if play.is_at_dinner() { record.counting(Week.after(twist, play.nights).party) } else { record }
+  (past, play) = (@past_record(twist), @play(twist))
+  if play.is_at_dinner() { past.counting(Week.after(twist, play.nights).party) } else { past }
 }
 
 // Every change to a play is saved by this, so none of them can reach another week or lose a record.
 pub fn Progress.set_play(edit self, play: Play) {
   claim @play(@showing) == play and @scrapbook == old @scrapbook
   claim keeps_to_its_week(old self, self)
-  claim @record(@showing) == with_play((old self).record(@showing), @showing, play)
+
+  // Whatever the list gave for this week is kept, and the list always includes what's kept.
+  claim if (old self).record(@showing) returns listed { @past_record(@showing) == listed }
 
   if @play(@showing).is_at_dinner() { @past_records[@showing] = @record(@showing) }
   if @showing == :ordinary {
@@ -86,12 +90,13 @@ pub fn Progress.choose(edit self, twist: Twist) {
 // The same week is showing, nothing has gone from its record, and the others are as they were.
 spec fn keeps_to_its_week(before: Progress, after: Progress) -> Bool {
   after.showing == before.showing
-    and after.record(before.showing).includes(before.record(before.showing))
+    and after.past_record(before.showing).includes(before.past_record(before.showing))
     and every twist: Twist {
       twist == before.showing or is_same_week(before, after, twist)
     }
 }
 
+// A week's doors, moves and record are all worked out from these two.
 spec fn is_same_week(before: Progress, after: Progress, twist: Twist) -> Bool {
-  after.play(twist) == before.play(twist) and after.record(twist) == before.record(twist)
+  after.play(twist) == before.play(twist) and after.past_record(twist) == before.past_record(twist)
 }

@@ -8,7 +8,9 @@ Record is Json
 
 pub fn Record.counting(self, party: Party) -> Record {
   claim result.includes(self)
-  claim result.best is some(best) and best >= party.score() and (best == party.score() or best == @best)
+  claim result.best is some(best)
+    and best >= party.score()
+    and (best == party.score() or best == @best)
   claim every ending: Ending {
     result.endings.has(ending) == (@endings.has(ending) or ending == party.ending())
   }
