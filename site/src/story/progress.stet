@@ -35,7 +35,12 @@ fn Progress.past_record(self, twist: Twist) -> Record { @past_records.get(twist)
 // A play counts from when its dinner is shown, even if it was saved before there were records.
 pub fn Progress.record(self, twist: Twist) -> Record {
   claim result.includes(@past_record(twist))
-  claim if not @play(twist).is_at_dinner() { result == @past_record(twist) }
+  claim if @play(twist).is_at_dinner() {
+    party = Week.after(twist, @play(twist).nights).party
+    result.best is some(best) and best >= party.score() and result.endings.has(party.ending())
+  } else {
+    result == @past_record(twist)
+  }
 
   (past, play) = (@past_record(twist), @play(twist))
   if play.is_at_dinner() { past.counting(Week.after(twist, play.nights).party) } else { past }

@@ -174,6 +174,19 @@ proof fn stays_through(week: Week, since: Size, last: Size, pin: Pin) {
   stays_through(week, since, last - 1, pin)
 }
 
+// These are the twists of Mom and Pip, as they show in a week's errands.
+pub proof fn nobody_reads_against_the_twist(week: Week, day: Size, panel: Size) {
+  require day < week.days.size and panel < week.days[day].panels.size
+
+  spec errand = week.days[day].panels[panel].visit.errand
+  claim if week.twist == :mom_away and 1 <= day <= 4 { errand.reader != :mom }
+  claim if week.twist == :step_stool and errand.reader == :pip {
+    every pin in [errand.note_pin, errand.paper_pin] {
+      pin.writing().top >= 90 and pin.writing().bottom <= 340
+    }
+  }
+}
+
 // The same sheet is under the same magnet, wherever that has crept to.
 spec fn hangs(door: Door, pin: Pin) -> Bool {
   any other in door.pins { other.magnet == pin.magnet and other.sheet == pin.sheet }
