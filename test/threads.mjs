@@ -60,14 +60,17 @@ function visit() {
 }
 
 // Goes to the last of these nights. Each slide is a magnet's number, and where it goes.
-async function load(week) {
+async function load(week, showing = "ordinary") {
   const nights = week.map(slides => slides.map(([magnet, x, y]) => ({ magnet, to: { x, y } })));
-  const save = { tonight: nights.pop(), nights, is_morning: false, scrapbook: [] };
+  const play = { tonight: nights.pop(), nights, is_morning: false };
+  const save = showing === "ordinary" ? { ...play, scrapbook: [] } : { showing, later_weeks: [[showing, play]] };
   await inPage(text => localStorage.setItem("refrigerator-door", text), JSON.stringify(save));
   await visit();
   await inPage(async () => {
     while (!document.querySelector(".night-door")) await new Promise(requestAnimationFrame);
   });
+  const heading = await inPage(() => document.querySelector(".twist").textContent);
+  assert.equal(heading.startsWith("Week 1"), showing === "ordinary");
 }
 
 async function pictureWithout(selector) {
@@ -200,9 +203,10 @@ try {
   await resize(1400, 1);
   await visit();
   await checkThePerfectSaturday();
-  for (let door = 0; door < 14; door++) {
+  const weeks = [...Array(14).fill("ordinary"), "mom_away", "step_stool", "fresh_wax"];
+  for (const [door, week] of weeks.entries()) {
     await (door % 3 === 2 ? resize(390, 2) : resize(1400, 1));
-    await load(Array.from({ length: door % 7 + 1 }, drawnNight));
+    await load(Array.from({ length: door < 14 ? door % 7 + 1 : 4 }, drawnNight), week);
     await expectThreadsAndClearWords(`on drawn door ${door}`);
     await checkADrag(`on drawn door ${door}`);
     await checkTheMorning(`on drawn door ${door}`);
