@@ -68,8 +68,9 @@ These errands earn the goals, and no others do. The grown-ups are Dad and Mom.
 
 ### The four weeks
 
-Each has its own first door and arrivals. Each can be won, and ends in "Nobody remembered" if nothing
-is moved. The brief's rules hold in all of them, for whoever is home and what they can then see.
+Each has its own first door and arrivals. Each can be won, and ends in "Nobody remembered" if
+nothing is moved. The brief's rules hold in all of them, for whoever is home and what they can then
+see.
 
 1. **An ordinary week.** Counting down from the top of the door, Dad sees from 0 to 260, Mom from
    170 to 440, Josie from 350 to 620 and Pip from 530 to 780.
@@ -93,19 +94,26 @@ is moved. The brief's rules hold in all of them, for whoever is home and what th
 
 ## What's proved
 
-These hold for every door that the code can make, and for any slides, even those of a damaged save.
+These hold in all four weeks, for every door that the code can make, and for any slides, even those
+of a damaged save.
 
-- **An errand.** Its note and paper are both uncovered and in its reader's view, and the paper makes
-  sense with the verb. No other such paper is nearer, or as near and further to the front. No note
-  that the reader could act on is higher, or as high and further back.
+- **An errand.** Its reader is home. Its note and paper are both uncovered and in their view, and
+  the paper makes sense with the verb. No other such paper is nearer, or as near and further to the
+  front. No note that the reader could act on is higher, or as high and further back.
 - **A morning.** Each errand is read from the door just as the one before left it. It takes down its
   note, and its paper if the verb says so, and nothing else is moved, reordered or added. People
-  come tallest first, each goes on until they have nothing left to do, and the morning ends.
+  come in the order of their bands from the top, each goes on until they have nothing left to do,
+  and the morning ends.
 - **The door.** Each sheet is pressed by its own magnet and no other, and lies within the door.
 - **A night.** It adds and removes nothing, leaves each sheet with the magnet that it had, and keeps
   to the limits on how many magnets move and how far. A slide that's allowed puts its sheet where it
   was sent, in front of the rest, and one that's refused changes nothing. It's only refused if it
-  would move a fourth magnet, go out of reach, hang off the door or put its magnet on a sheet.
+  would move a fourth magnet (on wax, a third), go more than 200 (on wax, 300), hang off the door or
+  put its magnet on a sheet.
+- **The twists.** Each day of a week is played by that week's rules. Mom is away from Tuesday to
+  Friday of week 2 and at no other time, and runs no errand then. Pip is on his stool in just week
+  3, and there acts only on words from 90 to 340. Neither changes anyone else's view. The door is
+  waxed in just week 4.
 - **The keys.** The smallest step toward any allowed spot gets nearer to it, across and then up or
   down, and never passes it.
 - **The week,** with its replayed slides and its clutter. Each night begins with the door that the
@@ -122,19 +130,26 @@ These hold for every door that the code can make, and for any slides, even those
   sheet covers. That the page then draws nothing of a thread in them is only tested.
 - **The saved slides.** A slide is saved unless its magnet is already there, and no other magnet's
   slide is lost. Undo drops just the last one. Going back to a night brings back that night's slides
-  and keeps the earlier nights'. None of those, nor a new week, takes anything from the scrapbook.
+  and keeps the earlier nights'. None of those, nor starting again, takes anything from the
+  scrapbook.
+- **The weeks are kept apart.** Saving a change to one week leaves the others' slides and records as
+  they were, and choosing a week changes none of them. That each button saves this way is only
+  tested.
+- **Records.** A play that's at its dinner is in its week's record, and one that isn't adds nothing.
+  No change to a play lowers the best score or drops an ending. That the record has nothing more
+  than its dinners gave is only tested.
 
 ### Where the proofs stop
 
-They take as given the sizes of the sheets and of their words, each person's band, and the tables of
-which verbs make sense with which papers and which take their paper down. They say nothing about a
-call that panics, or, apart from the morning, one that never ends. They would still hold if a
-saved night's slides weren't played, if the family never tried to put anything up, or if an errand
+They take as given the sizes of the sheets and of their words, each person's usual band, and the
+tables of which verbs make sense with which papers and which take their paper down. They say nothing
+about a call that panics, or, apart from the morning, one that never ends. They would still hold if
+a saved night's slides weren't played, if the family never tried to put anything up, or if an errand
 had the wrong joke, or brought the wrong dish, present or guest in a way that changed no goal and
 wasn't the plumber. They end at the values that the page is given, so what it draws and what it does
 with a press are only tested.
 
-Three things are checked as the page runs, and panic if they're false: that the first door's magnets
+Three things are checked as the page runs, and panic if they're false: that a first door's magnets
 all grip, that the script has a scene for each errand, and that there's room for a face or a ring.
 
 ## What's only tested
@@ -148,18 +163,21 @@ all grip, that the script has a scene for each errand, and that there's room for
 - That no thread changes a pixel of any letter, at night, during a drag or in the morning, which
   test/threads.mjs checks on drawn doors. Page tests check that each thread still joins its two
   sheets, that most of its line shows, and that its face is at its note.
-- That each of the 114 scenes and six endings can be reached by drags that a player could make. An
-  idle week forgets the birthday, and a perfect week is possible.
+- That each of the 114 scenes and six endings can be reached in week 1 by drags that a player could
+  make. Each of the four weeks can be won that way, and forgets the birthday if nothing is moved.
 - That a saved night's slides are all played, and that the weeks which reach every scene and ending
-  still have the doors, errands, goals, endings and scrapbook that they always had.
+  still have the doors, errands, goals, endings and scrapbook that they always had. So do an idle
+  and a perfect play of each later week, and a save from when there was one week opens as week 1.
 - That whoever is asked to dinner is a guest, in order, and has a seat. The exception is Mr. Dragon,
   whom only a child can find.
-- That every sensible errand has a scene, which clutter arrives and where it goes, that no paper is
-  up twice, and what leads to each ending.
+- That every sensible errand has a scene, which clutter arrives and where it goes (including Pip's,
+  from his stool), that no paper is up twice, and what leads to each ending.
 - That what the page says of a sheet fits the door and the morning, that a press holds, describes
   and focuses the same sheet, and that no control changes a game that its tab isn't showing.
-- The rest of the page: dragging, touch, keys, the comic, Sunday dinner, the scrapbook, saving, two
-  tabs at once, and fitting a phone.
+- That the hints, the advice, the house rules, the magnets left, the dotted circle and the height
+  chart are those of the week that's showing, and that Pip's face and band are clear of the others.
+- The rest of the page: dragging, touch, keys, the comic, Sunday dinner, the scrapbook, the list of
+  weeks, saving, two tabs at once, and fitting a phone.
 
 How the drawings look was only checked by eye.
 
@@ -167,9 +185,10 @@ How the drawings look was only checked by eye.
 
 In site/src, rules/ has the door and its claims, story/ has the script and the week, art/ has the
 drawings, and views/ has the screens. game.stet, hand.stet and playback.stet hold the state. A save
-is the slides of each night and the scrapbook. The rest is worked out by playing those slides again.
-The weeks in story/tours.tests reach every scene and ending, and slow/find_weeks.stet searches for
-such weeks.
+is each week's slides and record, the chosen week and the scrapbook. The rest is worked out by
+playing those slides again. story/twist.stet has each week's rules, and story/plans.stet its door
+and arrivals. The plays in story/tours.tests reach every scene and ending and win every week, and
+slow/find_weeks.stet searches for such plays.
 
 The page uses Stet's look, icons, dialog and tabs. It leaves out these parts:
 
