@@ -24,19 +24,10 @@ pub fn run_errands(edit door: Door, household: Household) -> List<Visit> {
 
   var visits = List<Visit>()
   readers = household.tallest_first()
-  for turn, reader in readers {
+  for reader in readers {
     invariant follows_on(old door, visits, door)
-    invariant takes_turns(
-      household,
-      visits,
-      door,
-      if turn < readers.size { household.band(readers[turn]).top } else { door_height },
-    )
-    invariant keeps_the_rest(old door, door, visits)
-    invariant clears_away(door, visits)
 
     while next_errand(door, household, reader) is some(errand) {
-      invariant follows_on(old door, visits, door)
       invariant takes_turns(household, visits, door, household.band(reader).top)
       invariant keeps_the_rest(old door, door, visits)
       invariant clears_away(door, visits)
