@@ -63,6 +63,9 @@ pub fn Progress.set_play(edit self, play: Play) {
 }
 
 pub fn Progress.change_play(edit self, make_change: fn(edit Play)) {
+  claim @scrapbook == old @scrapbook
+  claim keeps_to_its_week(old self, self)
+
   var play = @play(@showing)
   make_change(edit play)
   @set_play(play)
