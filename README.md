@@ -7,6 +7,8 @@ leave new clutter on the door. There are 114 scenes to find, and six ways for Su
 
 - **Drag** a sheet, or Tab to it and use the **arrow keys**, with **Shift** for the smallest steps.
   Escape calls off a drag.
+- **Put it back** returns the sheet that the advice is describing to where the night found it.
+  **Backspace** or **Delete** does the same for the sheet that has the focus.
 - The **threads** show who will take which note to mean what. Tap a sheet to learn who can read it,
   or press a face to see the door as that person does.
 - **Let morning come** when you're ready. You can go back to any night from the week's comics.
@@ -43,6 +45,16 @@ The page adds some of its own.
   and 780 high. Week 4 has other limits. Moving a magnet again is free. Several moves in a row of
   one magnet are one step for Undo, and if they end exactly where they began they're cancelled, so
   its sheet doesn't come to the front.
+- **Putting back.** A sheet that has moved tonight returns to its place at dusk, at its old depth
+  among those that haven't moved, and its magnet can be spent again. Every other sheet stays where
+  it is. It isn't a step for Undo, and that magnet's steps are gone. It doesn't work during a drag.
+  The brief's third rule comes first, in two ways:
+  - A sheet can't go back while another magnet stands where it hung, since it would then be under
+    two. The button is grayed out, and the advice names what's in the way. Another sheet that only
+    hangs over the place doesn't matter.
+  - Undo passes over a step that stood a magnet where a sheet has since been put back, so that
+    magnet goes to where it was before. If a third magnet is now standing there, the same press takes
+    back its step too.
 - **Guests** are listed and seated in the order that they were first asked. The plumber is one if
   anyone asks him to dinner, but not for being called or paid. Mr. Dragon only comes for a child.
 - **Clutter** is dropped if the door is full, which is when no spot on a grid of 12 units is bare.
