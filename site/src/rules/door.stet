@@ -77,6 +77,18 @@ pub fn Door.slide(edit self, magnet: Int, to: Spot) -> Bool {
   true
 }
 
+// The door with these pins in place of its own, or none if they couldn't hang that way.
+pub fn Door.rearranged(self, pins: [Pin]) -> Door? {
+  for front, pin in pins {
+    if not pin.is_within_door() or pin.magnet >= @next_magnet { return none }
+    for back in pins[..front] {
+      if back.magnet == pin.magnet or pin.footprint().overlaps(back.outline()) { return none }
+    }
+  }
+
+  Door { pins, next_magnet: @next_magnet }
+}
+
 pub fn Door.take_down(edit self, magnet: Int) {
   claim every pin in old @pins { @pins.has(pin) == (pin.magnet != magnet) }
   claim every pin in @pins { (old @pins).has(pin) }

@@ -43,13 +43,47 @@ pub fn Night.new(dusk: Door, surface: Surface) -> Night {
   Night { surface, dusk: copy dusk, door: copy dusk, moved: [] }
 }
 
-// A slide that breaks the rules is skipped, so a save that was edited by hand can't break them.
 pub fn Night.after(dusk: Door, surface: Surface, slides: [Slide]) -> Night {
   claim result.dusk == dusk and result.surface == surface
 
-  var night = Night(dusk, surface)
-  for slide in slides { _ = night.slide(slide) }
-  night
+  replay(dusk, surface, slides).night
+}
+
+// `played` is the slides that weren't skipped.
+pub data Replay { night: Night, played: List<Slide> }
+
+// A slide that breaks the rules is skipped, so a save that was edited by hand can't break them.
+//
+// But putting a sheet back can drop the step that cleared the way for another, whose spot is then
+// only bare later on. So the slides all count again as soon as the door that they end with is
+// sound.
+pub fn replay(dusk: Door, surface: Surface, slides: [Slide]) -> Replay {
+  var night = Night(dusk, surface), played = List<Slide>()
+  for i, slide in slides {
+    if night.slide(slide) { played.push(slide) }
+    if played.size <= i and Night.at_once(dusk, surface, slides[..i + 1]) is some(whole) {
+      (night, played) = (whole, slides[..i + 1])
+    }
+  }
+
+  Replay { night, played }
+}
+
+// This only asks that each magnet grips where it ends up.
+fn Night.at_once(dusk: Door, surface: Surface, slides: [Slide]) -> Night? {
+  var pins = copy dusk.pins, moved = List<Int>()
+  for slide in slides {
+    start = try dusk.pin(slide.magnet)
+    pin = start.moved_to(slide.to)
+    if not pin.is_within_door() { return none }
+    if start.at.squared_distance(slide.to) > surface.reach * surface.reach { return none }
+    pins.retain(other => other.magnet != slide.magnet)
+    pins.push(pin)
+    if not moved.has(slide.magnet) { moved.push(slide.magnet) }
+  }
+
+  if moved.size > surface.magnets_a_night { return none }
+  Night { surface, dusk: copy dusk, door: try dusk.rearranged(pins), moved }
 }
 
 pub fn Night.magnets_left(self) -> Int { @surface.magnets_a_night - @moved.size }

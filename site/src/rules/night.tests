@@ -36,3 +36,30 @@ test "on wax, a third magnet stays put, and the first two reach 300" {
   expect not night.slide(slide(2, 340, 60))
   expect night.slide(slide(1, 220, 100))
 }
+
+fn places(night: Night) -> List<(Int, Int, Int)> {
+  night.door.pins.map(pin => (pin.magnet, pin.at.x, pin.at.y))
+}
+
+test "a slide onto a sheet counts once that sheet has left, so two can have changed places" {
+  slides = [slide(1, 340, 20), slide(2, 220, 20)]
+  Replay { night, played } = replay(four_notes(), :dull, slides)
+  expect places(night) == [(0, 100, 20), (3, 460, 20), (1, 340, 20), (2, 220, 20)]
+  expect night.magnets_left() == 1 and played == slides
+  expect replay(four_notes(), :dull, slides[..1])
+    == Replay { night: Night(four_notes(), :dull), played: [] }
+}
+
+test "that doesn't let a later slide break a rule" {
+  swap = [slide(1, 340, 20), slide(2, 220, 20)]
+  broken = each(
+    slide(2, 340, 321),
+    slide(2, 220, 13),
+    slide(2, 460, 60),
+    slide(2, 340, 60),
+    slide(0, 100, 200),
+    slide(9, 600, 600),
+    slide(2, Int.max_value(), 0),
+  )
+  expect replay(four_notes(), :waxed, swap + [broken]) == replay(four_notes(), :waxed, swap)
+}
