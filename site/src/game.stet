@@ -54,7 +54,8 @@ pub fn slide(move: Slide) {
 
 pub fn undo() {
   settle()
-  change_play(play => play.undo())
+  (dusk, surface) = (@tonight.dusk, @tonight.surface)
+  change_play(play => play.undo(dusk, surface))
 }
 
 pub fn end_night() {

@@ -55,8 +55,7 @@ pub data Replay { night: Night, played: List<Slide> }
 // A slide that breaks the rules is skipped, so a save that was edited by hand can't break them.
 //
 // But putting a sheet back can drop the step that cleared the way for another, whose spot is then
-// only bare later on. So the slides all count again as soon as the door that they end with is
-// sound.
+// only bare later on. So the slides all count again once the door that they end with is sound.
 pub fn replay(dusk: Door, surface: Surface, slides: [Slide]) -> Replay {
   var night = Night(dusk, surface), played = List<Slide>()
   for i, slide in slides {
@@ -96,6 +95,24 @@ pub fn Night.allows(self, slide: Slide) -> Bool {
   @can_move(slide.magnet)
     and @door.grips(start.moved_to(slide.to))
     and start.at.squared_distance(slide.to) <= @surface.reach * @surface.reach
+}
+
+// Whether this slide's magnet would be on another magnet's sheet, if that were where it was at dusk.
+pub fn Night.takes_the_place_of(self, slide: Slide, magnet: Int) -> Bool {
+  home = @dusk.pin(magnet) else return false
+  slide.magnet != magnet and home.moved_to(slide.to).footprint().overlaps(home.outline())
+}
+
+// A sheet goes back behind all those that have moved, so none of their magnets may be in its place.
+pub fn Night.in_the_way_of(self, magnet: Int) -> Pin? {
+  if not @moved.has(magnet) { return none }
+  @door.pins.first_where(pin => {
+    @moved.has(pin.magnet) and @takes_the_place_of(Slide { magnet: pin.magnet, to: pin.at }, magnet)
+  })
+}
+
+pub fn Night.can_put_back(self, magnet: Int) -> Bool {
+  @moved.has(magnet) and @in_the_way_of(magnet) is none
 }
 
 pub fn Night.slide(edit self, slide: Slide) -> Bool {

@@ -1,7 +1,7 @@
 // How far the player has got in one week. The rest is worked out by playing the nights again.
 import json { Json }
 import ../rules/door { Door }
-import ../rules/night { Night, Slide, Surface }
+import ../rules/night { Night, Replay, Slide, Surface, replay }
 import ./twist { Weekday }
 
 pub data Play {
@@ -15,14 +15,14 @@ Play is Json
 pub fn Play.is_at_dinner(self) -> Bool { @nights.size >= Weekday.all.size and not @is_morning }
 
 // Adjusting the magnet that was moved last is part of the same step, as far as Undo goes.
-// Putting it back where it was cancels the step.
+// Returning it to where it was cancels the step, unless another magnet's slide would go with it.
 fn Play.tonight_with(self, slide: Slide, dusk: Door, surface: Surface) -> List<Slide> {
   var slides = copy @tonight
   if slides.last()?.magnet == slide.magnet { _ = slides.pop() }
-  if Night.after(dusk, surface, slides).door.pin(slide.magnet)?.at != slide.to {
-    slides.push(slide)
-  }
-
+  before = replay(dusk, surface, slides)
+  is_cancelled = before.night.door.pin(slide.magnet)?.at == slide.to
+    and before.played.size + 1 >= replay(dusk, surface, @tonight).played.size
+  if not is_cancelled { slides.push(slide) }
   slides
 }
 
@@ -44,11 +44,25 @@ pub fn Play.add(edit self, slide: Slide, dusk: Door, surface: Surface) {
   @tonight = @tonight_with(slide, dusk, surface)
 }
 
-pub fn Play.undo(edit self) {
-  claim @tonight == (old @tonight)[..max((old @tonight).size - 1, 0)]
+// A slide that can't be played without the last one goes too, or it could come back to life later.
+pub fn Play.undo(edit self, dusk: Door, surface: Surface) {
+  spec earlier = (old @tonight)[..max((old @tonight).size - 1, 0)]
+  claim @tonight == replay(dusk, surface, earlier).played
   claim identical(self, Play { ..old self, tonight: @tonight })
 
   _ = @tonight.pop()
+  @tonight = replay(dusk, surface, @tonight).played
+}
+
+// The magnet's steps go, and so do any that would let Undo stand another magnet on its sheet.
+pub fn Play.put_back(edit self, magnet: Int, dusk: Door, surface: Surface) {
+  claim identical(self, Play { ..old self, tonight: @tonight })
+
+  Replay { night, played } = replay(dusk, surface, @tonight)
+  if not night.can_put_back(magnet) { return }
+  @tonight = played.filter(slide => {
+    slide.magnet != magnet and not night.takes_the_place_of(slide, magnet)
+  })
 }
 
 pub fn Play.end_night(edit self) {

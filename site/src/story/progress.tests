@@ -10,11 +10,11 @@ import ./party { Ending }
 import ./tours { nights_ending_in, weeks_with_every_scene, winning_nights }
 import ./twist { Weekday, household_on }
 
-type Step = slide | adjust | put_back | undo | sleep | go_back | reload
+type Step = slide | adjust | drag_home | undo | sleep | go_back | reload
 
 // Most steps move a magnet, so that there's something to take back.
 const steps: List<Step> = [
-  :slide, :slide, :slide, :slide, :adjust, :put_back, :undo, :undo, :sleep, :sleep, :go_back,
+  :slide, :slide, :slide, :slide, :adjust, :drag_home, :undo, :undo, :sleep, :sleep, :go_back,
   :reload,
 ]
 
@@ -36,7 +36,7 @@ fn Evening.undo(edit self) {
 fn drawn_slide(edit dice: random.Rng, step: Step, evening: Evening) -> Slide? {
   pins = evening.shown.door.pins
   pin = if step == :slide { pins[dice.below(pins.size)] } else { try pins.last() }
-  wanted = if step == :put_back {
+  wanted = if step == :drag_home {
     try evening.history.last()?.before.door.pin(pin.magnet)?.at
   } else {
     reach = evening.shown.surface.reach
@@ -54,13 +54,13 @@ test "Undo, going back and a reload each give back the very door that was there"
   for _ in 0..40 {
     step = steps[dice.below(steps.size)]
     match step {
-      :slide | :adjust | :put_back => {
+      :slide | :adjust | :drag_home => {
         slide = drawn_slide(edit dice, step, evening) else continue
         progress.change_play(play => play.add(slide, week.door, twist.surface))
         evening.slide(slide)
       }
       :undo => {
-        progress.change_play(play => play.undo())
+        progress.change_play(play => play.undo(week.door, twist.surface))
         evening.undo()
       }
       :sleep => {
