@@ -52,6 +52,11 @@ pub fn slide(move: Slide) {
   change_play(play => play.add(move, dusk, surface))
 }
 
+pub fn put_back(magnet: Int) {
+  (dusk, surface) = (@tonight.dusk, @tonight.surface)
+  change_play(play => play.put_back(magnet, dusk, surface))
+}
+
 pub fn undo() {
   settle()
   (dusk, surface) = (@tonight.dusk, @tonight.surface)

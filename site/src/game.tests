@@ -1,7 +1,10 @@
 import json
 import random
 import test_tabs { BrowserTab, css, open_tab }
-import ./helpers { call_him, carry, choose_week, dog, load, open_kitchen, position, wake_up }
+import ./helpers {
+  call_him, carry, choose_week, dog, expect_the_forecast_to_come_true, load, open_kitchen, position,
+  sheets, wake_up,
+}
 import ./story/helpers as weeks { idle_nights, perfect_nights }
 import ./story/twist { Twist }
 
@@ -84,14 +87,17 @@ fn each_screen() -> List<Progress> {
   ]
 }
 
-// Each way to use the screen is a run of steps, where "down" is that key on a note, and "week" is
-// choosing another.
+// Each way to use the screen is a run of steps, where "down" and "backspace" are those keys on a
+// note that has moved, "tap" is choosing that note, and "week" is choosing another week.
 fn ways_to_use(tab: BrowserTab) -> List<List<Text>> {
-  var ways: List<List<Text>> =
-    tab.texts(css(".desk button")).filter(label => label != "Other weeks").map(label => [label])
+  var ways = List<List<Text>>()
+  for label in tab.texts(css(".desk button")).filter(label => label != "Other weeks") {
+    ways.push(if label == "Put it back" { ["tap", label] } else { [label] })
+  }
+
   ways.push(["week"])
   ways.push(["This week's comics", "Go back to the night before", "Go back"])
-  if tab.count(css(".movable")) > 0 { ways.push(["down"]) }
+  if tab.count(css(".movable")) > 0 { ways.extend([["down"], ["backspace"]]) }
   ways
 }
 
@@ -113,7 +119,8 @@ test "no control changes a game that its tab isn't showing, and each brings the 
     save_unheard(tab, newer)
     for step in steps {
       match step {
-        "down" => tab.press_in(css("#magnet-18"), step)
+        "down" | "backspace" => tab.press_in(css("#magnet-18"), step)
+        "tap" => tab.focus(css("#magnet-18"))
         "week" => choose_week(tab, 3)
         else => tab.click(step)
       }
@@ -144,19 +151,6 @@ test "days that couldn't be saved are saved once there's room" {
   expect tab.is_visible("Thursday, 3 a.m.")
 }
 
-// Each sheet's magnet, title and place, from the back to the front.
-fn sheets(tab: BrowserTab) -> List<Text> {
-  var found = List<Text>()
-  for i in 1..=tab.count(css(".door > g")) {
-    sheet = css(".door > g:nth-of-type({i})")
-    id = tab.attribute(sheet, "id") else continue
-    found.push("{id} {tab.name_of(sheet)} {tab.attribute(sheet, "transform") else ""}")
-  }
-
-  expect found.size == tab.count(css(".pinned"))
-  found
-}
-
 // Moves a magnet that hasn't crept tonight, and returns false if it wouldn't go that way.
 fn creep(tab: BrowserTab, edit dice: random.Rng, edit used: List<Text>) -> Bool {
   before = sheets(tab)
@@ -167,16 +161,6 @@ fn creep(tab: BrowserTab, edit dice: random.Rng, edit used: List<Text>) -> Bool 
   if sheets(tab) == before { return false }
   used.push(id)
   true
-}
-
-fn expect_the_forecast_to_come_true(tab: BrowserTab) {
-  plans = tab.texts(css(".forecast li:not(.unread)"))
-  wake_up(tab)
-  (captions, labels) = (tab.texts(css(".caption")), tab.texts(css("figcaption")))
-  expect captions.size == plans.size
-  for i, plan in plans {
-    expect "{captions[i].cut(' ').0}: {labels[i].cut_text(" (it meant").0}" == plan
-  }
 }
 
 test "on drawn nights, the forecast comes true, and each way back shows the door that was there" {

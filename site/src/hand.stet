@@ -64,6 +64,14 @@ pub fn nudge(magnet: Int, across: Int, down: Int, is_fine: Bool) {
   if step is some(slide) { game.slide(slide) }
 }
 
+pub fn can_put_back(magnet: Int) -> Bool { @drag is none and game.tonight.can_put_back(magnet) }
+
+pub fn put_back(magnet: Int) {
+  if not can_put_back(magnet) { return }
+  @chosen = magnet
+  game.put_back(magnet)
+}
+
 pub fn clear() {
   @drag = none
   @chosen = none

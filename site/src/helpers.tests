@@ -81,3 +81,26 @@ pub fn choose_week(tab: BrowserTab, number: Int) {
   open_the_weeks(tab)
   tab.click(css(".weeks li:nth-child({number}) button"))
 }
+
+// Each sheet's magnet, title and place, from the back to the front.
+pub fn sheets(tab: BrowserTab) -> List<Text> {
+  var found = List<Text>()
+  for i in 1..=tab.count(css(".door > g")) {
+    sheet = css(".door > g:nth-of-type({i})")
+    id = tab.attribute(sheet, "id") else continue
+    found.push("{id} {tab.name_of(sheet)} {tab.attribute(sheet, "transform") else ""}")
+  }
+
+  expect found.size == tab.count(css(".pinned"))
+  found
+}
+
+pub fn expect_the_forecast_to_come_true(tab: BrowserTab) {
+  plans = tab.texts(css(".forecast li:not(.unread)"))
+  wake_up(tab)
+  (captions, labels) = (tab.texts(css(".caption")), tab.texts(css("figcaption")))
+  expect captions.size == plans.size
+  for i, plan in plans {
+    expect "{captions[i].cut(' ').0}: {labels[i].cut_text(" (it meant").0}" == plan
+  }
+}

@@ -71,6 +71,10 @@ view HouseRules(twist: Twist) {
       " each as far as its dotted circle. Drag one, or Tab to it and use the arrow keys, with Shift for small steps. Tap a sheet to learn who can read it."
     </li>
     <li>
+      <b>"“Put it back” gives you a magnet again."</b>
+      " Tap a sheet that has crept tonight and press it, or use Backspace or Delete. The sheet returns to where the night found it, unless another magnet is standing there."
+    </li>
+    <li>
       <b>"A magnet never lets go of its paper,"</b>
       " and only grips bare door. Its paper can still hang over others, and the last one moved lies on top."
     </li>

@@ -20,11 +20,21 @@ pub view NightDesk(tomorrow: Weekday) {
       <button disabled={game.tonight.moved.is_empty()} on.click={game.undo()}>
         <Icon name={icons.undo_2}/>"Undo"
       </button>
+      <PutBack/>
       <button class="primary" on.click={wake_the_family(event)}>
         <Icon name={icons.sunrise}/>"Let morning come"
       </button>
     </footer>
   </section>
+}
+
+view PutBack() {
+  <button
+    disabled={not (hand.chosen is some(magnet) and hand.can_put_back(magnet))}
+    on.click={if hand.chosen is some(magnet) { hand.put_back(magnet) }}
+  >
+    <Icon name={icons.magnet}/>"Put it back"
+  </button>
 }
 
 view Advice() {
@@ -38,6 +48,9 @@ view Advice() {
       {what_it_goes_with(door, pin.sheet)}
     } else {
       "It won't budge, since {magnets_in_words(hand.preview.surface)} have already crept tonight."
+    }
+    if hand.preview.in_the_way_of(pin.magnet) is some(other) {
+      " To put it back, first move {other.sheet.title()} out of its place."
     }
   } else if game.this_week.days.is_empty() and game.tonight.moved.is_empty() {
     "Nobody has noticed Grandpa's birthday, but this family does whatever the fridge says. "

@@ -49,13 +49,18 @@ fn spot_under(event: PointerEvent) -> Spot {
 
 view Movable(pin: Pin, is_legible: Bool) {
   fn press_key(event: KeyEvent) {
-    // With these held, an arrow is a shortcut of the browser's, such as Back.
+    // With these held, a key is a shortcut of the browser's, such as Back.
     if event.alt or event.ctrl or event.meta { return }
-    (across, down) = direction(event.key) else return
-    event.prevent_default()
-    hand.nudge(pin.magnet, across, down, is_fine: event.shift)
+    if event.key is "Backspace" | "Delete" {
+      hand.put_back(pin.magnet)
+    } else {
+      (across, down) = direction(event.key) else return
+      hand.nudge(pin.magnet, across, down, is_fine: event.shift)
+    }
 
-    // Coming to the front moves the element, which would lose it the focus.
+    event.prevent_default()
+
+    // A change of depth moves the element, which would lose it the focus.
     Window.focus("magnet-{pin.magnet}")
   }
 
