@@ -72,7 +72,7 @@ view HouseRules(twist: Twist) {
     </li>
     <li>
       <b>"“Put it back” gives you a magnet again."</b>
-      " Tap a sheet that has crept tonight and press it, or use Backspace or Delete. The sheet returns to where the night found it, unless another magnet is standing there."
+      " Tap a sheet that has crept tonight and press the button, or use Backspace or Delete. The sheet returns to where the night found it, unless another magnet is standing there."
     </li>
     <li>
       <b>"A magnet never lets go of its paper,"</b>

@@ -16,7 +16,7 @@ pub view NightDesk(tomorrow: Weekday) {
     </header>
     <p class="advice" id="how-to-move" role="status"><Advice/></p>
     <Forecast door={hand.preview.door} household={game.household} errands={hand.errands}/>
-    <footer>
+    <footer class="night-buttons">
       <button disabled={game.tonight.moved.is_empty()} on.click={game.undo()}>
         <Icon name={icons.undo_2}/>"Undo"
       </button>
@@ -50,7 +50,7 @@ view Advice() {
       "It won't budge, since {magnets_in_words(hand.preview.surface)} have already crept tonight."
     }
     if hand.preview.in_the_way_of(pin.magnet) is some(other) {
-      " To put it back, first move {other.sheet.title()} out of its place."
+      " To put it back, first move {other.sheet.title()} out of the way."
     }
   } else if game.this_week.days.is_empty() and game.tonight.moved.is_empty() {
     "Nobody has noticed Grandpa's birthday, but this family does whatever the fridge says. "

@@ -146,7 +146,7 @@ test "a sheet stays out while another magnet is in its place, and the advice say
   drag(tab, throw_out, 120, 480)
   door = sheets(tab)
   tap(tab, dog)
-  advice = "To put it back, first move “Throw this out” out of its place."
+  advice = "To put it back, first move “Throw this out” out of the way."
   expect tab.is_disabled("Put it back") and tab.has_text(css(".advice"), advice)
   tab.press("backspace")
   expect sheets(tab) == door and tab.is_visible("1 left")
@@ -179,4 +179,20 @@ test "the house rules tell of it" {
   tab = open_kitchen()
   tab.click("House rules")
   expect tab.has_text(css(".house-rules"), "“Put it back” gives you a magnet again.")
+}
+
+test "the three buttons fit in one row, on a phone or beside the door" {
+  tab = open_kitchen()
+  for width in [320, 360, 390, 420, 900, 1400] {
+    tab.resize(width, 800)
+    row = tab.bounding_box(css(".night-buttons"))
+    var edge = row.x
+    for label in ["Undo", "Put it back", "Let morning come"] {
+      button = tab.bounding_box(label)
+      expect button.y == row.y and button.x >= edge and not tab.overflows_horizontally(label)
+      edge = button.x + button.width
+    }
+
+    expect edge <= row.x + row.width + 0.5 and not tab.overflows_horizontally(css("html"))
+  }
 }
