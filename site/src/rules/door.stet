@@ -79,6 +79,10 @@ pub fn Door.slide(edit self, magnet: Int, to: Spot) -> Bool {
 
 // The door with these pins in place of its own, or none if they couldn't hang that way.
 pub fn Door.rearranged(self, pins: [Pin]) -> Door? {
+  spec are_on_the_door = every pin in pins { pin.is_within_door() and pin.magnet < @next_magnet }
+  claim (result is not none) == (are_on_the_door and are_apart(pins))
+  claim if result is some(door) { door.pins == pins and door.next_magnet == @next_magnet }
+
   for front, pin in pins {
     if not pin.is_within_door() or pin.magnet >= @next_magnet { return none }
     for back in pins[..front] {
@@ -100,6 +104,17 @@ pub fn Door.take_down(edit self, magnet: Int) {
 
 // The other sheets keep their order from back to front.
 pub spec fn without(pins: [Pin], magnet: Int) -> [Pin] { pins.filter(pin => pin.magnet != magnet) }
+
+// Each has its own magnet, which stands on none of the sheets behind it.
+pub spec fn are_apart(pins: [Pin]) -> Bool {
+  every front in 0..pins.size {
+    every back in 0..front { is_clear_of(pins[front], pins[back]) }
+  }
+}
+
+pub spec fn is_clear_of(front: Pin, back: Pin) -> Bool {
+  front.magnet != back.magnet and not front.footprint().overlaps(back.outline())
+}
 
 // Everything on `before` is just as it was, and whatever has gone up in front has a new magnet.
 pub spec fn only_adds(before: Door, after: Door) -> Bool {

@@ -2,6 +2,10 @@
 import json { Json }
 import ./door { Door, without }
 import ./geometry { Spot }
+import ./outcome {
+  are_playable, is_in_reach, is_outcome, landed, moves, none_is_lost, one_more, one_lands_for_each,
+  unmoved,
+}
 import ./pin { Pin }
 
 // How many magnets can creep in a night, and how far each can go.
@@ -57,9 +61,24 @@ pub data Replay { night: Night, played: List<Slide> }
 // But putting a sheet back can drop the step that cleared the way for another, whose spot is then
 // only bare later on. So the slides all count again once the door that they end with is sound.
 pub fn replay(dusk: Door, surface: Surface, slides: [Slide]) -> Replay {
+  claim result.night.dusk == dusk and result.night.surface == surface
+  claim is_outcome(result.night, result.played)
+  claim every slide in result.played { slides.has(slide) }
+  claim if are_playable(dusk, surface, slides) { result.played == slides }
+
   var night = Night(dusk, surface), played = List<Slide>()
   for i, slide in slides {
-    if night.slide(slide) { played.push(slide) }
+    invariant night.dusk == dusk and night.surface == surface and is_outcome(night, played)
+    invariant played.size <= i and every kept in played { slides.has(kept) }
+    invariant if played.size == i or are_playable(dusk, surface, slides[..i]) {
+      played == slides[..i]
+    }
+
+    if night.slide(slide) {
+      proof one_more(dusk, surface, played, slide)
+      played.push(slide)
+    }
+
     if played.size <= i and Night.at_once(dusk, surface, slides[..i + 1]) is some(whole) {
       (night, played) = (whole, slides[..i + 1])
     }
@@ -70,8 +89,20 @@ pub fn replay(dusk: Door, surface: Surface, slides: [Slide]) -> Replay {
 
 // This only asks that each magnet grips where it ends up.
 fn Night.at_once(dusk: Door, surface: Surface, slides: [Slide]) -> Night? {
+  claim (result is not none) == are_playable(dusk, surface, slides)
+  claim if result is some(night) {
+    night.dusk == dusk and night.surface == surface and is_outcome(night, slides)
+  }
+
   var pins = copy dusk.pins, moved = List<Int>()
-  for slide in slides {
+  for i, slide in slides {
+    invariant pins == unmoved(dusk, slides[..i]) + landed(dusk, slides[..i])
+    invariant moved.size == landed(dusk, slides[..i]).size
+    invariant every magnet: Int { moved.has(magnet) == moves(slides[..i], magnet) }
+    invariant every earlier in slides[..i] { is_in_reach(dusk, surface, earlier) }
+
+    proof one_more(dusk, surface, slides[..i], slide)
+
     start = try dusk.pin(slide.magnet)
     pin = start.moved_to(slide.to)
     if not pin.is_within_door() { return none }
@@ -81,6 +112,8 @@ fn Night.at_once(dusk: Door, surface: Surface, slides: [Slide]) -> Night? {
     if not moved.has(slide.magnet) { moved.push(slide.magnet) }
   }
 
+  proof one_lands_for_each(dusk, surface, slides)
+  proof none_is_lost(dusk, surface, slides)
   if moved.size > surface.magnets_a_night { return none }
   Night { surface, dusk: copy dusk, door: try dusk.rearranged(pins), moved }
 }
@@ -97,10 +130,12 @@ pub fn Night.allows(self, slide: Slide) -> Bool {
     and start.at.squared_distance(slide.to) <= @surface.reach * @surface.reach
 }
 
-// Whether this slide's magnet would be on another magnet's sheet, if that were where it was at dusk.
+// Whether this slide's magnet would be on another magnet's sheet, if that were where it was at
+// dusk.
 pub fn Night.takes_the_place_of(self, slide: Slide, magnet: Int) -> Bool {
   home = @dusk.pin(magnet) else return false
-  slide.magnet != magnet and home.moved_to(slide.to).footprint().overlaps(home.outline())
+  pin = @dusk.pin(slide.magnet)?.moved_to(slide.to) else return false
+  pin.magnet != magnet and pin.is_within_door() and pin.footprint().overlaps(home.outline())
 }
 
 // A sheet goes back behind all those that have moved, so none of their magnets may be in its place.
@@ -112,6 +147,18 @@ pub fn Night.in_the_way_of(self, magnet: Int) -> Pin? {
 }
 
 pub fn Night.can_put_back(self, magnet: Int) -> Bool {
+  // A sheet that has moved is only refused if it would end up under a second magnet.
+  claim every home in @dusk.pins {
+    if home.magnet == magnet {
+      result
+        == (@moved.has(magnet) and every other in @door.pins {
+          other.magnet == magnet
+            or not @moved.has(other.magnet)
+            or not other.footprint().overlaps(home.outline())
+        })
+    }
+  }
+
   @moved.has(magnet) and @in_the_way_of(magnet) is none
 }
 

@@ -1,7 +1,8 @@
 // How far the player has got in one week. The rest is worked out by playing the nights again.
 import json { Json }
-import ../rules/door { Door }
+import ../rules/door { Door, without }
 import ../rules/night { Night, Replay, Slide, Surface, replay }
+import ../rules/outcome { are_playable, is_outcome, moves, the_rest_still_play }
 import ./twist { Weekday }
 
 pub data Play {
@@ -48,6 +49,8 @@ pub fn Play.add(edit self, slide: Slide, dusk: Door, surface: Surface) {
 pub fn Play.undo(edit self, dusk: Door, surface: Surface) {
   spec earlier = (old @tonight)[..max((old @tonight).size - 1, 0)]
   claim @tonight == replay(dusk, surface, earlier).played
+  claim if are_playable(dusk, surface, earlier) { @tonight == earlier }
+  claim every slide in @tonight { earlier.has(slide) }
   claim identical(self, Play { ..old self, tonight: @tonight })
 
   _ = @tonight.pop()
@@ -56,13 +59,47 @@ pub fn Play.undo(edit self, dusk: Door, surface: Surface) {
 
 // The magnet's steps go, and so do any that would let Undo stand another magnet on its sheet.
 pub fn Play.put_back(edit self, magnet: Int, dusk: Door, surface: Surface) {
+  spec before = Night.after(dusk, surface, old @tonight)
   claim identical(self, Play { ..old self, tonight: @tonight })
+  claim if before.can_put_back(magnet) {
+    is_put_back(before, Night.after(dusk, surface, @tonight), magnet)
+      and every slide in @tonight { slide.magnet != magnet and (old @tonight).has(slide) }
+  } else {
+    identical(self, old self)
+  }
+
+  // Whatever happens, every other sheet stays where it is, and they keep their order.
+  claim without(Night.after(dusk, surface, @tonight).door.pins, magnet)
+    == without(before.door.pins, magnet)
 
   Replay { night, played } = replay(dusk, surface, @tonight)
   if not night.can_put_back(magnet) { return }
   @tonight = played.filter(slide => {
     slide.magnet != magnet and not night.takes_the_place_of(slide, magnet)
   })
+
+  proof the_rest_still_play(night, played, magnet, @tonight)
+  prove every after: Night {
+    if after.dusk == dusk and after.surface == surface and is_outcome(after, @tonight) {
+      is_put_back(night, after, magnet)
+    }
+  } by {
+    filter_same(
+      dusk.pins,
+      pin => not after.moved.has(pin.magnet),
+      pin => not moves(@tonight, pin.magnet),
+    )
+  }
+}
+
+// Just this magnet is given back. So its sheet is among those that haven't moved, which are at the
+// back, in the places and the order that they had at dusk.
+spec fn is_put_back(before: Night, after: Night, magnet: Int) -> Bool {
+  after.magnets_left() == before.magnets_left() + 1
+    and after.door.pins.starts_with(before.dusk.pins.filter(pin => not after.moved.has(pin.magnet)))
+    and every other: Int {
+      after.moved.has(other) == (before.moved.has(other) and other != magnet)
+    }
 }
 
 pub fn Play.end_night(edit self) {
