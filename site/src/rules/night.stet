@@ -3,8 +3,7 @@ import json { Json }
 import ./door { Door, without }
 import ./geometry { Spot }
 import ./outcome {
-  are_playable, is_in_reach, is_outcome, landed, moves, none_is_lost, one_more, one_lands_for_each,
-  unmoved,
+  are_playable, is_outcome, landed, moves, none_is_lost, one_more, one_lands_for_each, unmoved,
 }
 import ./pin { Pin }
 
@@ -99,7 +98,6 @@ fn Night.at_once(dusk: Door, surface: Surface, slides: [Slide]) -> Night? {
     invariant pins == unmoved(dusk, slides[..i]) + landed(dusk, slides[..i])
     invariant moved.size == landed(dusk, slides[..i]).size
     invariant every magnet: Int { moved.has(magnet) == moves(slides[..i], magnet) }
-    invariant every earlier in slides[..i] { is_in_reach(dusk, surface, earlier) }
 
     proof one_more(dusk, surface, slides[..i], slide)
 
@@ -130,8 +128,7 @@ pub fn Night.allows(self, slide: Slide) -> Bool {
     and start.at.squared_distance(slide.to) <= @surface.reach * @surface.reach
 }
 
-// Whether this slide's magnet would be on another magnet's sheet, if that were where it was at
-// dusk.
+// Whether the slide would stand its magnet where another magnet's sheet hung at dusk.
 pub fn Night.takes_the_place_of(self, slide: Slide, magnet: Int) -> Bool {
   home = @dusk.pin(magnet) else return false
   pin = @dusk.pin(slide.magnet)?.moved_to(slide.to) else return false

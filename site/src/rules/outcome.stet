@@ -56,6 +56,7 @@ pub proof fn one_lands_for_each(dusk: Door, surface: Surface, slides: [Slide]) {
   if slides.size > 0 { one_lands_for_each(dusk, surface, slides[..slides.size - 1]) }
 }
 
+// This is the step of each loop over a night's slides.
 pub proof fn one_more(dusk: Door, surface: Surface, slides: [Slide], slide: Slide) {
   require every earlier in slides { is_in_reach(dusk, surface, earlier) }
 
@@ -73,10 +74,6 @@ pub proof fn one_more(dusk: Door, surface: Surface, slides: [Slide], slide: Slid
   }
 
   one_lands_for_each(dusk, surface, slides)
-  prove longer[..longer.size - 1] == slides and longer.last() == slide
-  prove every magnet: Int {
-    moves(longer, magnet) == (moves(slides, magnet) or magnet == slide.magnet)
-  }
 
   filter_twice(
     dusk.pins,
@@ -85,7 +82,6 @@ pub proof fn one_more(dusk: Door, surface: Surface, slides: [Slide], slide: Slid
     pin => not moves(longer, pin.magnet),
   )
   prove unmoved(dusk, longer) == without(unmoved(dusk, slides), slide.magnet)
-  filter_join(unmoved(dusk, slides), landed(dusk, slides), pin => pin.magnet != slide.magnet)
   size_without(landed(dusk, slides), slide.magnet)
 }
 
@@ -95,19 +91,9 @@ pub proof fn none_is_lost(dusk: Door, surface: Surface, slides: [Slide]) {
 
   last = slides.last() else return
   earlier = slides[..slides.size - 1]
-  prove slides == earlier + [last]
   none_is_lost(dusk, surface, earlier)
   one_more(dusk, surface, earlier, last)
   fewer_are_apart(dusk.pins, pin => not moves(earlier, pin.magnet))
-  filter_twice(
-    dusk.pins,
-    pin => not moves(earlier, pin.magnet),
-    pin => pin.magnet != last.magnet,
-    pin => not moves(slides, pin.magnet),
-  )
-  prove unmoved(dusk, slides) == without(unmoved(dusk, earlier), last.magnet)
-  prove (any pin in unmoved(dusk, earlier) { pin.magnet == last.magnet })
-    == not moves(earlier, last.magnet)
   one_fewer(unmoved(dusk, earlier), last.magnet)
 }
 
@@ -223,11 +209,9 @@ proof fn only_last_slides_count(
   start = dusk.pin(last.magnet) else return
   (earlier, more) = (slides[..slides.size - 1], ignored + [last.magnet])
   (all, some_kept) = (landed(dusk, earlier), landed(dusk, earlier.filter(keep)))
-  prove slides == earlier + [last]
   prove landed(dusk, slides) == without(all, last.magnet) + [start.moved_to(last.to)]
   prove every pin in all { pin.magnet == last.magnet or landed(dusk, slides).has(pin) }
   only_last_slides_count(dusk, surface, earlier, more, keep)
-  filter_join(earlier, [last], keep)
   filter_twice(
     all,
     pin => pin.magnet != last.magnet,
@@ -240,10 +224,6 @@ proof fn only_last_slides_count(
     pin => not ignored.has(pin.magnet),
   )
   if keep(last) {
-    prove slides.filter(keep) == earlier.filter(keep) + [last]
-    prove slides.filter(keep)[..slides.filter(keep).size - 1] == earlier.filter(keep)
-    prove landed(dusk, slides.filter(keep))
-      == without(some_kept, last.magnet) + [start.moved_to(last.to)]
     filter_twice(
       some_kept,
       pin => pin.magnet != last.magnet,
@@ -256,8 +236,6 @@ proof fn only_last_slides_count(
       pin => not ignored.has(pin.magnet),
     )
   } else {
-    prove landed(dusk, slides).has(start.moved_to(last.to))
-    prove ignored.has(last.magnet) and slides.filter(keep) == earlier.filter(keep)
     filter_same(some_kept, pin => not ignored.has(pin.magnet), pin => not more.has(pin.magnet))
   }
 }
@@ -271,19 +249,11 @@ spec fn are_clear_of(ahead: [Pin], behind: [Pin]) -> Bool {
 proof fn halves_are_apart(behind: [Pin], ahead: [Pin]) {
   require are_apart(behind + ahead)
   claim are_apart(behind) and are_apart(ahead) and are_clear_of(ahead, behind)
-
-  prove every i in 0..behind.size { (behind + ahead)[i] == behind[i] }
-  prove every i in 0..ahead.size { (behind + ahead)[behind.size + i] == ahead[i] }
 }
 
 proof fn joined_are_apart(behind: [Pin], ahead: [Pin]) {
   require are_apart(behind) and are_apart(ahead) and are_clear_of(ahead, behind)
   claim are_apart(behind + ahead)
-
-  prove every i in 0..behind.size { (behind + ahead)[i] == behind[i] }
-  prove every i in behind.size..behind.size + ahead.size {
-    (behind + ahead)[i] == ahead[i - behind.size]
-  }
 }
 
 proof fn fewer_are_apart(pins: [Pin], keep: fn(Pin) -> Bool) {
@@ -292,10 +262,7 @@ proof fn fewer_are_apart(pins: [Pin], keep: fn(Pin) -> Bool) {
 
   last = pins.last() else return
   rest = pins[..pins.size - 1]
-  prove pins == rest + [last]
-  halves_are_apart(rest, [last])
   fewer_are_apart(rest, keep)
-  filter_join(rest, [last], keep)
   joined_are_apart(rest.filter(keep), [last])
 }
 

@@ -72,11 +72,6 @@ pub fn Week.after(twist: Twist, nights: [List<Slide>]) -> Week {
   var week = Week { twist, days: [], door: first_door(twist), party: Party() }
   for at, slides in nights {
     invariant week.twist == twist and week.days.size == min(at, Weekday.all.size)
-    invariant every i, day in week.days {
-      day.night == Night.after(day.night.dusk, twist.surface, nights[i])
-    }
-
-    invariant (week.days.first()?.night.dusk else week.door) == first_door(twist)
 
     week.live_through(slides)
   }
