@@ -53,8 +53,8 @@ The page adds some of its own.
     two. The button is grayed out, and the advice names what's in the way. Another sheet that only
     hangs over the place doesn't matter.
   - Undo passes over a step that stood a magnet where a sheet has since been put back, so that
-    magnet goes to where it was before. If a third magnet is now standing there, the same press takes
-    back its step too.
+    magnet goes to where it was before. If a third magnet is now standing there, the same press
+    takes back its step too, and dragging the sheet there by hand doesn't cancel its moves.
 - **Guests** are listed and seated in the order that they were first asked. The plumber is one if
   anyone asks him to dinner, but not for being called or paid. Mr. Dragon only comes for a child.
 - **Clutter** is dropped if the door is full, which is when no spot on a grid of 12 units is bare.
@@ -64,6 +64,8 @@ The page adds some of its own.
   sheets to pop into view. Shadows may fall on words.
 - **Saves** carry no version. They name magnets by number, so each week's first door and its
   arrivals are fixed, and must not change. A save from when there was one week opens as week 1.
+  A saved slide that breaks the rules is skipped, unless its only fault was standing on a sheet, and
+  later slides leave every magnet on bare door.
 - **A press** only changes the game that its tab is showing. If the tab was asleep while another
   played on, its first press just brings it up to date.
 
@@ -141,9 +143,15 @@ of a damaged save.
 - **Room for the words.** The boxes that threads are kept out of take in all the writing that no
   sheet covers. That the page then draws nothing of a thread in them is only tested.
 - **The saved slides.** A slide is saved unless its magnet is already there, and no other magnet's
-  slide is lost. Undo drops just the last one. Going back to a night brings back that night's slides
-  and keeps the earlier nights'. None of those, nor starting again, takes anything from the
-  scrapbook.
+  slide is lost. A night's slides are all played if they keep to its limits and leave every magnet
+  on bare door. Undo drops the last one, and no other if that's still true of the rest. Going back
+  to a night brings back that night's slides and keeps the earlier nights'. None of those, nor
+  putting back or starting again, takes anything from the scrapbook.
+- **Putting back.** On the door that the saved slides then give, the sheet is where it was at dusk,
+  at its old depth among those that haven't moved. Every other sheet is where it was, in the same
+  order. Its magnet is given back and has no slides left, and the others still count as moved. It's
+  only refused if the sheet hasn't moved tonight, or another moved magnet is in its place, and then
+  nothing changes. Which of the other magnets' earlier steps are left for Undo is only tested.
 - **The weeks are kept apart.** Saving a change to one week leaves the others' slides and records as
   they were, and choosing a week changes none of them. That each button saves this way is only
   tested.
@@ -156,10 +164,9 @@ of a damaged save.
 They take as given the sizes of the sheets and of their words, each person's usual band, and the
 tables of which verbs make sense with which papers and which take their paper down. They say nothing
 about a call that panics, or, apart from the morning, one that never ends. They would still hold if
-a saved night's slides weren't played, if the family never tried to put anything up, or if an errand
-had the wrong joke, or brought the wrong dish, present or guest in a way that changed no goal and
-wasn't the plumber. They end at the values that the page is given, so what it draws and what it does
-with a press are only tested.
+the family never tried to put anything up, or if an errand had the wrong joke, or brought the wrong
+dish, present or guest in a way that changed no goal and wasn't the plumber. They end at the values
+that the page is given, so what it draws and what it does with a press are only tested.
 
 Three things are checked as the page runs, and panic if they're false: that a first door's magnets
 all grip, that the script has a scene for each errand, and that there's room for a face or a ring.
@@ -169,6 +176,9 @@ all grip, that the script has a scene for each errand, and that there's room for
 - That Undo, going back to a night and a reload each give back exactly the door that was there,
   including which sheet is in front, and that the forecast on the page is what the comic then shows.
   Drawn games check these against a model that keeps a copy of each door, and on the page itself.
+- That once a sheet has been put back, a drag still moves no other sheet, and Undo takes back the
+  other magnets' steps as the rules above say. Drawn games on a crowded door check these. Page tests
+  check the button, its keys, its advice, and a reload and a morning after it.
 - That the page draws the sheets where the rules have them, from back to front. Chromium measures
   every sheet, to check that its lettering is inside the box that the rules give it, and its paper
   and picture inside its outline.
@@ -177,9 +187,10 @@ all grip, that the script has a scene for each errand, and that there's room for
   sheets, that most of its line shows, and that its face is at its note.
 - That each of the 114 scenes and six endings can be reached in week 1 by drags that a player could
   make. Each of the four weeks can be won that way, and forgets the birthday if nothing is moved.
-- That a saved night's slides are all played, and that the weeks which reach every scene and ending
-  still have the doors, errands, goals, endings and scrapbook that they always had. So do an idle
-  and a perfect play of each later week, and a save from when there was one week opens as week 1.
+- That the page only saves slides which can all be played, and that the weeks which reach every
+  scene and ending still have the doors, errands, goals, endings and scrapbook that they always had.
+  So do an idle and a perfect play of each later week, and a save from when there was one week opens
+  as week 1.
 - That whoever is asked to dinner is a guest, in order, and has a seat. The exception is Mr. Dragon,
   whom only a child can find.
 - That every sensible errand has a scene, which clutter arrives and where it goes (including Pip's,
@@ -200,7 +211,7 @@ drawings, and views/ has the screens. game.stet, hand.stet and playback.stet hol
 is each week's slides and record, the chosen week and the scrapbook. The rest is worked out by
 playing those slides again. story/twist.stet has each week's rules, and story/plans.stet its door
 and arrivals. The plays in story/tours.tests reach every scene and ending and win every week, and
-slow/find_weeks.stet searches for such plays.
+slow/find_weeks.stet searches for such plays. rules/outcome.stet has the proof about putting back.
 
 The page uses Stet's look, icons, dialog and tabs. It leaves out these parts:
 
@@ -209,4 +220,4 @@ The page uses Stet's look, icons, dialog and tabs. It leaves out these parts:
   through a reload.
 - extra/zoomable pans by dragging, which is how magnets move.
 - widgets/tooltips would cover nearby sheets during a drag, so the advice sits beside the door.
-- widgets/shortcuts is for commands across a page, and the arrow keys here belong to one magnet.
+- widgets/shortcuts is for commands across a page, and the keys here belong to one magnet.
