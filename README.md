@@ -108,8 +108,11 @@ see.
 
 ## What's proved
 
-These hold in all four weeks, for every door that the code can make, and for any slides, even those
-of a damaged save.
+A slide is one move of one magnet, and dusk is the start of a night. These rules hold in all four
+weeks, for every door that the code can make, and for any slides, even those of a damaged save.
+
+The proofs are about what the game works out. What the page then draws, what each press does, and
+writing the game to the browser and reading it back are only tested.
 
 - **An errand.** Its reader is home. Its note and paper are both uncovered and in their view, and
   the paper makes sense with the verb. No other such paper is nearer, or as near and further to the
@@ -120,44 +123,46 @@ of a damaged save.
   and the morning ends.
 - **The door.** Each sheet is pressed by its own magnet and no other, and lies within the door.
 - **A night.** It adds and removes nothing, leaves each sheet with the magnet that it had, and keeps
-  to the limits on how many magnets move and how far. A slide that's allowed puts its sheet where it
-  was sent, in front of the rest, and one that's refused changes nothing. It's only refused if it
-  would move a fourth magnet (on wax, a third), go more than 200 (on wax, 300), hang off the door or
-  put its magnet on a sheet.
+  to the limits on how many magnets move and how far.
+- **One slide.** It's only refused if it would move a fourth magnet (on wax, a third), end more than
+  200 from its place at dusk (on wax, 300), hang off the door or put its magnet on a sheet. Then
+  nothing changes. Otherwise its sheet goes where it was sent, in front of the rest. That a drag or
+  a key has just this effect, once it's saved with the night's other slides, is only tested.
 - **The twists.** Each day of a week is played by that week's rules. Mom is away from Tuesday to
   Friday of week 2 and at no other time, and runs no errand then. Pip is on his stool in just week
   3, and there acts only on words from 90 to 340. Neither changes anyone else's view. The door is
   waxed in just week 4.
-- **The keys.** The smallest step toward any allowed spot gets nearer to it, across and then up or
-  down, and never passes it.
-- **The week,** with its replayed slides and its clutter. Each night begins with the door that the
-  day before left. A paper or a note that was up on some night is still under the same magnet if no
-  errand has removed it since, and is gone if one has. Clutter moves and removes nothing, and a
-  sheet that the family tries to put up does go up unless no spot on their grid is bare.
+- **Shift and the arrow keys.** For any allowed spot, a step sideways gets nearer to its column, and
+  a step up or down that column gets nearer to the spot. Neither goes past it. Where a drag or an
+  arrow key without Shift aims a magnet is only tested.
+- **The week.** Each night begins with the door that the day before left. A sheet stays under the
+  same magnet until an errand removes it, and is then gone. Clutter moves and removes nothing. When
+  the family looks for a place for a new sheet, they find one unless the door is full.
 - **The goals.** Each is met exactly when one of the errands listed above has been run that week.
-  The star that's worked out for an errand is for just the goal that it's the first to earn. That
-  the comic then shows that star is only tested.
+  An errand gets a goal's star exactly when it's the first to earn that goal.
 - **The plumber** is on Sunday's list of guests exactly when someone has asked him to dinner.
 - **The forecast.** A day's errands are the forecast for the door that its night left. The door
-  that's worked out for a drag is the one that saving its slide gives.
+  that's previewed during a drag is the one that saving its slide gives.
 - **Room for the words.** The boxes that threads are kept out of take in all the writing that no
-  sheet covers. That the page then draws nothing of a thread in them is only tested.
-- **The saved slides.** A slide is saved unless its magnet is already there, and no other magnet's
-  slide is lost. A night's slides are all played if they keep to its limits and leave every magnet
-  on bare door. Undo drops the last one, and no other if that's still true of the rest. Going back
-  to a night brings back that night's slides and keeps the earlier nights'. None of those, nor
-  putting back or starting again, takes anything from the scrapbook.
-- **Putting back.** On the door that the saved slides then give, the sheet is where it was at dusk,
-  at its old depth among those that haven't moved. Every other sheet is where it was, in the same
-  order. Its magnet is given back and has no slides left, and the others still count as moved. It's
-  only refused if the sheet hasn't moved tonight, or another moved magnet is in its place, and then
-  nothing changes. Which of the other magnets' earlier steps are left for Undo is only tested.
+  sheet covers.
+- **The saved slides.** A new slide is saved, unless its magnet ends up there without it, and no
+  other magnet's slide is dropped. A night's slides are all played if they keep to its limits and
+  end with every magnet on bare door.
+- **Undo and going back.** Undo drops the last slide. It only drops more if the rest couldn't all be
+  played without it. Going back to a night brings back that night's slides, and keeps the earlier
+  nights'.
+- **Putting back.** The sheet returns to where it was at dusk, at its old depth among those that
+  haven't moved. Its slides are gone, and its magnet is given back. Every other sheet stays where it
+  is, in the same order, and any that counted as moved still does. It's only refused if the sheet
+  hasn't moved tonight, or another moved magnet is in its place, and then nothing changes. Which of
+  the other magnets' earlier steps are left for Undo is only tested.
+- **The scrapbook** loses nothing through a slide, Undo, putting back, going back, starting again or
+  choosing a week. That each new scene goes into it is only tested.
 - **The weeks are kept apart.** Saving a change to one week leaves the others' slides and records as
-  they were, and choosing a week changes none of them. That each button saves this way is only
-  tested.
-- **Records.** A play that's at its dinner is in its week's record, and one that isn't adds nothing.
-  No change to a play lowers the best score or drops an ending. That the record has nothing more
-  than its dinners gave is only tested.
+  they were, and choosing a week changes none of them.
+- **Records.** A play counts in its week's record once it reaches Sunday dinner, and not before.
+  Nothing that's played later lowers the best score or drops an ending. That a dinner gets the right
+  score and ending, and that the record has nothing more than its dinners gave, are only tested.
 
 ### Where the proofs stop
 
@@ -165,8 +170,7 @@ They take as given the sizes of the sheets and of their words, each person's usu
 tables of which verbs make sense with which papers and which take their paper down. They say nothing
 about a call that panics, or, apart from the morning, one that never ends. They would still hold if
 the family never tried to put anything up, or if an errand had the wrong joke, or brought the wrong
-dish, present or guest in a way that changed no goal and wasn't the plumber. They end at the values
-that the page is given, so what it draws and what it does with a press are only tested.
+dish, present or guest, as long as the goals and the plumber's place at dinner were right.
 
 Three things are checked as the page runs, and panic if they're false: that a first door's magnets
 all grip, that the script has a scene for each errand, and that there's room for a face or a ring.
