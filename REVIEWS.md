@@ -21,8 +21,8 @@ I drove the built page in Chromium, with its own mouse, key and touch events.
 
 ### For the owner to decide
 
-The first two are in README.md's rules, and differ from the ticket. Each starts a new game in week
-1.
+The first two are in README.md's rules, and differ from the ticket. The examples start from a new
+game, in week 1.
 
 1. **One Undo can take back two magnets.** Drag the dog's photo to (120, 620), "Throw this out" to
    (120, 480), the menu to (226, 318) and "Throw this out" to (340, 440). Put the photo back, which
