@@ -55,6 +55,28 @@ test "a tap, or a drag that's called off with Escape, costs nothing" {
   expect position(tab, dog) == (120, 486) and left(tab) == "3 left"
 }
 
+// Touches Grandpa's photo on a phone, and moves to each of these distances below that, in pixels.
+fn slip_on_a_phone(distances: [F64]) -> BrowserTab {
+  tab = open_tab("/")
+  tab.resize(390, 844)
+  tab.finger_down(css("html"), 326.0, 289.0)
+  for distance in distances { tab.finger_move(css("html"), 326.0, 289.0 + distance) }
+  tab.finger_up()
+  tab
+}
+
+test "on a phone, a finger that slips less than 10 pixels has only tapped" {
+  tab = slip_on_a_phone([each(4.0, 9.0)])
+  expect position(tab, grandpa) == (590, 308) and left(tab) == "3 left"
+  expect tab.has_text(css(".advice"), "Grandpa's photo: Mom and Josie can read it.")
+}
+
+test "on a phone, a finger that goes further drags, and can come back for a smaller move" {
+  (last, y) = each((30.0, 372), (4.0, 316))
+  tab = slip_on_a_phone([30.0, last])
+  expect position(tab, grandpa) == (590, y) and left(tab) == "2 left"
+}
+
 test "a second finger doesn't disturb the first" {
   tab = open_kitchen()
   tab.finger_down(css(".door"), 120.0, 486.0)
