@@ -1,7 +1,7 @@
 import random
-import test_tabs { BrowserTab, css, open_tab }
+import test_tabs { BrowserTab, css, open_tab, wait }
 import ./helpers {
-  call_him, carry, dog, drag, grandpa, load, magnet_of, menu, open_kitchen, point, position,
+  call_him, carry, dog, drag, grandpa, load, magnet_of, menu, open_kitchen, point, position, sheets,
   throw_out,
 }
 import ./rules/door { Door }
@@ -75,6 +75,103 @@ test "on a phone, a finger that goes further drags, and can come back for a smal
   (last, y) = each((30.0, 372), (4.0, 316))
   tab = slip_on_a_phone([30.0, last])
   expect position(tab, grandpa) == (590, y) and left(tab) == "2 left"
+}
+
+// From the smallest door to the largest. They're all too short for the page, apart from the last.
+const windows: List<(Int, Int)> = [(320, 600), (390, 844), (800, 700), (1024, 700), (1920, 1200)]
+
+// A press, and where it began, in pixels from the window's corner.
+data Press { tab: BrowserTab, is_finger: Bool, x: F64, y: F64 }
+
+fn units_per_pixel(tab: BrowserTab) -> F64 { 680.0 / tab.bounding_box(css(".door")).width }
+
+// Presses somewhere on “Throw this out”, which has bare door below it and to its right.
+fn press_the_note(tab: BrowserTab, is_finger: Bool, edit dice: random.Rng) -> Press {
+  (x, y) = (186.0 + 80.0 * dice.float(), 310.0 + 60.0 * dice.float())
+  if is_finger {
+    tab.finger_down(css(".door"), x, y)
+  } else {
+    tab.point_at(css(".door"), x, y)
+    tab.pointer_down()
+  }
+
+  (door, scale) = (tab.bounding_box(css(".door")), units_per_pixel(tab))
+  Press { tab, is_finger, x: door.x + x / scale, y: door.y + y / scale }
+}
+
+fn Press.move(self, across: F64, down: F64) {
+  page = @tab.bounding_box(css("html"))
+  (x, y) = (@x + across - page.x, @y + down - page.y)
+  if @is_finger { @tab.finger_move(css("html"), x, y) } else { @tab.point_at(css("html"), x, y) }
+}
+
+fn Press.let_go(self) {
+  if @is_finger { @tab.finger_up() } else { @tab.pointer_up() }
+}
+
+// What can become of the door while it's pressed.
+type Upset = stays | resizes | scrolls
+
+fn upset_the_door(tab: BrowserTab, upset: Upset, width: Int, height: Int) {
+  match upset {
+    :stays => {}
+    :resizes => tab.resize(width * 9 / 10, height * 4 / 5)
+    :scrolls => tab.press("pagedown")
+  }
+
+  wait(1s)
+}
+
+test "however the door is drawn or upset, a press that stays within 10 pixels moves nothing" {
+  set_time_limit(120s)
+  (is_finger, upset) = (each(false, true), each(Upset.all))
+  var dice = random.new(Int(upset))
+  tab = open_tab("/")
+  dusk = sheets(tab)
+  for (width, height) in windows {
+    tab.resize(width, height)
+    tab.press("home")
+    wait(1s)
+    press = press_the_note(tab, is_finger, edit dice)
+    upset_the_door(tab, upset, width, height)
+    for distance in [9.9 * dice.float(), 9.9, 9.9] {
+      angle = 6.28 * dice.float()
+      press.move(distance * angle.cos(), distance * angle.sin())
+    }
+
+    press.let_go()
+    expect sheets(tab) == dusk and left(tab) == "3 left"
+  }
+}
+
+test "however the door is drawn or upset, a drag moves its sheet by what the pointer moved" {
+  set_time_limit(120s)
+  (is_finger, upset) = (each(false, true), each(Upset.all))
+  var dice = random.new(Int(upset))
+  tab = open_tab("/")
+  for (width, height) in windows {
+    tab.resize(width, height)
+    tab.press("home")
+    wait(1s)
+    press = press_the_note(tab, is_finger, edit dice)
+    scale = units_per_pixel(tab)
+    for step, distance in [10.1, 10.0 + 40.0 * dice.float(), 3.0 + 6.0 * dice.float()] {
+      if step == 1 { upset_the_door(tab, upset, width, height) }
+      angle = 1.57 * dice.float()
+      (across, down) = (distance * angle.cos(), distance * angle.sin())
+      press.move(across, down)
+
+      // Both ends of the drag are rounded to a unit.
+      (x, y) = position(tab, throw_out)
+      expect (F64(x - 226) - across * scale).abs() < 1.0
+      expect (F64(y - 318) - down * scale).abs() < 1.0
+    }
+
+    held_at = position(tab, throw_out)
+    press.let_go()
+    expect position(tab, throw_out) == held_at and left(tab) == "2 left"
+    tab.click("Undo")
+  }
 }
 
 test "a second finger doesn't disturb the first" {
