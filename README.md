@@ -45,6 +45,11 @@ The page adds some of its own.
   and 780 high. Week 4 has other limits. Moving a magnet again is free. Several moves in a row of
   one magnet are one step for Undo, and if they end exactly where they began they're cancelled, so
   its sheet doesn't come to the front.
+- **Taps and drags.** By finger or by mouse, however large the door is drawn, a press that stays
+  less than 10 pixels from where it began is a tap, and never moves a sheet or spends a magnet. Once
+  it has gone that far it's a drag, and can come back to make a smaller move. A drag moves its sheet
+  only by what the pointer moved, as far as the rules allow, and at the scale that the door had when
+  it became a drag. So scrolling or resizing the page under the pointer moves no sheet.
 - **Putting back.** A sheet that has moved tonight returns to its place at dusk, at its old depth
   among those that haven't moved, and its magnet can be spent again. Every other sheet stays where
   it is. It isn't a step for Undo, and that magnet's steps are gone. It doesn't work during a drag.
@@ -183,6 +188,9 @@ all grip, that the script has a scene for each errand, and that there's room for
 - That once a sheet has been put back, a drag still moves no other sheet, and Undo takes back the
   other magnets' steps as the rules above say. Drawn games on a crowded door check these. Page tests
   check the button, its keys, its advice, and a reload and a morning after it.
+- That a tap moves nothing and a drag follows the pointer. Drawn presses check these by mouse and by
+  finger, in five windows, while the page is resized or scrolled. test/scrollbars.mjs checks them in
+  a window whose scrollbar goes away during the press.
 - That the page draws the sheets where the rules have them, from back to front. Chromium measures
   every sheet, to check that its lettering is inside the box that the rules give it, and its paper
   and picture inside its outline.
@@ -211,11 +219,12 @@ How the drawings look was only checked by eye.
 ## The code
 
 In site/src, rules/ has the door and its claims, story/ has the script and the week, art/ has the
-drawings, and views/ has the screens. game.stet, hand.stet and playback.stet hold the state. A save
-is each week's slides and record, the chosen week and the scrapbook. The rest is worked out by
-playing those slides again. story/twist.stet has each week's rules, and story/plans.stet its door
-and arrivals. The plays in story/tours.tests reach every scene and ending and win every week, and
-slow/find_weeks.stet searches for such plays. rules/outcome.stet has the proof about putting back.
+drawings, and views/ has the screens. game.stet, hand.stet and playback.stet hold the state, and
+gesture.stet tells a tap from a drag. A save is each week's slides and record, the chosen week and
+the scrapbook. The rest is worked out by playing those slides again. story/twist.stet has each
+week's rules, and story/plans.stet its door and arrivals. The plays in story/tours.tests reach every
+scene and ending and win every week, and slow/find_weeks.stet searches for such plays.
+rules/outcome.stet has the proof about putting back.
 
 The page uses Stet's look, icons, dialog and tabs. It leaves out these parts:
 
@@ -223,5 +232,6 @@ The page uses Stet's look, icons, dialog and tabs. It leaves out these parts:
 - extra/undo keeps copies in memory. The saved list of slides is already a history, and lasts
   through a reload.
 - extra/zoomable pans by dragging, which is how magnets move.
+- extra/gestures has its own limit for a tap, and measures from the door's corner, which can move.
 - widgets/tooltips would cover nearby sheets during a drag, so the advice sits beside the door.
 - widgets/shortcuts is for commands across a page, and the keys here belong to one magnet.

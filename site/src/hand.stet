@@ -1,15 +1,13 @@
 // The magnet that the player has chosen, and the drag that's under way. Nothing here counts as a
 // move until the magnet is let go.
 import ./game
+import ./gesture { Gesture }
 import ./rules/aiming
 import ./rules/geometry { Spot }
 import ./rules/morning { forecast }
 import ./rules/night { Slide }
 
-// A press that wanders less than this far is a tap, and doesn't use up a magnet.
-const tap_distance = 8
-
-data Drag { pointer: Int, magnet: Int, from: Spot, pressed_at: Spot, slide: Slide? = none }
+data Drag { magnet: Int, from: Spot, gesture: Gesture, slide: Slide? = none }
 
 pub var chosen: Int? = none
 var drag: Drag? = none
@@ -24,28 +22,28 @@ pub fn choose(magnet: Int) {
   if @drag is none { @chosen = magnet }
 }
 
-pub fn press(pointer: Int, at: Spot) {
-  if @drag is some(drag) and drag.pointer != pointer { return }
+pub fn press(event: PointerEvent) {
+  if @drag is some(drag) and drag.gesture.pointer != event.id { return }
   clear()
-  pin = game.tonight.door.front_pin_at(at) else return
+  gesture = Gesture(event)
+  pin = game.tonight.door.front_pin_at(gesture.pressed_at()) else return
   @chosen = pin.magnet
   if game.tonight.can_move(pin.magnet) {
-    @drag = Drag { pointer, magnet: pin.magnet, from: pin.at, pressed_at: at }
+    @drag = Drag { magnet: pin.magnet, from: pin.at, gesture }
   }
 }
 
-pub fn move(pointer: Int, to: Spot) {
-  current = @drag else return
-  if current.pointer != pointer { return }
-  is_tap = current.pressed_at.squared_distance(to) < tap_distance * tap_distance
-  if is_tap and current.slide is none { return }
-  wanted = current.from.plus(to.x - current.pressed_at.x, to.y - current.pressed_at.y)
-  @drag = Drag { ..current, slide: aiming.toward(game.tonight, current.magnet, wanted) }
+pub fn move(event: PointerEvent) {
+  var current = @drag else return
+  if current.gesture.pointer != event.id { return }
+  (across, down) = current.gesture.follow(event) else return
+  current.slide = aiming.toward(game.tonight, current.magnet, current.from.plus(across, down))
+  @drag = current
 }
 
 pub fn release(pointer: Int) {
   current = @drag else return
-  if current.pointer != pointer { return }
+  if current.gesture.pointer != pointer { return }
   @drag = none
   slide = current.slide else return
   game.slide(slide)

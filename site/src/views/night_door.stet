@@ -2,7 +2,6 @@
 import ../art/thread { Threads }
 import ../game
 import ../hand
-import ../rules/geometry { Spot }
 import ../rules/pin { Pin, door_height, door_width }
 import ../rules/reading { can_read, is_covered }
 import ./fridge { Pinned }
@@ -14,8 +13,8 @@ pub view NightDoor() {
     viewBox="0 0 {door_width} {door_height}"
     role="group"
     aria-label="The door"
-    on.pointerdown={if event.button == 0 { hand.press(event.id, spot_under(event)) }}
-    on.pointermove={hand.move(event.id, spot_under(event))}
+    on.pointerdown={if event.button == 0 { hand.press(event) }}
+    on.pointermove={hand.move(event)}
     on.pointerup={hand.release(event.id)}
     on.pointercancel={hand.clear()}
   >
@@ -36,14 +35,6 @@ fn is_legible(position: Size) -> Bool {
     can_read(door, game.household, reader, position)
   } else {
     not is_covered(door, position)
-  }
-}
-
-fn spot_under(event: PointerEvent) -> Spot {
-  scale = F64(door_width) / event.width
-  Spot {
-    x: (event.x * scale).round().to_int_clamped(-door_width, 2 * door_width),
-    y: (event.y * scale).round().to_int_clamped(-door_height, 2 * door_height),
   }
 }
 
