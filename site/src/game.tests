@@ -2,8 +2,8 @@ import json
 import random
 import test_tabs { BrowserTab, css, open_tab }
 import ./helpers {
-  call_him, carry, choose_week, dog, expect_the_forecast_to_come_true, load, open_kitchen, position,
-  sheets, wake_up,
+  call_him, carry, choose_week, dog, drag, expect_the_forecast_to_come_true, load, open_kitchen,
+  position, sheets, wake_up,
 }
 import ./story/helpers as weeks { idle_nights, perfect_nights }
 import ./story/twist { Twist }
@@ -44,6 +44,36 @@ test "a save that was edited by hand can't break the rules, or stop the morning 
   expect position(tab, call_him) == (462, 104) and tab.is_visible("3 left")
   tab.click("Let morning come")
   expect tab.is_visible("The Daily Door")
+}
+
+const unread_notice = "Your saved game couldn't be read, so this is a new one."
+
+fn expect_the_notice_in_view(tab: BrowserTab) {
+  for (width, height) in [(390, 844), (1400, 1000)] {
+    tab.resize(width, height)
+    box = tab.bounding_box(css("[role=alert] p", text: unread_notice))
+    expect box.x >= 0.0 and box.x + box.width <= F64(width)
+    expect box.y >= 0.0 and box.y + box.height <= F64(height)
+  }
+}
+
+test "a save that was cut short is reported until the game is changed, and is still kept" {
+  tab = open_kitchen()
+  drag(tab, call_him, 440, 250)
+  tab.click("Let morning come")
+  cut = (tab.stored(:local, "refrigerator-door") else panic("nothing was saved")).first_bytes(40)
+  tab.store(:local, "refrigerator-door", cut, is_heard: false)
+  for _ in 0..2 {
+    tab.reload()
+    expect tab.is_visible("Monday, 3 a.m.") and tab.is_visible(unread_notice)
+    expect_the_notice_in_view(tab)
+  }
+
+  drag(tab, dog, 120, 560)
+  expect position(tab, dog) == (120, 560) and not tab.is_visible(unread_notice)
+  tab.reload()
+  expect position(tab, dog) == (120, 560) and not tab.is_visible(unread_notice)
+  expect tab.stored(:local, "refrigerator-door.unread") == cut
 }
 
 test "a drag is dropped if another tab moves on to the next night" {
