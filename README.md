@@ -71,6 +71,11 @@ The page adds some of its own.
   arrivals are fixed, and must not change. A save from when there was one week opens as week 1.
   A saved slide that breaks the rules is skipped, unless its only fault was standing on a sheet, and
   later slides leave every magnet on bare door.
+- **A save that can't be read** is reported at the top of the window, and the game is a new one. A
+  tab that was already open keeps its game, and says that instead. The notice stays, even through a
+  reload, until the player changes the game or dismisses it. Either saves the game that's showing,
+  and keeps the old text under `refrigerator-door.unread`. If the browser has no room for that, the
+  old text stays where it was, and is reported again after a reload.
 - **A press** only changes the game that its tab is showing. If the tab was asleep while another
   played on, its first press just brings it up to date.
 
@@ -209,6 +214,8 @@ all grip, that the script has a scene for each errand, and that there's room for
   from his stool), that no paper is up twice, and what leads to each ending.
 - That what the page says of a sheet fits the door and the morning, that a press holds, describes
   and focuses the same sheet, and that no control changes a game that its tab isn't showing.
+- That a save which can't be read is reported before anything replaces it, and its text is kept,
+  whether a tab loads it, hears of it or wakes to it. No other save is reported.
 - That the hints, the advice, the house rules, the magnets left, the dotted circle and the height
   chart are those of the week that's showing, and that Pip's face and band are clear of the others.
 - The rest of the page: dragging, touch, keys, the comic, Sunday dinner, the scrapbook, the list of
@@ -233,5 +240,7 @@ The page uses Stet's look, icons, dialog and tabs. It leaves out these parts:
   through a reload.
 - extra/zoomable pans by dragging, which is how magnets move.
 - extra/gestures has its own limit for a tap, and measures from the door's corner, which can move.
+- widgets/toasts has no way for the page to take one down, as a move does the notice of an unread
+  save.
 - widgets/tooltips would cover nearby sheets during a drag, so the advice sits beside the door.
 - widgets/shortcuts is for commands across a page, and the keys here belong to one magnet.

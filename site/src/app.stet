@@ -8,8 +8,10 @@ import ./views/goals { Goals }
 import ./views/masthead { Masthead }
 import ./views/night_desk { NightDesk }
 import ./views/night_door { NightDoor }
+import ./views/unread_save { UnreadSave }
 
 view Page() {
+  if game.warns_of_unread_save { <UnreadSave/> }
   <main
     id="kitchen"
     class="kitchen light"

@@ -1,4 +1,5 @@
 // The game in progress, which is kept in the browser and shared by its tabs.
+import json
 import storage
 import ./hand
 import ./playback
@@ -8,7 +9,14 @@ import ./story/progress { Progress }
 import ./story/twist { Twist, household_on }
 import ./story/week { Week }
 
-live saved = storage.slot("refrigerator-door", Progress {}, on.outside_change: settle())
+const save_key = "refrigerator-door"
+
+live saved = storage.slot(save_key, Progress {}, on.outside_change: take_in_another_save())
+
+// The player has gone on from a save that can't be read, but the browser wouldn't replace it.
+var has_gone_on = false
+
+pub live warns_of_unread_save = @saved.is_unreadable and not @has_gone_on
 
 pub live progress = @saved.value
 pub live twist = @progress.showing
@@ -31,15 +39,37 @@ fn settle() {
   playback.skip()
 }
 
+fn take_in_another_save() {
+  @has_gone_on = false
+  settle()
+}
+
 // A tab that was frozen may have missed what another has saved. A press there was meant for a game
 // that's gone, so it only brings the tab up to date, and this returns false.
 fn change(make_change: pure fn(edit Progress)) -> ignorable Bool {
-  shown = @saved.value
-  @saved.change(game => {
+  (shown, was_unreadable) = (@saved.value, @saved.is_unreadable)
+
+  // The slot keeps its value when it finds text that it can't read, so comparing would miss that.
+  @saved.read_again()
+  if @saved.is_unreadable and not was_unreadable { return false }
+
+  was_current = @saved.change(game => {
     if game != shown { return false }
     make_change(edit game)
     true
   })
+
+  if @saved.value != shown { @has_gone_on = @saved.is_unreadable }
+  was_current
+}
+
+// This does what the slot would at the next change, since it won't save a game that's unchanged.
+pub fn set_unread_save_aside() {
+  @saved.read_again()
+  if not @saved.is_unreadable { return }
+  is_replaced = Storage.set(:local, "{save_key}.unread", Storage.get(:local, save_key))
+    and Storage.set(:local, save_key, json.encode(@progress))
+  @has_gone_on = not is_replaced
 }
 
 fn change_play(make_change: pure fn(edit Play)) { change(game => game.change_play(make_change)) }
