@@ -42,9 +42,42 @@ async function checkTheBands() {
   assert.deepEqual(await bandsOnScreen(), { dad, josie, pip });
 }
 
+// Such a theme replaces backgrounds, so anything with no words or border would vanish.
+function patchesOfColor() {
+  return inPage(async () => {
+    await new Promise(requestAnimationFrame);
+    return [...document.querySelectorAll("body *")]
+      .filter(element => element instanceof HTMLElement && !element.childElementCount && !element.textContent)
+      .map(element => [element, getComputedStyle(element)])
+      .filter(([, style]) => style.borderWidth === "0px")
+      .map(([element, style]) => `${element.className}: ${style.backgroundColor} ${style.backgroundImage}`)
+      .filter(patch => !patch.endsWith(", 0) none"));
+  });
+}
+
+function click(label) {
+  return inPage(label => {
+    [...document.querySelectorAll("button")].find(button => button.textContent.includes(label)).click();
+    return new Promise(requestAnimationFrame);
+  }, label);
+}
+
+async function checkEveryScreen() {
+  await load(Array(7).fill([]));
+  const steps = ["Mom", "Let morning come", "Skip ahead", "Dinner time", "This week's comics", "Scrapbook", "House rules", "Other weeks"];
+  for (const step of steps) {
+    await setTheme("none", "light");
+    await click(step);
+    const usual = await patchesOfColor();
+    await setTheme("active", "dark");
+    assert.deepEqual(await patchesOfColor(), usual, `after "${step}", forced colors change ${usual}`);
+  }
+}
+
 await withTab(async () => {
   await send("Emulation.setDeviceMetricsOverride", { width: 1400, height: 1000, deviceScaleFactor: 1, mobile: false });
   await visit();
+  await checkEveryScreen();
   for (const scheme of ["light", "dark"]) {
     await setTheme("active", scheme);
     await checkTheBands();
