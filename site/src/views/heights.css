@@ -1,6 +1,7 @@
 .heights { position: relative; flex: 0 0 86px; margin-block: calc(var(--door-margin) + 3px) }
 
-.band { position: absolute; right: 15px; width: 7px; border-radius: 4px }
+/* A band is nothing but its color, which a high-contrast theme would replace. */
+.band { position: absolute; right: 15px; width: 7px; border-radius: 4px; forced-color-adjust: none }
 .band.inner { right: 5px }
 
 button {
