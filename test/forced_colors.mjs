@@ -74,6 +74,19 @@ async function checkEveryScreen() {
   }
 }
 
+async function checkAPressedFace() {
+  await load([[]]);
+  for (const step of ["Mom", "Let morning come"]) {
+    await click(step);
+    const [name, text] = await inPage(() => {
+      const face = document.querySelector(".heights [aria-pressed=true]");
+      face.getAnimations().forEach(each => each.finish());
+      return [face, document.querySelector(".twist")].map(element => getComputedStyle(element).color);
+    });
+    assert.equal(name, text, "a pressed face's name isn't in the theme's color for text");
+  }
+}
+
 await withTab(async () => {
   await send("Emulation.setDeviceMetricsOverride", { width: 1400, height: 1000, deviceScaleFactor: 1, mobile: false });
   await visit();
@@ -81,5 +94,6 @@ await withTab(async () => {
   for (const scheme of ["light", "dark"]) {
     await setTheme("active", scheme);
     await checkTheBands();
+    await checkAPressedFace();
   }
 });
