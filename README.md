@@ -218,8 +218,8 @@ all grip, that the script has a scene for each errand, and that there's room for
   whether a tab loads it, hears of it or wakes to it. No other save is reported.
 - That the hints, the advice, the house rules, the magnets left, the dotted circle and the height
   chart are those of the week that's showing, and that Pip's face and band are clear of the others.
-- That a high-contrast theme keeps each band's place and color, and takes no other patch of color
-  off any screen, which test/forced_colors.mjs checks.
+- That a high-contrast theme keeps each band's place and color and a pressed face's name, and takes
+  no other patch of color off any screen, which test/forced_colors.mjs checks.
 - The rest of the page: dragging, touch, keys, the comic, Sunday dinner, the scrapbook, the list of
   weeks, saving, two tabs at once, and fitting a phone.
 

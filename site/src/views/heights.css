@@ -20,6 +20,11 @@ button {
 
 button:enabled:hover, button[aria-pressed="true"] { background: #8885 }
 
+/* The look leaves a pressed button its own colors, but the wall behind it is the theme's. */
+@media (forced-colors: active) {
+  button[aria-pressed="true"] { color: CanvasText }
+}
+
 button:disabled { opacity: 1 }
 button:disabled > :global(svg) { opacity: 0.7; filter: grayscale(0.8) }
 
