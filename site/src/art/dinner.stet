@@ -82,7 +82,7 @@ table family_mood(is_remembered: Bool, is_invited: Bool) -> Mood {
 view Row(figures: [Figure], y: Int, size: Int) {
   for i, figure in figures key i {
     <Standing x={360 + (2 * i + 1 - figures.size) * 46} y={y} size={size}>
-      <FigureArt figure={figure}/>
+      <g class="brought"><FigureArt figure={figure}/></g>
     </Standing>
   }
 }
@@ -101,7 +101,7 @@ view Darkness() {
 
 // Grandpa at home, with a candle in a muffin.
 view Meanwhile() {
-  <g class="ink" transform="translate(556 290) rotate(3)">
+  <g class="ink meanwhile" transform="translate(556 290) rotate(3)">
     <rect width="156" height="118" fill="#b9c6de" stroke-width="3"/>
     <Lettering text="Meanwhile..." x={78.0} y={8.0} height={12.0}/>
     <Standing x={56} y={117} size={100}><Person who={:grandpa} mood={:glum}/></Standing>

@@ -80,6 +80,46 @@ test "each ending is told, with a banner if they remembered, and a chair if he w
   expect drawn(tab, [".banner", ".empty-chair"]) == [banners, empty_chairs]
 }
 
+// Each dish and present is drawn inside the picture, clear of the others and of Grandpa's panel.
+fn expect_room_for(tab: BrowserTab, count: Int) {
+  (picture, things) = (tab.bounding_box(css(".dinner")), tab.bounding_boxes(css(".brought")))
+  panels = if tab.count(css(".meanwhile")) > 0 { tab.bounding_boxes(css(".meanwhile")) } else { [] }
+  expect things.size == count
+  for i, thing in things {
+    expect picture.x < thing.x and thing.x + thing.width < picture.x + picture.width
+    expect picture.y < thing.y and thing.y + thing.height < picture.y + picture.height
+    expect not (panels + things[..i]).any(other => other.overlaps(thing))
+  }
+}
+
+test "when Grandpa doesn't come, all six presents show beside his panel" {
+  tab = open_kitchen()
+  load(
+    tab,
+    [
+      [slide(1, 365, 56), slide(6, 446, 372), slide(6, 304, 339)],
+      [slide(17, 211, 466), slide(16, 404, 147), slide(3, 199, 357)],
+      [slide(24, 439, 576), slide(7, 497, 449), slide(6, 193, 365)],
+      [slide(15, 320, 330), slide(7, 436, 560), slide(28, 439, 507)],
+      [slide(31, 337, 514), slide(28, 431, 496), slide(13, 401, 218)],
+      [slide(6, 244, 464), slide(26, 530, 512), slide(19, 248, 329)],
+      [slide(13, 238, 176), slide(7, 315, 558), slide(0, 198, 141)],
+    ],
+    twist: :mom_away,
+  )
+  expect tab.is_visible("Nobody remembered") and tab.texts(css(".score")) == ["2 of 7"]
+  expect tab.texts(css("dd"))[1..3] == [
+    "Pizza",
+    "A leaf blower, a spare dog, cardboard binoculars, a volcano, a mop with ears and a picture of himself",
+  ]
+  expect drawn(tab, [".meanwhile"]) == [1]
+  for name in ["blower", "puppy", "tubes", "volcano", "hobby_horse", "portrait"] {
+    expect drawn(tab, [".brought [data-figure={name}]"]) == [1]
+  }
+
+  expect_room_for(tab, 7)
+}
+
 fn expect_the_plumber_at_dinner(tab: BrowserTab) {
   expect tab.texts(css("dd"))[0] == "Gerald, Gus the plumber, the Great Alonzo and Biscuit"
   for name in ["gerald", "plumber", "magician", "dog"] {
