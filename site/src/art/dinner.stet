@@ -7,6 +7,8 @@ import ./people { Person }
 import ./staging { Bunting }
 
 pub view Dinner(party: Party) {
+  has_panel = not party.has(:invited)
+
   <svg class="dinner" viewBox="0 0 720 420" role="img" aria-label="Sunday dinner">
     <rect width="720" height="420" fill="#ffe3b3"/>
     <path d="M0 170H720" stroke="#fff4" stroke-width="340" stroke-dasharray="24"/>
@@ -17,11 +19,11 @@ pub view Dinner(party: Party) {
     <path class="ink" d="M70 330H86V385H70ZM634 330H650V385H634Z" fill="#8a5330"/>
     <path class="ink" d="M30 272H690L712 312V345H8V312ZM8 312H712" fill="#fffdf7"/>
     <path d="M9 332H711" stroke="#e8554e" stroke-width="12" stroke-dasharray="13"/>
-    <Row figures={party.dishes()} y={306} size={76}/>
-    <Row figures={party.gifts()} y={410} size={74}/>
+    <Row figures={party.dishes()} y={306} size={dish_size} has_panel={has_panel}/>
+    <Row figures={party.gifts()} y={410} size={gift_size} has_panel={has_panel}/>
     if not party.has(:dry_floor) { <Flood/> }
     if not party.has(:lights) { <Darkness/> }
-    if not party.has(:invited) { <Meanwhile/> }
+    if has_panel { <Meanwhile/> }
   </svg>
 }
 
@@ -79,9 +81,35 @@ table family_mood(is_remembered: Bool, is_invited: Bool) -> Mood {
   false | _     => :calm
 }
 
-view Row(figures: [Figure], y: Int, size: Int) {
+const dish_size = 76
+const gift_size = 74
+const most_in_a_row = 7
+
+// The "Meanwhile..." panel reaches this far left, with its tilt and its border.
+const panel_left = 548
+
+// The middle of each dish on the table, or each present on the floor.
+fn places_in_row(count: Size, has_panel: Bool) -> List<Int> {
+  spec width = max(dish_size, gift_size)
+  claim result.size == count
+
+  // Each is inside the picture, and clear of the panel and of the one before it.
+  claim if count <= most_in_a_row {
+    every i, x in result {
+      0 <= x - width / 2
+        and x + width / 2 <= if has_panel { panel_left } else { 720 }
+        and (i == 0 or result[i - 1] + width <= x)
+    }
+  }
+
+  List.filled_by(count, i => 360 + (2 * i + 1 - count) * 46)
+}
+
+view Row(figures: [Figure], y: Int, size: Int, has_panel: Bool) {
+  places = places_in_row(figures.size, has_panel)
+
   for i, figure in figures key i {
-    <Standing x={360 + (2 * i + 1 - figures.size) * 46} y={y} size={size}>
+    <Standing x={places[i]} y={y} size={size}>
       <g class="brought"><FigureArt figure={figure}/></g>
     </Standing>
   }

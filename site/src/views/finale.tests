@@ -6,7 +6,8 @@ import ../rules/helpers as slides { slide }
 import ../rules/night { Slide }
 import ../story/helpers as weeks { idle_nights, perfect_nights }
 import ../story/party { Ending }
-import ../story/tours { nights_ending_in }
+import ../story/tours { nights_ending_in, weeks_with_every_scene }
+import ../story/week { Week }
 
 with test_tabs
 
@@ -118,6 +119,16 @@ test "when Grandpa doesn't come, all six presents show beside his panel" {
   }
 
   expect_room_for(tab, 7)
+}
+
+test "in the weeks that reach every scene, every dish and present has room in the picture" {
+  set_time_limit(120s)
+  tab = open_kitchen()
+  for nights in weeks_with_every_scene() {
+    party = Week.after(:ordinary, nights).party
+    load(tab, nights)
+    expect_room_for(tab, party.dishes().size + party.gifts().size)
+  }
 }
 
 fn expect_the_plumber_at_dinner(tab: BrowserTab) {
