@@ -62,6 +62,8 @@ The page adds some of its own.
     takes back its step too, and dragging the sheet there by hand doesn't cancel its moves.
 - **Guests** are listed and seated in the order that they were first asked. The plumber is one if
   anyone asks him to dinner, but not for being called or paid. Mr. Dragon only comes for a child.
+- **Dishes and presents** are all in the picture of Sunday dinner. When Grandpa doesn't come, a row
+  of five or more moves left, to keep clear of the "Meanwhile..." panel.
 - **Clutter** is dropped if the door is full, which is when no spot on a grid of 12 units is bare.
 - **Threads** never hide words that no sheet covers, even if the rest of that writing is covered.
   A line takes the clearest of six curves, and passes behind any words that are still in its way. A
@@ -151,6 +153,9 @@ writing the game to the browser and reading it back are only tested.
 - **The goals.** Each is met exactly when one of the errands listed above has been run that week.
   An errand gets a goal's star exactly when it's the first to earn that goal.
 - **The plumber** is on Sunday's list of guests exactly when someone has asked him to dinner.
+- **Room at dinner.** In a row of up to seven dishes or presents, each has a place within the width
+  of the picture, clear of the next and left of the "Meanwhile..." panel. That no week brings more,
+  and that the drawings and the panel keep to their places, are only tested.
 - **The forecast.** A day's errands are the forecast for the door that its night left. The door
   that's previewed during a drag is the one that saving its slide gives.
 - **Room for the words.** The boxes that threads are kept out of take in all the writing that no

@@ -102,7 +102,11 @@ fn places_in_row(count: Size, has_panel: Bool) -> List<Int> {
     }
   }
 
-  List.filled_by(count, i => 360 + (2 * i + 1 - count) * 46)
+  // A row that would reach the panel moves left, and closes up if it has to.
+  (left, right) = (14, if has_panel { panel_left - 2 } else { 706 })
+  half_step = min(46, (right - left) / max(2 * count, 1))
+  middle = min(360, right - count * half_step)
+  List.filled_by(count, i => middle + (2 * i + 1 - count) * half_step)
 }
 
 view Row(figures: [Figure], y: Int, size: Int, has_panel: Bool) {
