@@ -71,8 +71,8 @@ The page adds some of its own.
   sheets to pop into view. Shadows may fall on words.
 - **Saves** carry no version. They name magnets by number, so each week's first door and its
   arrivals are fixed, and must not change. A save from when there was one week opens as week 1.
-  A saved slide that breaks the rules is skipped, unless its only fault was standing on a sheet, and
-  later slides leave every magnet on bare door.
+  A saved slide that breaks the rules is skipped. One that only stood on a sheet counts again once
+  later slides leave every magnet on bare door, unless a slide before then broke another rule.
 - **A save that can't be read** is reported at the top of the window, and the game is a new one. A
   tab that was already open keeps its game, and says that instead. The notice stays, even through a
   reload, until the player changes the game or dismisses it. Either saves the game that's showing,

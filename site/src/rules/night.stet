@@ -58,7 +58,8 @@ pub data Replay { night: Night, played: List<Slide> }
 // A slide that breaks the rules is skipped, so a save that was edited by hand can't break them.
 //
 // But putting a sheet back can drop the step that cleared the way for another, whose spot is then
-// only bare later on. So the slides all count again once the door that they end with is sound.
+// only bare later on. So slides that stood on a sheet count again once every magnet is on bare
+// steel, as long as no slide up to then has broken another rule.
 pub fn replay(dusk: Door, surface: Surface, slides: [Slide]) -> Replay {
   claim result.night.dusk == dusk and result.night.surface == surface
   claim is_outcome(result.night, result.played)
