@@ -1,9 +1,10 @@
 import json
 import random
 import test_tabs { BrowserTab, css, open_blank_tab, open_tab, wait }
+import ./rules/helpers as rules
 import ./helpers {
-  call_him, carry, choose_week, dog, drag, expect_the_forecast_to_come_true, load, open_kitchen,
-  position, sheets, wake_up,
+  call_him, carry, choose_week, dog, drag, expect_the_forecast_to_come_true, load, magnet_of,
+  open_kitchen, position, sheets, throw_out, wake_up,
 }
 import ./story/helpers as weeks { idle_nights, perfect_nights }
 import ./story/twist { Twist }
@@ -44,6 +45,31 @@ test "a save that was edited by hand can't break the rules, or stop the morning 
   expect position(tab, call_him) == (462, 104) and tab.is_visible("3 left")
   tab.click("Let morning come")
   expect tab.is_visible("The Daily Door")
+}
+
+test "a saved slide onto a sheet counts once it has left, unless an earlier one broke another rule" {
+  swap = [rules.slide(throw_out, 120, 486), rules.slide(dog, 226, 318)]
+  tab = open_tab("/")
+  load(tab, [], tonight: swap)
+  tab.reload()
+  expect position(tab, throw_out) == (120, 486) and position(tab, dog) == (226, 318)
+  expect tab.is_visible("1 left")
+
+  out_of_reach = rules.slide(call_him, 300, 500)
+  load(tab, [], tonight: [out_of_reach] + swap)
+  tab.reload()
+  expect [call_him, throw_out, dog].map(magnet => position(tab, magnet))
+    == [(462, 104), (226, 318), (120, 486)]
+  expect tab.is_visible("3 left")
+}
+
+test "a game with moves in two weeks is saved in the very text that it always was" {
+  tab = open_kitchen()
+  drag(tab, call_him, 440, 250)
+  choose_week(tab, 4)
+  drag(tab, magnet_of(tab, "“Call him”"), 480, 44)
+  expect tab.stored(:local, "refrigerator-door")
+    == `{"nights":[],"tonight":[{"magnet":4,"to":{"x":440,"y":250}}],"is_morning":false,"scrapbook":[],"showing":"fresh_wax","later_weeks":[["fresh_wax",{"nights":[],"tonight":[{"magnet":1,"to":{"x":480,"y":44}}],"is_morning":false}]],"past_records":[]}`
 }
 
 const unread_notice = "Your saved game couldn't be read, so this is a new one."

@@ -186,6 +186,15 @@ test "a second finger doesn't disturb the first" {
   expect not tab.is_disabled("Undo")
 }
 
+test "a drag costs nothing if the browser cancels the touch" {
+  tab = open_kitchen()
+  tab.finger_down(css(".door"), 120.0, 486.0)
+  tab.finger_move(css(".door"), 120.0, 560.0)
+  expect position(tab, dog) == (120, 560) and left(tab) == "2 left"
+  tab.cancel_touch()
+  expect position(tab, dog) == (120, 486) and left(tab) == "3 left"
+}
+
 test "the arrow keys move a magnet, which keeps the focus" {
   tab = open_kitchen()
   tab.focus("“Call him”")

@@ -1,5 +1,5 @@
 import test_tabs { css, open_tab, wait }
-import ../helpers { call_him, drag, open_kitchen, wake_up }
+import ../helpers { call_him, choose_week, drag, magnet_of, open_kitchen, wake_up }
 
 with test_tabs
 
@@ -59,4 +59,20 @@ test "each panel draws whoever ran the errand, and points its bubble at the spea
   }
 
   expect tab.texts(css(".reply")) == ["Two-hour minimum.", "And here it is from the other end."]
+}
+
+test "a morning with no errands has no panels, still brings clutter, and is over at once" {
+  tab = open_kitchen()
+  choose_week(tab, 2)
+  drag(tab, magnet_of(tab, "“Say yes”"), 340, 200)
+  drag(tab, magnet_of(tab, "“Don't forget!”"), 260, 590)
+  drag(tab, magnet_of(tab, "Grandpa's photo"), 240, 490)
+  expect tab.count(css(".thread")) == 0
+  tab.click("Let morning come")
+  expect tab.count(css(".comic > *")) == 0
+  expect tab.is_visible(
+    "Nobody finds anything to do. They stand around the kitchen, and have a nice time."
+  )
+  expect tab.is_visible("New on the door: the kale recipe and the dentist's card.")
+  expect tab.is_visible("Lights out")
 }

@@ -196,3 +196,16 @@ test "the three buttons fit in one row, on a phone or beside the door" {
     expect edge <= row.x + row.width + 0.5 and not tab.overflows_horizontally(css("html"))
   }
 }
+
+test "the advice says that “Throw this out” goes with any paper, and why a sheet won't budge" {
+  tab = open_kitchen()
+  tap(tab, throw_out)
+  expect tab.texts(css(".advice")) == ["“Throw this out”: Mom can read it. It goes with any paper."]
+  drag(tab, call_him, 440, 250)
+  drag(tab, grandpa, 590, 400)
+  drag(tab, dog, 120, 560)
+  tap(tab, menu)
+  expect tab.texts(css(".advice")) == [
+    "The pizza menu: Mom can read it. It won't budge, since three magnets have already crept tonight.",
+  ]
+}
