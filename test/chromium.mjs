@@ -53,8 +53,38 @@ export async function inPage(run, ...values) {
   return result.value;
 }
 
-export function visit() {
+function visit() {
   return Promise.all([next("Page.loadEventFired"), send("Page.navigate", { url })]);
+}
+
+export function resize(width, height, deviceScaleFactor = 1) {
+  return send("Emulation.setDeviceMetricsOverride", { width, height, deviceScaleFactor, mobile: false });
+}
+
+// Each step is at a pixel of the window.
+const mouseStep = type => ({ x, y }, options) =>
+  send("Input.dispatchMouseEvent", { type, x, y, button: "left", ...options });
+export const mouse = {
+  press: mouseStep("mousePressed"),
+  move: mouseStep("mouseMoved"),
+  release: mouseStep("mouseReleased"),
+};
+
+export async function takePicture(options) {
+  return (await send("Page.captureScreenshot", options)).data;
+}
+
+// Calls `read` in the page, which can decode a PNG, with an ImageData for each picture.
+export function readPictures(pictures, read, ...values) {
+  async function decode(base64) {
+    const bytes = Uint8Array.from(atob(base64), letter => letter.charCodeAt(0));
+    const bitmap = await createImageBitmap(new Blob([bytes]));
+    const pen = new OffscreenCanvas(bitmap.width, bitmap.height).getContext("2d");
+    pen.drawImage(bitmap, 0, 0);
+    return pen.getImageData(0, 0, bitmap.width, bitmap.height);
+  }
+  const run = `async (pictures, ...values) => (${read})(await Promise.all(pictures.map(${decode})), ...values)`;
+  return inPage(run, pictures, ...values);
 }
 
 // Goes to the last of these nights. Each slide is a magnet's number, and where it goes.
@@ -71,12 +101,14 @@ export async function load(week, showing = "ordinary") {
   assert.equal(heading.startsWith("Week 1"), showing === "ordinary");
 }
 
-// Runs the checks in a blank tab, and then stops Chromium and the server.
-export async function withTab(check) {
+// Opens the page in a window of this size, runs the checks, and then stops Chromium and the server.
+export async function withPage(width, height, check) {
   try {
     const { targetId } = await send("Target.createTarget", { url: "about:blank" });
     ({ sessionId } = await send("Target.attachToTarget", { targetId, flatten: true }));
     await send("Page.enable");
+    await resize(width, height);
+    await visit();
     await check();
   } finally {
     server.close();

@@ -1,7 +1,7 @@
 #!/usr/bin/env node
 // Checks the page in a high-contrast theme, which a page test can't turn on.
 import assert from "node:assert/strict";
-import { inPage, load, send, visit, withTab } from "./chromium.mjs";
+import { inPage, load, readPictures, send, takePicture, withPage } from "./chromium.mjs";
 
 function setTheme(forcedColors, scheme) {
   const features = [{ name: "forced-colors", value: forcedColors }, { name: "prefers-color-scheme", value: scheme }];
@@ -12,24 +12,21 @@ const shirts = { dad: "74,148,224", mom: "234,106,98", josie: "173,123,224", pip
 
 // Finds how far each person's color runs in the strip beside the door, to the nearest 10 units.
 async function bandsOnScreen() {
-  const { data } = await send("Page.captureScreenshot");
-  return inPage(async (base64, shirts) => {
-    const bitmap = await createImageBitmap(new Blob([Uint8Array.from(atob(base64), letter => letter.charCodeAt(0))]));
-    const pen = new OffscreenCanvas(bitmap.width, bitmap.height).getContext("2d");
-    pen.drawImage(bitmap, 0, 0);
+  return readPictures([await takePicture()], ([{ data, width, height }], shirts) => {
     const [door, face, chart] = [".door", ".heights button", ".heights"]
       .map(selector => document.querySelector(selector).getBoundingClientRect());
-    const width = Math.floor(chart.right - face.right);
-    const pixels = pen.getImageData(face.right, 0, width, bitmap.height).data;
+    const [left, across] = [Math.floor(face.right), Math.floor(chart.right - face.right)];
     const bands = {};
-    for (let at = 0; at < pixels.length; at += 4) {
-      const who = Object.keys(shirts).find(who => shirts[who] === pixels.slice(at, at + 3).join());
-      const y = (Math.floor(at / 4 / width) + 0.5 - door.y) * 780 / door.height;
-      const end = Math.floor(y / 10 + 0.5) * 10;
-      if (who) bands[who] = [bands[who]?.[0] ?? end, end];
+    for (let y = 0; y < height; y++) {
+      const end = Math.floor((y + 0.5 - door.y) * 780 / door.height / 10 + 0.5) * 10;
+      for (let x = left; x < left + across; x++) {
+        const at = (y * width + x) * 4;
+        const who = Object.keys(shirts).find(who => shirts[who] === data.slice(at, at + 3).join());
+        if (who) bands[who] = [bands[who]?.[0] ?? end, end];
+      }
     }
     return bands;
-  }, data, shirts);
+  }, shirts);
 }
 
 async function checkTheBands() {
@@ -87,9 +84,7 @@ async function checkAPressedFace() {
   }
 }
 
-await withTab(async () => {
-  await send("Emulation.setDeviceMetricsOverride", { width: 1400, height: 1000, deviceScaleFactor: 1, mobile: false });
-  await visit();
+await withPage(1400, 1000, async () => {
   await checkEveryScreen();
   for (const scheme of ["light", "dark"]) {
     await setTheme("active", scheme);

@@ -3,7 +3,7 @@
 // The page is only just too tall for it, so shorter advice takes the scrollbar away and the door
 // grows while the button is down.
 import assert from "node:assert/strict";
-import { inPage, load, send, visit, withTab } from "./chromium.mjs";
+import { inPage, load, mouse, withPage } from "./chromium.mjs";
 
 const grandpa = "#magnet-7";
 
@@ -33,17 +33,15 @@ function find(selector) {
 async function press({ x, y }, across, down) {
   await load([[]]);
   assert((await look()).hasScrollbar, "the page no longer needs a scrollbar in this window");
-  const mouse = (type, x, y) => send("Input.dispatchMouseEvent", { type, x, y, button: "left" });
-  await mouse("mousePressed", x, y);
+  await mouse.press({ x, y });
   const doorGrew = !(await look()).hasScrollbar;
-  await mouse("mouseMoved", x + across, y + down);
-  await mouse("mouseReleased", x + across, y + down);
+  const to = { x: x + across, y: y + down };
+  await mouse.move(to);
+  await mouse.release(to);
   return { ...await look(), doorGrew };
 }
 
-await withTab(async () => {
-  await send("Emulation.setDeviceMetricsOverride", { width: 1024, height: 830, deviceScaleFactor: 1, mobile: false });
-  await visit();
+await withPage(1024, 830, async () => {
   await load([[]]);
   const dusk = (await look()).places;
   const magnets = await Promise.all(Object.keys(dusk).map(find));

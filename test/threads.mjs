@@ -2,7 +2,7 @@
 // Checks that no thread hides a letter, by comparing pictures of the built page. A page test can't
 // read the pixels of an SVG, so this drives Chromium itself.
 import assert from "node:assert/strict";
-import { inPage, load, send, visit, withTab } from "./chromium.mjs";
+import { inPage, load, mouse, readPictures, resize, send, takePicture, withPage } from "./chromium.mjs";
 
 async function pictureWithout(selector) {
   const clip = await inPage(selector => {
@@ -12,18 +12,12 @@ async function pictureWithout(selector) {
     const { x, y, width, height } = document.querySelector(".door").getBoundingClientRect();
     return { x: x + scrollX, y: y + scrollY, width, height, scale: 1 };
   }, selector);
-  return (await send("Page.captureScreenshot", { clip, optimizeForSpeed: true })).data;
+  return takePicture({ clip, optimizeForSpeed: true });
 }
 
 // A pixel belongs to a thread or a letter if it changes when those are taken away.
-async function countPixels(...pictures) {
-  const [whole, unthreaded, blank] = await Promise.all(pictures.map(async base64 => {
-    const bytes = Uint8Array.from(atob(base64), letter => letter.charCodeAt(0));
-    const bitmap = await createImageBitmap(new Blob([bytes]));
-    const pen = new OffscreenCanvas(bitmap.width, bitmap.height).getContext("2d");
-    pen.drawImage(bitmap, 0, 0);
-    return pen.getImageData(0, 0, bitmap.width, bitmap.height).data;
-  }));
+function countPixels(pictures) {
+  const [whole, unthreaded, blank] = pictures.map(picture => picture.data);
   const counts = { threads: 0, letters: 0, both: 0 };
   for (let at = 0; at < whole.length; at += 4) {
     const isThread = whole[at] !== unthreaded[at] || whole[at + 1] !== unthreaded[at + 1];
@@ -38,12 +32,12 @@ async function countPixels(...pictures) {
 // The page's animations stand still, and this puts them all at one moment.
 async function expectClearWords(when, milliseconds = 5000) {
   await inPage(time => document.getAnimations().forEach(each => each.currentTime = time), milliseconds);
-  const counts = await inPage(
-    countPixels,
+  const pictures = [
     await pictureWithout(".nothing"),
     await pictureWithout(".thread"),
     await pictureWithout(".thread, .lettering"),
-  );
+  ];
+  const counts = await readPictures(pictures, countPixels);
   assert(counts.letters > 0, `${when}, no letter shows`);
   assert(counts.both === 0, `${when}, threads hide ${counts.both} pixels of letters`);
   return counts.threads;
@@ -88,13 +82,12 @@ async function checkADrag(when) {
     const { x, y, width, height } = stock.getBoundingClientRect();
     return { x: x + width / 2, y: y + height / 2 };
   }));
-  const mouse = (type, at) => send("Input.dispatchMouseEvent", { type, ...at, button: "left" });
   const to = middles[below(middles.length - 1)];
-  await mouse("mousePressed", middles.at(-1));
-  await mouse("mouseMoved", to);
+  await mouse.press(middles.at(-1));
+  await mouse.move(to);
   assert.equal(await count(".held"), 1);
   await expectThreadsAndClearWords(`${when}, during a drag`);
-  await mouse("mouseReleased", to);
+  await mouse.release(to);
 }
 
 // The morning waits seconds between errands. This holds it at each until `goOn` is called.
@@ -121,19 +114,13 @@ async function checkTheMorning(when) {
   }
 }
 
-function resize(width, deviceScaleFactor) {
-  return send("Emulation.setDeviceMetricsOverride", { width, height: 900, deviceScaleFactor, mobile: false });
-}
-
-await withTab(async () => {
+await withPage(1400, 900, async () => {
   await send("Page.addScriptToEvaluateOnNewDocument", { source: `(${holdLongTimers})()` });
   await send("Animation.setPlaybackRate", { playbackRate: 0 });
-  await resize(1400, 1);
-  await visit();
   await checkThePerfectSaturday();
   const weeks = [...Array(14).fill("ordinary"), "mom_away", "step_stool", "fresh_wax"];
   for (const [door, week] of weeks.entries()) {
-    await (door % 3 === 2 ? resize(390, 2) : resize(1400, 1));
+    await (door % 3 === 2 ? resize(390, 900, 2) : resize(1400, 900));
     await load(Array.from({ length: door < 14 ? door % 7 + 1 : 4 }, drawnNight), week);
     await expectThreadsAndClearWords(`on drawn door ${door}`);
     await checkADrag(`on drawn door ${door}`);
