@@ -20,18 +20,39 @@ pub fn position(tab: BrowserTab, magnet: Int) -> (Int, Int) {
   (x, y)
 }
 
-// Takes hold of a magnet and moves it, without letting go.
-pub fn carry(tab: BrowserTab, magnet: Int, x: Int, y: Int) {
-  (from_x, from_y) = position(tab, magnet)
+// A sheet that the pointer is holding, this far across and down from its magnet.
+pub type Hold { tab: BrowserTab, across: Int, down: Int }
 
-  // This is off center because the calendar page's magnet starts out half hidden.
-  point(tab, from_x - 6, from_y)
-  tab.pointer_down()
-  point(tab, x - 6, y)
+pub fn Hold.move_to(self, x: Int, y: Int) { point(@tab, x + @across, y + @down) }
+
+// Presses on a part of the sheet that shows, since another may hide its magnet.
+fn take_hold(tab: BrowserTab, magnet: Int) -> Hold {
+  (x, y) = position(tab, magnet)
+  for (across, down) in [(0, 0), (-6, 0), (0, 40), (0, 80)] {
+    hold = Hold { tab, across, down }
+    hold.move_to(x, y)
+    if tab.count(css("#magnet-{magnet}:hover")) == 0 { continue }
+    tab.pointer_down()
+    return hold
+  }
+
+  panic("too little of that sheet shows")
+}
+
+// Takes hold of a sheet and moves its magnet toward this spot, without letting go.
+pub fn carry(tab: BrowserTab, magnet: Int, x: Int, y: Int) -> ignorable Hold {
+  hold = take_hold(tab, magnet)
+  hold.move_to(x, y)
+  hold
 }
 
 pub fn drag(tab: BrowserTab, magnet: Int, x: Int, y: Int) {
   carry(tab, magnet, x, y)
+  tab.pointer_up()
+}
+
+pub fn tap(tab: BrowserTab, magnet: Int) {
+  _ = take_hold(tab, magnet)
   tab.pointer_up()
 }
 
@@ -59,7 +80,19 @@ pub fn wake_up(tab: BrowserTab) {
 pub fn pass_nights(tab: BrowserTab, count: Size) {
   for _ in 0..count {
     wake_up(tab)
-    tab.click(if tab.is_visible("Dinner time") { "Dinner time" } else { "Lights out" })
+    is_sunday = tab.texts(css(".desk header b")) == ["Sunday"]
+    tab.click(if is_sunday { "Dinner time" } else { "Lights out" })
+  }
+}
+
+pub fn play_by_dragging(tab: BrowserTab, nights: [List<Slide>]) {
+  for slides in nights {
+    for slide in slides {
+      drag(tab, slide.magnet, slide.to.x, slide.to.y)
+      expect position(tab, slide.magnet) == (slide.to.x, slide.to.y)
+    }
+
+    pass_nights(tab, 1)
   }
 }
 

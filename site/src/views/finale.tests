@@ -1,23 +1,15 @@
 import test_tabs { BrowserTab, css, open_tab }
 import ../helpers {
-  bill, call_him, drag, load, magnet_of, open_kitchen, pass_nights, plumber, wake_up,
+  bill, call_him, drag, load, magnet_of, open_kitchen, pass_nights, play_by_dragging, plumber,
+  wake_up,
 }
 import ../rules/helpers as slides { slide }
-import ../rules/night { Slide }
 import ../story/helpers as weeks { idle_nights, perfect_nights }
 import ../story/party { Ending }
 import ../story/tours { nights_ending_in, weeks_with_every_scene }
 import ../story/week { Week }
 
 with test_tabs
-
-fn play(tab: BrowserTab, nights: [List<Slide>]) {
-  for i, moves in nights {
-    for move in moves { drag(tab, move.magnet, move.to.x, move.to.y) }
-    wake_up(tab)
-    tab.click(if i == 6 { "Dinner time" } else { "Lights out" })
-  }
-}
 
 fn drawn(tab: BrowserTab, selectors: [Str]) -> List<Int> {
   selectors.map(selector => Int(tab.count(css(".dinner {selector}"))))
@@ -26,7 +18,7 @@ fn drawn(tab: BrowserTab, selectors: [Str]) -> List<Int> {
 test "a perfect week, played by dragging, ends in the best party" {
   set_time_limit(120s)
   tab = open_kitchen()
-  play(tab, perfect_nights())
+  play_by_dragging(tab, perfect_nights())
   expect tab.is_visible("The best one yet") and tab.texts(css(".score")) == ["7 of 7"]
   expect tab.texts(css("dd"))[..3] == [
     "Grandpa, Rosa from the Hot Plates and Biscuit",
@@ -42,7 +34,7 @@ test "a perfect week, played by dragging, ends in the best party" {
 
 test "a week with no creeping is forgotten, and can be tried again" {
   tab = open_tab("/")
-  play(tab, idle_nights(7))
+  pass_nights(tab, 7)
   expect tab.is_visible("Nobody remembered") and tab.texts(css("dd"))[3] == "1 in 28 errands"
   expect drawn(tab, [".banner", ".empty-chair", ".flood", ".darkness"]) == [0, 1, 0, 0]
   tab.click("Haunt the week again")
@@ -55,14 +47,17 @@ test "a week with no creeping is forgotten, and can be tried again" {
 test "if the electric bill is kept from every “Pay this”, dinner is in the dark" {
   set_time_limit(120s)
   tab = open_kitchen()
-  play(tab, idle_nights(1) + [[slide(bill, 157, 225)]] + idle_nights(4) + [[slide(bill, 70, 430)]])
+  play_by_dragging(
+    tab,
+    idle_nights(1) + [[slide(bill, 157, 225)]] + idle_nights(4) + [[slide(bill, 82, 410)]],
+  )
   expect drawn(tab, [".flood", ".darkness"]) == [0, 1]
 }
 
 test "if the plumber's card sinks out of the grown-ups' sight, dinner is under water" {
   set_time_limit(120s)
   tab = open_kitchen()
-  play(tab, [[slide(plumber, 596, 240)], [slide(plumber, 510, 420)]] + idle_nights(5))
+  play_by_dragging(tab, [[slide(plumber, 596, 240)], [slide(plumber, 510, 420)]] + idle_nights(5))
   expect drawn(tab, [".flood", ".darkness"]) == [1, 0]
 }
 

@@ -42,9 +42,9 @@ test "a covered note that's dragged back to where it was is forecast to stay cov
   drag(tab, say_yes, 296, 350)
   before = plans(tab)
   expect before.has("Nobody: Throw this out is covered")
-  carry(tab, throw_out, 226, 290)
+  hold = carry(tab, throw_out, 226, 290)
   expect plans(tab).has("Mom: Throw this out → the pizza menu") and tab.is_visible("1 left")
-  point(tab, 220, 318)
+  hold.move_to(226, 318)
   expect plans(tab) == before and tab.is_visible("2 left")
   tab.pointer_up()
   expect plans(tab) == before and tab.is_visible("2 left")

@@ -44,13 +44,7 @@ test "a child's cake isn't the one that Grandpa misses" {
 test "binoculars that are made from tubes are a present" {
   tab = open_kitchen()
   pass_nights(tab, 3)
-
-  // A note hangs over the ad's magnet, so it's taken by its words.
-  (x, y) = position(tab, magnet_of(tab, "the binoculars ad"))
-  point(tab, x, y + 80)
-  tab.pointer_down()
-  point(tab, 150, 410 + 80)
-  tab.pointer_up()
+  drag(tab, magnet_of(tab, "the binoculars ad"), 150, 410)
   expect_morning(tab, "Josie makes binoculars out of two cardboard tubes.", "3 of 7", [
     "A present he'd use",
     "The lights stay on",

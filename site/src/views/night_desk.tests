@@ -1,15 +1,10 @@
 import test_tabs { BrowserTab, css }
 import ../helpers {
   bill, call_him, carry, choose_week, dog, drag, expect_the_forecast_to_come_true, grandpa,
-  magnet_of, menu, open_kitchen, point, position, sheets, throw_out, wake_up,
+  magnet_of, menu, open_kitchen, point, position, sheets, tap, throw_out, wake_up,
 }
 
 with test_tabs
-
-fn tap(tab: BrowserTab, magnet: Int) {
-  (x, y) = position(tab, magnet)
-  drag(tab, magnet, x, y)
-}
 
 fn put_back(tab: BrowserTab, magnet: Int) {
   tap(tab, magnet)

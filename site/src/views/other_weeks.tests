@@ -1,14 +1,12 @@
 import json
 import test_tabs { BrowserTab, css, open_tab, wait }
 import ../helpers {
-  call_him, carry, choose_week, dog, drag, load, open_kitchen, open_the_weeks, pass_nights, point,
-  position, wake_up,
+  call_him, carry, choose_week, dog, drag, load, open_kitchen, open_the_weeks, pass_nights,
+  play_by_dragging, point, position, wake_up,
 }
-import ../rules/night { Night, Slide }
 import ../story/helpers as weeks { idle_nights, perfect_nights }
 import ../story/tours { winning_nights }
 import ../story/twist { Twist }
-import ../story/week { Week }
 
 with test_tabs
 
@@ -189,17 +187,6 @@ test "a play counts once its dinner is shown, and still does after going back" {
   expect listed(tab, ".record")[0] == "Best: 2 of 7 Nobody remembered"
 }
 
-// A sheet whose magnet is hidden is taken by its middle.
-fn drag_by_what_shows(tab: BrowserTab, night: Night, slide: Slide) {
-  pin = night.door.pin(slide.magnet) else panic("no such magnet")
-  grip = if night.door.front_pin_at(pin.at) == pin { pin.at } else { pin.center() }
-  point(tab, grip.x, grip.y)
-  tab.pointer_down()
-  point(tab, grip.x + slide.to.x - pin.at.x, grip.y + slide.to.y - pin.at.y)
-  tab.pointer_up()
-  expect position(tab, slide.magnet) == (slide.to.x, slide.to.y)
-}
-
 test "each later week is forgotten if nothing moves, and has drags that make it the best one yet" {
   set_time_limit(120s)
   number = each(2..=4)
@@ -208,16 +195,7 @@ test "each later week is forgotten if nothing moves, and has drags that make it 
   pass_nights(tab, 7)
   expect tab.texts(css(".finale h2")) == ["Nobody remembered"]
   tab.click("Haunt the week again")
-  var week = Week.after(Twist.all[number - 1], [])
-  for slides in winning_nights(week.twist) {
-    for i, slide in slides {
-      drag_by_what_shows(tab, Night.after(week.door, week.twist.surface, slides[..i]), slide)
-    }
-
-    week.live_through(slides)
-    pass_nights(tab, 1)
-  }
-
+  play_by_dragging(tab, winning_nights(Twist.all[number - 1]))
   expect tab.texts(css(".finale h2")) == ["The best one yet"]
   for i, record in listed(tab, ".record") {
     expect record
