@@ -1,20 +1,17 @@
 import ./geometry { Spot }
-import ./helpers { door_with, note }
+import ./helpers { door_with, note, summary }
 import ./sheets { Paper, Sheet, Verb }
 
-fn summary(door: Door) -> List<Text> {
-  forecast(door, :usual)
-    .map(errand => "{errand.reader.name} {errand.note.verb.name} {errand.paper.name}")
-}
+fn errands_on(door: Door) -> List<Text> { forecast(door, :usual).map(summary) }
 
 test "the tallest person who can act on a note uses it up" {
   door =
     door_with([(note(:call), 300, 350), (:paper(:plumber), 100, 200), (:paper(:dog), 300, 450)])
-  expect summary(door) == ["mom call plumber"]
+  expect errands_on(door) == ["mom call plumber"]
 }
 
 test "a note that means nothing at one height is left for the next" {
-  expect summary(door_with([(note(:call), 300, 350), (:paper(:dog), 300, 450)]))
+  expect errands_on(door_with([(note(:call), 300, 350), (:paper(:dog), 300, 450)]))
     == ["josie call dog"]
 }
 
@@ -23,7 +20,7 @@ test "taking a paper down uncovers what's behind it that same morning" {
     (:paper(:birthday), 300, 50), (:paper(:dragon), 300, 20), (note(:frame), 100, 20),
     (note(:remember), 500, 60),
   ])
-  expect summary(door) == ["dad frame dragon", "dad remember birthday"]
+  expect errands_on(door) == ["dad frame dragon", "dad remember birthday"]
 }
 
 test "nobody comes back for a note that a shorter person uncovers" {
@@ -32,9 +29,9 @@ test "nobody comes back for a note that a shorter person uncovers" {
     (note(:call), 100, 190), (:paper(:dog), 400, 20), (:paper(:power_bill), 100, 160),
     (note(:pay), 300, 300),
   ])
-  expect summary(door) == ["mom pay power_bill"]
+  expect errands_on(door) == ["mom pay power_bill"]
   _ = run_errands(edit door, :usual)
-  expect summary(door) == ["dad call dog"]
+  expect errands_on(door) == ["dad call dog"]
 }
 
 test "a paper comes down unless it was only called, invited or remembered" {

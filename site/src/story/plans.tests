@@ -1,4 +1,4 @@
-import ../rules/aiming
+import ../rules/helpers as doors { expect_a_player_could_drag }
 import ../rules/night { Night }
 import ./helpers { idle_nights }
 import ./tours { winning_nights }
@@ -19,10 +19,8 @@ test "every week can be won by drags that a player could make" {
     for slides in winning_nights(twist) {
       var night = Night(week.door, twist.surface)
       for slide in slides {
-        pin = night.door.pin(slide.magnet) else panic("no such magnet")
-        grips = [pin.at, pin.at.plus(-6, 0), pin.center()]
-        expect grips.any(spot => night.door.front_pin_at(spot) == pin)
-        expect aiming.toward(night, slide.magnet, slide.to) == slide and night.slide(slide)
+        expect_a_player_could_drag(night, slide)
+        expect night.slide(slide)
       }
 
       week.live_through(slides)

@@ -1,6 +1,6 @@
 import random
 import ../rules/aiming
-import ../rules/helpers as doors
+import ../rules/helpers as doors { expect_a_player_could_drag }
 import ../rules/morning { forecast }
 import ../rules/night { Night }
 import ../rules/sheets { Paper }
@@ -97,11 +97,7 @@ fn play_week(edit progress: Progress, nights: [List<Slide>]) {
   for slides in nights {
     dusk = Week.after(:ordinary, progress.nights).door
     for slide in slides {
-      night = Night.after(dusk, :dull, progress.tonight)
-      pin = night.door.pin(slide.magnet) else panic("no such magnet")
-      grips = [pin.at, pin.at.plus(-6, 0), pin.center()]
-      expect grips.any(spot => night.door.front_pin_at(spot) == pin)
-      expect aiming.toward(night, slide.magnet, slide.to) == slide
+      expect_a_player_could_drag(Night.after(dusk, :dull, progress.tonight), slide)
       progress.change_play(play => play.add(slide, dusk, :dull))
     }
 

@@ -3,23 +3,18 @@ import random
 import sha256
 import ../rules/aiming
 import ../rules/geometry { Spot }
-import ../rules/helpers as doors { door_with, note }
+import ../rules/helpers as doors { door_with, note, summary }
 import ../rules/sheets { Paper, Verb }
 import ./collection { ids_found_in }
 import ./helpers { idle_nights, perfect_nights }
 import ./party { Ending }
 import ./tours { nights_ending_in, weeks_with_every_scene, winning_nights }
 
-fn summary(day: Day) -> List<Text> {
-  day.panels.map(panel => {
-    errand = panel.visit.errand
-    "{errand.reader.name} {errand.note.verb.name} {errand.paper.name}"
-  })
-}
+fn errands_of(day: Day) -> List<Text> { day.panels.map(panel => summary(panel.visit.errand)) }
 
 test "left alone, the family keeps the house running and forgets the birthday" {
   week = Week.after(:ordinary, idle_nights(7))
-  expect summary(week.days[0])
+  expect errands_of(week.days[0])
     == ["dad call plumber", "dad accept slide_show", "mom toss menu", "pip frame dragon"]
   expect week.days.all(day => day.panels.size == 4)
   expect week.panels().filter_map(panel => panel.earns) == [:dry_floor, :lights]
@@ -107,7 +102,7 @@ fn transcript(twist: Twist, nights: [List<Slide>]) -> Text {
   for slides in nights {
     week.live_through(slides)
     day = week.days[week.days.size - 1]
-    lines.extend(summary(day))
+    lines.extend(errands_of(day))
     lines.extend(day.panels.map(panel => Text(panel.earns?.name else "nothing")))
     lines.extend(Goal.all.map(goal => "{goal.name} {week.party.has(goal)}"))
     lines.extend(week.door.pins.map(place))

@@ -1,4 +1,4 @@
-import ../rules/helpers as doors { door_with, note, slide }
+import ../rules/helpers as doors { door_with, note, slide, summary }
 import ../rules/morning { forecast }
 import ../rules/night { Night }
 import ./schedule { first_door }
@@ -6,8 +6,7 @@ import ./schedule { first_door }
 // The morning's errands, and then why each other note stays up.
 fn plans(door: Door, household: Household) -> List<Text> {
   errands = forecast(door, household)
-  var lines =
-    errands.map(errand => "{errand.reader.name} {errand.note.verb.name} {errand.paper.name}")
+  var lines = errands.map(summary)
   for position, pin in door.pins {
     :note(unread) = pin.sheet else continue
     if errands.any(errand => errand.note_pin == pin) { continue }
