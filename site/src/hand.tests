@@ -1,8 +1,8 @@
 import random
 import test_tabs { BrowserTab, css, open_tab, wait }
 import ./helpers {
-  call_him, carry, dog, drag, grandpa, load, magnet_of, menu, open_kitchen, point, position, sheets,
-  throw_out,
+  Ruler, call_him, carry, dog, drag, grandpa, load, magnet_of, menu, open_kitchen, point, position,
+  sheets, throw_out,
 }
 import ./rules/door { Door }
 import ./rules/helpers as doors { slide }
@@ -83,8 +83,6 @@ const windows: List<(Int, Int)> = [(320, 600), (390, 844), (800, 700), (1024, 70
 // A press, and where it began, in pixels from the window's corner.
 data Press { tab: BrowserTab, is_finger: Bool, x: F64, y: F64 }
 
-fn units_per_pixel(tab: BrowserTab) -> F64 { 680.0 / tab.bounding_box(css(".door")).width }
-
 // Presses somewhere on “Throw this out”, which has bare door below it and to its right.
 fn press_the_note(tab: BrowserTab, is_finger: Bool, edit dice: random.Rng) -> Press {
   (x, y) = (186.0 + 80.0 * dice.float(), 310.0 + 60.0 * dice.float())
@@ -95,8 +93,8 @@ fn press_the_note(tab: BrowserTab, is_finger: Bool, edit dice: random.Rng) -> Pr
     tab.pointer_down()
   }
 
-  (door, scale) = (tab.bounding_box(css(".door")), units_per_pixel(tab))
-  Press { tab, is_finger, x: door.x + x / scale, y: door.y + y / scale }
+  pixel = Ruler(tab).in_pixels(x, y)
+  Press { tab, is_finger, x: pixel.0, y: pixel.1 }
 }
 
 fn Press.move(self, across: F64, down: F64) {
@@ -154,7 +152,7 @@ test "however the door is drawn or upset, a drag moves its sheet by what the poi
     tab.press("home")
     wait(1s)
     press = press_the_note(tab, is_finger, edit dice)
-    scale = units_per_pixel(tab)
+    scale = Ruler(tab).units_per_pixel()
     for step, distance in [10.1, 10.0 + 40.0 * dice.float(), 3.0 + 6.0 * dice.float()] {
       if step == 1 { upset_the_door(tab, upset, width, height) }
       angle = 1.57 * dice.float()
@@ -163,8 +161,8 @@ test "however the door is drawn or upset, a drag moves its sheet by what the poi
 
       // Both ends of the drag are rounded to a unit.
       (x, y) = position(tab, throw_out)
-      expect (F64(x - 226) - across * scale).abs() < 1.0
-      expect (F64(y - 318) - down * scale).abs() < 1.0
+      expect (F64(x - 226) - across * scale.0).abs() < 1.0
+      expect (F64(y - 318) - down * scale.1).abs() < 1.0
     }
 
     held_at = position(tab, throw_out)

@@ -1,5 +1,6 @@
+import ./rules/pin { door_height, door_width }
 import json
-import test_tabs { BrowserTab, css, open_tab }
+import test_tabs { BoundingBox, BrowserTab, css, open_tab }
 import ./rules/night { Slide }
 import ./story/play { Play }
 import ./story/progress { Progress }
@@ -9,6 +10,31 @@ pub fn open_kitchen() -> BrowserTab {
   tab = open_tab("/")
   tab.resize(1400, 1000)
   tab
+}
+
+// Turns the window's pixels into the door's units and back, for the door as it's drawn now.
+pub type Ruler { door: BoundingBox }
+
+pub fn Ruler.new(tab: BrowserTab) -> Ruler { Ruler { door: tab.bounding_box(css(".door")) } }
+
+// Across, and down.
+pub fn Ruler.units_per_pixel(self) -> (F64, F64) {
+  (F64(door_width) / @door.width, F64(door_height) / @door.height)
+}
+
+pub fn Ruler.in_units(self, box: BoundingBox) -> BoundingBox {
+  (across, down) = @units_per_pixel()
+  BoundingBox {
+    x: (box.x - @door.x) * across,
+    y: (box.y - @door.y) * down,
+    width: box.width * across,
+    height: box.height * down,
+  }
+}
+
+pub fn Ruler.in_pixels(self, x: F64, y: F64) -> (F64, F64) {
+  (across, down) = @units_per_pixel()
+  (@door.x + x / across, @door.y + y / down)
 }
 
 pub fn point(tab: BrowserTab, x: Int, y: Int) { tab.point_at(css(".door"), F64(x), F64(y)) }

@@ -1,6 +1,6 @@
 // test/threads.mjs checks that no thread hides a letter. These check that it can still be followed.
 import test_tabs { BoundingBox, BrowserTab, css, open_tab }
-import ../helpers { load, open_kitchen }
+import ../helpers { Ruler, load, open_kitchen }
 import ../rules/geometry { Area }
 import ../rules/morning { forecast }
 import ../rules/night { Night, Slide }
@@ -10,15 +10,9 @@ import ../story/helpers as weeks { perfect_nights }
 import ../story/tours { weeks_with_every_scene }
 import ../story/week { Week }
 
-fn in_door_units(box: BoundingBox, door: BoundingBox) -> Area {
-  scale = F64(door_width) / door.width
-  (left, top) = (rounded((box.x - door.x) * scale), rounded((box.y - door.y) * scale))
-  Area {
-    left,
-    top,
-    right: left + rounded(box.width * scale),
-    bottom: top + rounded(box.height * scale),
-  }
+fn nearest_area(box: BoundingBox) -> Area {
+  (left, top) = (rounded(box.x), rounded(box.y))
+  Area { left, top, right: left + rounded(box.width), bottom: top + rounded(box.height) }
 }
 
 fn expect_whole_faces(tab: BrowserTab, door: Door) {
@@ -27,8 +21,9 @@ fn expect_whole_faces(tab: BrowserTab, door: Door) {
   if errands.is_empty() { return }
   faces = tab.bounding_boxes(css(".thread .ink"))
   expect faces.size == errands.size
+  ruler = Ruler(tab)
   for i, errand in errands {
-    face = in_door_units(faces[i], tab.bounding_box(css(".door")))
+    face = nearest_area(ruler.in_units(faces[i]))
     expect face.overlaps(errand.note_pin.outline())
     for position, pin in door.pins {
       expect is_covered(door, position) or not face.overlaps(pin.writing())

@@ -78,17 +78,6 @@ test "a thread is tied to the paper's edge when the note hides its magnet" {
   expect tab.count(css(`.yarn[d^="M92,240m"][d*="M28,343m"]`)) == 1
 }
 
-test "the height chart's bands line up with what each person sees of the door" {
-  tab = open_tab("/")
-  door = tab.bounding_box(css(".door"))
-  scale = 780.0 / door.height
-  for i, (top, bottom) in [(0.0, 260.0), (170.0, 440.0), (350.0, 620.0), (530.0, 780.0)] {
-    band = tab.bounding_box(css(".band:nth-of-type({i + 1})"))
-    expect ((band.y - door.y) * scale).round() == top
-    expect ((band.y + band.height - door.y) * scale).round() == bottom
-  }
-}
-
 test "the advice doesn't say that nobody can read a note which Dad is about to act on" {
   tab = open_kitchen()
   drag(tab, call_him, 327, 158)

@@ -2,7 +2,7 @@
 // It only matches what the player sees if each is drawn inside its box, so Chromium measures them.
 import test_tabs { BoundingBox, BrowserTab, css, open_tab, wait }
 import ../art/lettering { pen_width }
-import ../helpers { load, open_kitchen }
+import ../helpers { Ruler, load, open_kitchen }
 import ../rules/door { Door }
 import ../rules/geometry { Area }
 import ../rules/pin { Pin, door_width }
@@ -14,33 +14,31 @@ import ../story/week { Week }
 with test_tabs
 
 // The least room between any of these shapes and the edge of the area, in the door's units.
-fn room_inside(area: Area, shapes: [BoundingBox], door: BoundingBox) -> F64 {
-  scale = F64(door_width) / door.width
+fn room_inside(area: Area, shapes: [BoundingBox], ruler: Ruler) -> F64 {
   var least = 1000.0
-  for shape in shapes {
-    (left, top) = ((shape.x - door.x) * scale, (shape.y - door.y) * scale)
-    least = min(least, min(left - F64(area.left), F64(area.right) - left - shape.width * scale))
-    least = min(least, min(top - F64(area.top), F64(area.bottom) - top - shape.height * scale))
+  for box in shapes.map(shape => ruler.in_units(shape)) {
+    least = min(least, min(box.x - F64(area.left), F64(area.right) - box.x - box.width))
+    least = min(least, min(box.y - F64(area.top), F64(area.bottom) - box.y - box.height))
   }
 
   least
 }
 
 // Chromium's boxes go through the middle of each line, so half of the pen has to fit as well.
-fn expect_inside_its_boxes(tab: BrowserTab, pin: Pin, door: BoundingBox) {
+fn expect_inside_its_boxes(tab: BrowserTab, pin: Pin, ruler: Ruler) {
   letters = tab.bounding_boxes(css("#magnet-{pin.magnet} .lettering path"))
   half_pen = pen_width / 2.0 * F64(pin.sheet.letter_height()) / 10.0
-  expect room_inside(pin.writing(), letters, door) >= half_pen
+  expect room_inside(pin.writing(), letters, ruler) >= half_pen
 
   // A box that was too wide would call words covered when they aren't. Each letter has a cell of
   // the same width, so a narrow one such as “(” leaves some of it blank.
   words = tab.bounding_boxes(css("#magnet-{pin.magnet} .lettering"))
-  widest = words.map(line => line.width).max() else 0.0
-  blank_each_side = (F64(pin.writing().width()) - widest * F64(door_width) / door.width) / 2.0
+  widest = words.map(line => ruler.in_units(line).width).max() else 0.0
+  blank_each_side = (F64(pin.writing().width()) - widest) / 2.0
   expect blank_each_side < F64(pin.sheet.letter_height() * letter_width_percent) / 100.0
 
   paper = tab.bounding_boxes(css("#magnet-{pin.magnet} .paper > :not(.shade)"))
-  expect 0.5 <= room_inside(pin.outline(), paper, door) < 3.0
+  expect 0.5 <= room_inside(pin.outline(), paper, ruler) < 3.0
 }
 
 test "each sheet is drawn inside its outline, and its words inside their box" {
@@ -55,9 +53,9 @@ test "each sheet is drawn inside its outline, and its words inside their box" {
         .filter(pin => not measured.has((pin.sheet.writing(), pin.magnet % 5)))
       if pins.is_empty() { continue }
       load(tab, nights[..count])
-      door = tab.bounding_box(css(".door"))
+      ruler = Ruler(tab)
       for pin in pins {
-        expect_inside_its_boxes(tab, pin, door)
+        expect_inside_its_boxes(tab, pin, ruler)
         measured.add((pin.sheet.writing(), pin.magnet % 5))
       }
     }

@@ -1,5 +1,5 @@
 import test_tabs { BoundingBox, BrowserTab, css, open_tab, wait }
-import ../helpers { load, pass_nights, wake_up }
+import ../helpers { Ruler, load, pass_nights, wake_up }
 import ../story/helpers as weeks { idle_nights }
 import ../story/twist { Weekday }
 
@@ -62,21 +62,32 @@ test "on his stool, Pip's view is from 90 to 340, by night and during his errand
   expect tab.attribute(css(".blinker"), "d") == raised
 }
 
+// The top and bottom of each band that's drawn, to the nearest of the door's units.
+fn band_heights(tab: BrowserTab) -> List<(F64, F64)> {
+  ruler = Ruler(tab)
+  bands = tab.bounding_boxes(css(".band")).map(band => ruler.in_units(band))
+  bands.map(band => (band.y.round(), (band.y + band.height).round()))
+}
+
+test "the height chart's bands line up with what each person sees of the door" {
+  expect band_heights(open_tab("/"))
+    == [(0.0, 260.0), (170.0, 440.0), (350.0, 620.0), (530.0, 780.0)]
+}
+
 fn are_apart(a: BoundingBox, b: BoundingBox) -> Bool {
   a.x + a.width <= b.x or b.x + b.width <= a.x or a.y + a.height <= b.y or b.y + b.height <= a.y
 }
 
 fn expect_a_clear_chart(tab: BrowserTab) {
-  door = tab.bounding_box(css(".door"))
-  scale = 780.0 / door.height
-  (faces, bands) = (tab.bounding_boxes(css(".heights button")), tab.bounding_boxes(css(".band")))
-  for i, (top, bottom) in [(0.0, 260.0), (90.0, 340.0), (170.0, 440.0), (350.0, 620.0)] {
-    expect ((bands[i].y - door.y) * scale).round() == top
-    expect ((bands[i].y + bands[i].height - door.y) * scale).round() == bottom
-    expect top < (faces[i].y + faces[i].height / 2.0 - door.y) * scale < bottom
+  (ruler, faces) = (Ruler(tab), tab.bounding_boxes(css(".heights button")))
+  heights = band_heights(tab)
+  expect heights == [(0.0, 260.0), (90.0, 340.0), (170.0, 440.0), (350.0, 620.0)]
+  for i, (top, bottom) in heights {
+    face = ruler.in_units(faces[i])
+    expect top < face.y + face.height / 2.0 < bottom
   }
 
-  boxes = faces + bands
+  boxes = faces + tab.bounding_boxes(css(".band"))
   for i, box in boxes { expect boxes[..i].all(other => are_apart(box, other)) }
   expect not tab.overflows_horizontally(css("html"))
 }
