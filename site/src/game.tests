@@ -4,7 +4,8 @@ import test_tabs { BrowserTab, css, open_blank_tab, open_tab, wait }
 import ./rules/helpers as rules
 import ./helpers {
   call_him, carry, choose_week, dog, drag, expect_the_forecast_to_come_true, load, magnet_of,
-  open_kitchen, position, sheets, throw_out, wake_up,
+  open_kitchen, position, save_game, save_text, saved_text, sheets, text_set_aside, throw_out,
+  wake_up,
 }
 import ./story/helpers as weeks { idle_nights, perfect_nights }
 import ./story/twist { Twist }
@@ -36,9 +37,8 @@ test "last night can be redone, even while its morning is playing" {
 
 test "a save that was edited by hand can't break the rules, or stop the morning coming" {
   tab = open_tab("/")
-  tab.store(
-    :local,
-    "refrigerator-door",
+  save_text(
+    tab,
     each("nonsense", `{"is_morning":true}`, `{"tonight":[{"magnet":4,"to":{"x":300,"y":500}}]}`),
   )
   tab.reload()
@@ -68,7 +68,7 @@ test "a game with moves in two weeks is saved in the very text that it always wa
   drag(tab, call_him, 440, 250)
   choose_week(tab, 4)
   drag(tab, magnet_of(tab, "“Call him”"), 480, 44)
-  expect tab.stored(:local, "refrigerator-door")
+  expect saved_text(tab)
     == `{"nights":[],"tonight":[{"magnet":4,"to":{"x":440,"y":250}}],"is_morning":false,"scrapbook":[],"showing":"fresh_wax","later_weeks":[["fresh_wax",{"nights":[],"tonight":[{"magnet":1,"to":{"x":480,"y":44}}],"is_morning":false}]],"past_records":[]}`
 }
 
@@ -87,8 +87,8 @@ test "a save that was cut short is reported until the game is changed, and is st
   tab = open_kitchen()
   drag(tab, call_him, 440, 250)
   tab.click("Let morning come")
-  cut = (tab.stored(:local, "refrigerator-door") else panic("nothing was saved")).first_bytes(40)
-  tab.store(:local, "refrigerator-door", cut, is_heard: false)
+  cut = (saved_text(tab) else panic("nothing was saved")).first_bytes(40)
+  save_text(tab, cut, is_heard: false)
   for _ in 0..2 {
     tab.reload()
     expect tab.is_visible("Monday, 3 a.m.") and tab.is_visible(unread_notice)
@@ -99,7 +99,7 @@ test "a save that was cut short is reported until the game is changed, and is st
   expect position(tab, dog) == (120, 560) and not tab.is_visible(unread_notice)
   tab.reload()
   expect position(tab, dog) == (120, 560) and not tab.is_visible(unread_notice)
-  expect tab.stored(:local, "refrigerator-door.unread") == cut
+  expect text_set_aside(tab) == cut
 }
 
 // A save cut off at drawn lengths, and others that are whole but aren't this build's.
@@ -126,11 +126,11 @@ test "however a tab meets a save that it can't read, it says so before anything 
   for text in unreadable_saves() {
     load(tab, idle_nights(played))
     expect not tab.is_visible(notice)
-    tab.store(:local, "refrigerator-door", text, is_heard: meeting == :from_another_tab)
+    save_text(tab, text, is_heard: meeting == :from_another_tab)
     if meeting == :on_loading { tab.reload() }
     if meeting == :on_waking { tab.press_in("the dog's photo", "down") }
     expect tab.is_visible(notice) and tab.is_visible(night)
-    expect tab.stored(:local, "refrigerator-door") == text
+    expect saved_text(tab) == text
   }
 
   tab.click("Dismiss")
@@ -140,7 +140,7 @@ test "however a tab meets a save that it can't read, it says so before anything 
 
 fn open_an_unreadable_save() -> BrowserTab {
   tab = open_blank_tab()
-  tab.store(:local, "refrigerator-door", "nonsense")
+  save_text(tab, "nonsense")
   tab.visit("/")
   tab
 }
@@ -175,16 +175,16 @@ test "a change or Dismiss ends the notice in every tab, and the old text is kept
   // If nothing could be saved, the old text is still the save.
   tab.reload()
   expect tab.is_visible(unread_notice) == is_full and other.is_visible(unread_notice) == is_full
-  expect tab.stored(:local, if is_full { "refrigerator-door" } else { "refrigerator-door.unread" })
-    == "nonsense"
+  old_text = if is_full { saved_text(tab) } else { text_set_aside(tab) }
+  expect old_text == "nonsense"
 }
 
 test "Dismiss doesn't hide a later unread save, or replace a game that another tab has saved" {
   tab = open_an_unreadable_save()
   tab.click("Dismiss")
   expect tab.is_focused(css("#tonight"))
-  tab.store(:local, "refrigerator-door", "more nonsense")
-  save_unheard(tab, Progress { nights: idle_nights(2) })
+  save_text(tab, "more nonsense")
+  save_game(tab, Progress { nights: idle_nights(2) }, is_heard: false)
   tab.click("Dismiss")
   tab.reload()
   expect tab.is_visible("Wednesday, 3 a.m.")
@@ -197,7 +197,7 @@ test "nothing is said of an unread save if there's none, or if it opens" {
     (some(`{"tonight":[{"magnet":4,"to":{"x":300,"y":500}}]}`), "Monday"),
   )
   tab = open_blank_tab()
-  tab.store(:local, "refrigerator-door", save)
+  save_text(tab, save)
   tab.visit("/")
   expect tab.is_visible("{night}, 3 a.m.") and not tab.is_visible(unread_notice)
 }
@@ -205,7 +205,7 @@ test "nothing is said of an unread save if there's none, or if it opens" {
 test "a drag is dropped if another tab moves on to the next night" {
   tab = open_kitchen()
   carry(tab, dog, 120, 560)
-  tab.store(:local, "refrigerator-door", `{"nights":[[]]}`)
+  save_text(tab, `{"nights":[[]]}`)
   tab.pointer_up()
   expect tab.is_visible("Tuesday, 3 a.m.") and position(tab, dog) == (120, 486)
 }
@@ -220,15 +220,10 @@ test "two tabs play the same game" {
   expect first.is_visible("Tuesday, 3 a.m.")
 }
 
-// A tab that's frozen in the background isn't told what the others save.
-fn save_unheard(tab: BrowserTab, progress: Progress) {
-  tab.store(:local, "refrigerator-door", json.encode(progress), is_heard: false)
-}
-
 test "a tab that was left at Sunday dinner can't wipe out the next week" {
   tab = open_tab("/")
   load(tab, idle_nights(7))
-  save_unheard(tab, Progress { nights: perfect_nights()[..4] })
+  save_game(tab, Progress { nights: perfect_nights()[..4] }, is_heard: false)
   tab.click("Haunt the week again")
   expect tab.is_visible("Friday, 3 a.m.")
 }
@@ -267,12 +262,12 @@ test "no control changes a game that its tab isn't showing, and each brings the 
   )
 
   tab = open_tab("/")
-  tab.store(:local, "refrigerator-door", json.encode(newer))
+  save_game(tab, newer)
   up_to_date = tab.screen()
-  tab.store(:local, "refrigerator-door", json.encode(shown))
+  save_game(tab, shown)
   for steps in ways_to_use(tab) {
-    tab.store(:local, "refrigerator-door", json.encode(shown))
-    save_unheard(tab, newer)
+    save_game(tab, shown)
+    save_game(tab, newer, is_heard: false)
     for step in steps {
       match step {
         "down" | "backspace" => tab.press_in(css("#magnet-18"), step)
@@ -282,7 +277,7 @@ test "no control changes a game that its tab isn't showing, and each brings the 
       }
     }
 
-    expect tab.stored(:local, "refrigerator-door") == json.encode(newer)
+    expect saved_text(tab) == json.encode(newer)
     expect tab.screen() == up_to_date
   }
 }

@@ -122,6 +122,22 @@ pub fn play_by_dragging(tab: BrowserTab, nights: [List<Slide>]) {
   }
 }
 
+// This is spelled apart from the page's own key, so that the tests notice if that changes.
+const save_key = "refrigerator-door"
+
+pub fn saved_text(tab: BrowserTab) -> Text? { tab.stored(:local, save_key) }
+
+pub fn text_set_aside(tab: BrowserTab) -> Text? { tab.stored(:local, "{save_key}.unread") }
+
+// Saves as another tab would. A tab that's asleep in the background doesn't hear of it.
+pub fn save_text(tab: BrowserTab, text: Str?, is_heard: Bool = true) {
+  tab.store(:local, save_key, text, is_heard: is_heard)
+}
+
+pub fn save_game(tab: BrowserTab, progress: Progress, is_heard: Bool = true) {
+  save_text(tab, json.encode(progress), is_heard: is_heard)
+}
+
 // Goes to the night that follows these, as if another tab had played them.
 pub fn load(
   tab: BrowserTab,
@@ -131,7 +147,7 @@ pub fn load(
 ) {
   var progress = Progress { showing: twist }
   progress.set_play(Play { nights, tonight })
-  tab.store(:local, "refrigerator-door", json.encode(progress))
+  save_game(tab, progress)
 }
 
 pub fn open_the_weeks(tab: BrowserTab) { tab.click(css(".drawer button", text: "Other weeks")) }

@@ -2,7 +2,7 @@ import json
 import test_tabs { BrowserTab, css, open_tab, wait }
 import ../helpers {
   call_him, carry, choose_week, dog, drag, load, open_kitchen, open_the_weeks, pass_nights,
-  play_by_dragging, point, position, wake_up,
+  play_by_dragging, point, position, save_text, wake_up,
 }
 import ../story/helpers as weeks { idle_nights, perfect_nights }
 import ../story/tours { winning_nights }
@@ -144,9 +144,8 @@ const no_record = "No score or endings yet"
 // This is all that the page saved when there was one week.
 fn save_as_before(tab: BrowserTab, is_morning: Bool) {
   nights = json.encode(perfect_nights())
-  tab.store(
-    :local,
-    "refrigerator-door",
+  save_text(
+    tab,
     "\{\"nights\":{nights},\"tonight\":[],\"is_morning\":{is_morning},\"scrapbook\":[]}",
   )
   tab.reload()
