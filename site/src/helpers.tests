@@ -1,6 +1,6 @@
-import ./rules/pin { door_height, door_width }
 import json
 import test_tabs { BoundingBox, BrowserTab, css, open_tab }
+import ./rules/pin { door_height, door_width }
 import ./rules/night { Slide }
 import ./story/play { Play }
 import ./story/progress { Progress }

@@ -1,10 +1,9 @@
 // test/threads.mjs checks that no thread hides a letter. These check that it can still be followed.
 import test_tabs { BoundingBox, BrowserTab, css, open_tab }
-import ../helpers { Ruler, load, open_kitchen }
+import ../helpers { Ruler, drag, load, open_kitchen, throw_out }
 import ../rules/geometry { Area }
 import ../rules/morning { forecast }
 import ../rules/night { Night, Slide }
-import ../rules/pin { door_width }
 import ../rules/reading { is_covered }
 import ../story/helpers as weeks { perfect_nights }
 import ../story/tours { weeks_with_every_scene }
@@ -92,6 +91,12 @@ test "each line joins its note to its paper, and most of it shows" with test_tab
       expect percent_broken(tab, nights[..count], nights[count]) < 33
     }
   }
+}
+
+test "a thread is tied to the paper's edge when the note hides its magnet" with test_tabs {
+  tab = open_kitchen()
+  drag(tab, throw_out, 92, 240)
+  expect tab.count(css(`.yarn[d^="M92,240m"][d*="M28,343m"]`)) == 1
 }
 
 test "there's room for a face, even if words fill all of the door that they can" {

@@ -47,3 +47,15 @@ test "Pip is on his stool all week, and what he brings home goes up at that heig
   notice = week.door.find(:paper(:final_notice)) else panic("Pip didn't pay the bill")
   expect notice.writing().top >= 90 and notice.writing().bottom <= 340
 }
+
+test "in every week, “Ask to dinner” turns up late, as its hint says" {
+  for twist in Twist.all {
+    expect not first_sheets(twist)
+      .any(((sheet, _, _)) => sheet is :note(note) and note.verb == :invite)
+    first = Weekday.all.first_where(evening => {
+      arrivals(twist, evening).any(arrival => arrival is :note(:invite, _))
+    })
+
+    expect first == :thursday
+  }
+}

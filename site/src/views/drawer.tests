@@ -46,6 +46,26 @@ test "the house rules open and close" {
   expect not tab.is_visible("Children run errands too.")
 }
 
+test "the house rules are those of the week that's showing" {
+  tab = open_tab("/")
+  for twist in Twist.all {
+    load(tab, [], twist: twist)
+    tab.click("House rules")
+    rules = tab.texts(css(".house-rules b"))
+    expect rules[0]
+      == "{if twist == :fresh_wax { "Two" } else { "Three" }} magnets creep each night,"
+    expect rules.has("Mom is away from Tuesday to Friday,") == (twist == :mom_away)
+    expect rules.has("Pip is on a stool all week,") == (twist == :step_stool)
+    tab.click("Close")
+  }
+}
+
+test "the house rules explain “Put it back”" {
+  tab = open_tab("/")
+  tab.click("House rules")
+  expect tab.has_text(css(".house-rules"), "“Put it back” gives you a magnet again.")
+}
+
 test "the comics can draw all 114 scenes" {
   set_time_limit(240s)
   tab = open_tab("/")

@@ -50,42 +50,6 @@ test "a covered note that's dragged back to where it was is forecast to stay cov
   expect plans(tab) == before and tab.is_visible("2 left")
 }
 
-test "choosing a sheet says who can read it and what it goes with" {
-  tab = open_kitchen()
-  tab.focus("Grandpa's photo")
-  expect tab.texts(css(".advice")) == [
-    "Grandpa's photo: Mom and Josie can read it. It goes with “Call him”, “Throw this out”, “Ask to dinner” and “Frame this”.",
-  ]
-  tab.focus("“Say yes”")
-  expect tab.texts(css(".advice"))
-    == ["“Say yes”: Dad and Mom can read it. It goes with Gerald's invitation."]
-  tab.focus("the calendar page")
-  expect tab.has_text(css(".advice"), "Its words are covered")
-}
-
-test "looking through Josie's eyes leaves only what she can read" {
-  tab = open_kitchen()
-  tab.click("See what Josie sees")
-  expect tab.count(css(".movable:not(.illegible)")) == 2
-  expect tab.attribute(css(".blinker"), "d") == "M-99 350h999v-999h-999ZM-99 620h999v999h-999Z"
-  tab.click("See what Josie sees")
-  expect tab.count(css(".illegible")) == 1 and tab.count(css(".blinker")) == 0
-}
-
-test "a thread is tied to the paper's edge when the note hides its magnet" {
-  tab = open_kitchen()
-  drag(tab, throw_out, 92, 240)
-  expect tab.count(css(`.yarn[d^="M92,240m"][d*="M28,343m"]`)) == 1
-}
-
-test "the advice doesn't say that nobody can read a note which Dad is about to act on" {
-  tab = open_kitchen()
-  drag(tab, call_him, 327, 158)
-  expect plans(tab)[1] == "Dad: Say yes → Gerald's invitation"
-  tab.focus("“Say yes”")
-  expect tab.has_text(css(".advice"), "Its words are covered for now, but Dad will get to read it.")
-}
-
 test "a note isn't said to have no paper in view while one is" {
   tab = open_kitchen()
   drag(tab, say_yes, 256, 190)
@@ -167,7 +131,7 @@ fn expect_it_to_be_explained(
   expect reasons.size == unread
 }
 
-test "on every night of several weeks, what's said of each sheet fits the door and the morning" {
+test "in several plays of week 1, the forecast and the advice fit each night's door and morning" {
   set_time_limit(120s)
   tab = open_tab("/")
   var said = Set<Text>()
@@ -183,7 +147,7 @@ test "on every night of several weeks, what's said of each sheet fits the door a
   expect said.any(line => line.contains("that fits"))
 }
 
-test "that's also so on every night of the weeks with a twist" {
+test "in the weeks with a twist, the forecast and the advice fit each night's door and morning" {
   set_time_limit(120s)
   tab = open_tab("/")
   var said = Set<Text>()

@@ -1,5 +1,5 @@
 import test_tabs { BoundingBox, BrowserTab, css, open_tab, wait }
-import ../helpers { Ruler, load, pass_nights, wake_up }
+import ../helpers { Ruler, load, open_kitchen, pass_nights, wake_up }
 import ../story/helpers as weeks { idle_nights }
 import ../story/twist { Weekday }
 
@@ -28,6 +28,15 @@ test "Mom is marked away from Tuesday, 3 a.m. through Friday's comic, and is at 
   }
 
   expect tab.count(css(".dinner [data-who=mom]")) == 1
+}
+
+test "looking through Josie's eyes leaves only what she can read" {
+  tab = open_kitchen()
+  tab.click("See what Josie sees")
+  expect tab.count(css(".movable:not(.illegible)")) == 2
+  expect tab.attribute(css(".blinker"), "d") == "M-99 350h999v-999h-999ZM-99 620h999v999h-999Z"
+  tab.click("See what Josie sees")
+  expect tab.count(css(".illegible")) == 1 and tab.count(css(".blinker")) == 0
 }
 
 test "looking through Mom's eyes ends when she leaves, and doesn't start again when she's back" {

@@ -1,7 +1,8 @@
-import test_tabs { BrowserTab, css }
+import test_tabs { BrowserTab, css, open_tab }
+import ../story/helpers as weeks { idle_nights }
 import ../helpers {
-  bill, call_him, carry, choose_week, dog, drag, expect_the_forecast_to_come_true, grandpa,
-  magnet_of, menu, open_kitchen, point, position, sheets, tap, throw_out, wake_up,
+  bill, call_him, carry, choose_week, dog, drag, expect_the_forecast_to_come_true, grandpa, load,
+  magnet_of, menu, open_kitchen, pass_nights, point, position, sheets, tap, throw_out, wake_up,
 }
 
 with test_tabs
@@ -170,12 +171,6 @@ test "a slide that needed a dropped step stays, through a reload and into the mo
   expect sheets(tab) == door
 }
 
-test "the house rules tell of it" {
-  tab = open_kitchen()
-  tab.click("House rules")
-  expect tab.has_text(css(".house-rules"), "“Put it back” gives you a magnet again.")
-}
-
 test "the three buttons fit in one row, on a phone or beside the door" {
   tab = open_kitchen()
   for width in [320, 360, 390, 420, 900, 1400] {
@@ -203,4 +198,41 @@ test "the advice says that “Throw this out” goes with any paper, and why a s
   expect tab.texts(css(".advice")) == [
     "The pizza menu: Mom can read it. It won't budge, since three magnets have already crept tonight.",
   ]
+}
+
+test "choosing a sheet says who can read it and what it goes with" {
+  tab = open_kitchen()
+  tab.focus("Grandpa's photo")
+  expect tab.texts(css(".advice")) == [
+    "Grandpa's photo: Mom and Josie can read it. It goes with “Call him”, “Throw this out”, “Ask to dinner” and “Frame this”.",
+  ]
+  tab.focus("“Say yes”")
+  expect tab.texts(css(".advice"))
+    == ["“Say yes”: Dad and Mom can read it. It goes with Gerald's invitation."]
+  tab.focus("the calendar page")
+  expect tab.has_text(css(".advice"), "Its words are covered")
+}
+
+test "the advice doesn't say that nobody can read a note which Dad is about to act on" {
+  tab = open_kitchen()
+  drag(tab, call_him, 327, 158)
+  expect tab.texts(css(".forecast li"))[1] == "Dad: Say yes → Gerald's invitation"
+  tab.focus("“Say yes”")
+  expect tab.has_text(css(".advice"), "Its words are covered for now, but Dad will get to read it.")
+}
+
+fn advice_on(tab: BrowserTab, title: Str) -> Text {
+  tab.focus(title)
+  tab.texts(css(".advice"))[0]
+}
+
+test "a sheet at Mom's height is out of view while she's away, and not once she's back" {
+  tab = open_tab("/")
+  load(tab, idle_nights(1), twist: :mom_away)
+  expect advice_on(tab, "“Make this”").contains("Nobody can read it at that height.")
+  expect tab.texts(css(".forecast .unread")).has("Nobody: Make this is out of everyone's view")
+  expect advice_on(tab, "the electric bill").contains("Nobody can read it at that height.")
+  pass_nights(tab, 4)
+  expect advice_on(tab, "the electric bill").contains(": Mom can read it.")
+  expect tab.texts(css(".forecast li")).has("Mom: Make this → the kale recipe")
 }
