@@ -1,8 +1,12 @@
+import ../story/schedule { first_door }
+import ./night { Night }
 import ./geometry { Spot }
-import ./helpers { door_with, note, summary }
+import ./helpers { door_with, note, slide, summary }
 import ./sheets { Paper, Sheet, Verb }
 
-fn errands_on(door: Door) -> List<Text> { forecast(door, :usual).map(summary) }
+fn errands_on(door: Door, household: Household = :usual) -> List<Text> {
+  forecast(door, household).map(summary)
+}
 
 test "the tallest person who can act on a note uses it up" {
   door =
@@ -45,6 +49,31 @@ test "a call leaves its paper up, a paid bill comes down, and an unused note sta
   ])
   _ = run_errands(edit door, :usual)
   expect door.pins.map(pin => pin.sheet) == [:paper(:dog), note(:make)]
+}
+
+test "while Mom is away, nobody acts on the notes that only she could read" {
+  door = Night.after(first_door(:ordinary), :dull, [slide(4, 440, 250)]).door
+  expect errands_on(door)
+    == ["dad accept slide_show", "mom call grandpa", "mom toss menu", "pip frame dragon"]
+  expect errands_on(door, household: :mom_away) == ["dad accept slide_show", "pip frame dragon"]
+}
+
+test "while Mom is away, Josie acts on a note whose words are just inside her band" {
+  door = Night.after(first_door(:ordinary), :dull, [slide(4, 440, 250), slide(6, 226, 327)]).door
+  expect errands_on(door, household: :mom_away)
+    == ["dad accept slide_show", "josie toss dog", "pip frame dragon"]
+}
+
+test "on his stool, Pip comes before Mom, and gets a bill that's wholly in his view" {
+  (bill_y, reader) = each((237, "pip"), (238, "mom"))
+  door = door_with([(note(:pay), 200, 230), (:paper(:power_bill), 340, bill_y)])
+  expect errands_on(door, household: :pip_on_stool) == ["{reader} pay power_bill"]
+  expect errands_on(door) == ["mom pay power_bill"]
+}
+
+test "with Pip on his stool, nobody acts on a note at the bottom of the door" {
+  expect errands_on(first_door(:ordinary), household: :pip_on_stool)
+    == ["dad call plumber", "dad accept slide_show", "mom toss menu"]
 }
 
 test "on any door, the last reader leaves nothing undone" (sheets: List<(Sheet, u8, u8)>) {

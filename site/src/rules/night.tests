@@ -1,4 +1,6 @@
-import ./helpers { door_with, note, slide }
+import ../story/schedule { first_door }
+import ./morning { forecast }
+import ./helpers { door_with, note, slide, summary }
 
 fn four_notes() -> Door {
   door_with([
@@ -37,6 +39,14 @@ test "on wax, a third magnet stays put, and the first two reach 300" {
   expect night.slide(slide(1, 220, 100))
 }
 
+test "on wax, “Call him” reaches Josie, and the second magnet is the last" {
+  var night = Night(first_door(:ordinary), :waxed)
+  expect not night.slide(slide(4, 462, 405)) and night.slide(slide(4, 462, 404))
+  expect forecast(night.door, :usual).map(summary).has("josie call grandpa")
+  expect night.slide(slide(8, 120, 560)) and night.magnets_left() == 0
+  expect not night.can_move(0) and night.slide(slide(8, 120, 600))
+}
+
 fn places(night: Night) -> List<(Int, Int, Int)> {
   night.door.pins.map(pin => (pin.magnet, pin.at.x, pin.at.y))
 }
@@ -50,7 +60,7 @@ test "a slide onto a sheet counts once that sheet has left, so two can have chan
     == Replay { night: Night(four_notes(), :dull), played: [] }
 }
 
-test "that doesn't let a later slide break a rule" {
+test "after two sheets have changed places, a slide that breaks a rule is still skipped" {
   swap = [slide(1, 340, 20), slide(2, 220, 20)]
   broken = each(
     slide(2, 340, 321),
