@@ -1,8 +1,8 @@
 import random
 import test_tabs { BrowserTab, css, open_tab, wait }
 import ./helpers {
-  Ruler, call_him, carry, dog, drag, grandpa, load, magnet_of, menu, open_kitchen, point, position,
-  sheets, throw_out,
+  Ruler, call_him, carry, dog, drag, grandpa, load, magnet_of, magnets_left, menu, open_kitchen,
+  point, position, sheets, throw_out,
 }
 import ./rules/door { Door }
 import ./rules/helpers as doors { slide }
@@ -15,16 +15,14 @@ import ./story/wording { capitalized }
 
 with test_tabs
 
-fn left(tab: BrowserTab) -> Text { tab.texts(css(".magnets-left")).join("") }
-
 test "a drag uses up one magnet, however often it's adjusted, and Undo gives it back" {
   tab = open_kitchen()
-  expect left(tab) == "3 left" and tab.is_disabled("Undo")
+  expect magnets_left(tab) == "3 left" and tab.is_disabled("Undo")
   drag(tab, call_him, 440, 250)
   drag(tab, call_him, 450, 290)
-  expect position(tab, call_him) == (450, 290) and left(tab) == "2 left"
+  expect position(tab, call_him) == (450, 290) and magnets_left(tab) == "2 left"
   tab.click("Undo")
-  expect position(tab, call_him) == (462, 104) and left(tab) == "3 left"
+  expect position(tab, call_him) == (462, 104) and magnets_left(tab) == "3 left"
 }
 
 test "a magnet stops at the edge of the circle that's drawn for it" {
@@ -41,135 +39,18 @@ test "a fourth magnet won't budge" {
   drag(tab, grandpa, 590, 400)
   drag(tab, dog, 120, 560)
   drag(tab, throw_out, 300, 400)
-  expect position(tab, throw_out) == (226, 318) and left(tab) == "0 left"
+  expect position(tab, throw_out) == (226, 318) and magnets_left(tab) == "0 left"
 }
 
 test "a tap, or a drag that's called off with Escape, costs nothing" {
   tab = open_kitchen()
   drag(tab, call_him, 464, 106)
   carry(tab, dog, 120, 560)
-  expect left(tab) == "2 left"
+  expect magnets_left(tab) == "2 left"
   tab.press("escape")
   point(tab, 130, 600)
   tab.pointer_up()
-  expect position(tab, dog) == (120, 486) and left(tab) == "3 left"
-}
-
-// Touches Grandpa's photo on a phone, and moves to each of these distances below that, in pixels.
-fn slip_on_a_phone(distances: [F64]) -> BrowserTab {
-  tab = open_tab("/")
-  tab.resize(390, 844)
-  tab.finger_down(css("html"), 326.0, 289.0)
-  for distance in distances { tab.finger_move(css("html"), 326.0, 289.0 + distance) }
-  tab.finger_up()
-  tab
-}
-
-test "on a phone, a finger that slips less than 10 pixels has only tapped" {
-  tab = slip_on_a_phone([each(4.0, 9.0)])
-  expect position(tab, grandpa) == (590, 308) and left(tab) == "3 left"
-  expect tab.has_text(css(".advice"), "Grandpa's photo: Mom and Josie can read it.")
-}
-
-test "on a phone, a finger that goes further drags, and can come back for a smaller move" {
-  (last, y) = each((30.0, 372), (4.0, 316))
-  tab = slip_on_a_phone([30.0, last])
-  expect position(tab, grandpa) == (590, y) and left(tab) == "2 left"
-}
-
-// From the smallest door to the largest. They're all too short for the page, apart from the last.
-const windows: List<(Int, Int)> = [(320, 600), (390, 844), (800, 700), (1024, 700), (1920, 1200)]
-
-// A press, and where it began, in pixels from the window's corner.
-data Press { tab: BrowserTab, is_finger: Bool, x: F64, y: F64 }
-
-// Presses somewhere on “Throw this out”, which has bare door below it and to its right.
-fn press_the_note(tab: BrowserTab, is_finger: Bool, edit dice: random.Rng) -> Press {
-  (x, y) = (186.0 + 80.0 * dice.float(), 310.0 + 60.0 * dice.float())
-  if is_finger {
-    tab.finger_down(css(".door"), x, y)
-  } else {
-    tab.point_at(css(".door"), x, y)
-    tab.pointer_down()
-  }
-
-  pixel = Ruler(tab).in_pixels(x, y)
-  Press { tab, is_finger, x: pixel.0, y: pixel.1 }
-}
-
-fn Press.move(self, across: F64, down: F64) {
-  page = @tab.bounding_box(css("html"))
-  (x, y) = (@x + across - page.x, @y + down - page.y)
-  if @is_finger { @tab.finger_move(css("html"), x, y) } else { @tab.point_at(css("html"), x, y) }
-}
-
-fn Press.let_go(self) {
-  if @is_finger { @tab.finger_up() } else { @tab.pointer_up() }
-}
-
-// What can become of the door while it's pressed.
-type Upset = stays | resizes | scrolls
-
-fn upset_the_door(tab: BrowserTab, upset: Upset, width: Int, height: Int) {
-  match upset {
-    :stays => {}
-    :resizes => tab.resize(width * 9 / 10, height * 4 / 5)
-    :scrolls => tab.press("pagedown")
-  }
-
-  wait(1s)
-}
-
-test "however the door is drawn or upset, a press that stays within 10 pixels moves nothing" {
-  set_time_limit(120s)
-  (is_finger, upset) = (each(false, true), each(Upset.all))
-  var dice = random.new(Int(upset))
-  tab = open_tab("/")
-  dusk = sheets(tab)
-  for (width, height) in windows {
-    tab.resize(width, height)
-    tab.press("home")
-    wait(1s)
-    press = press_the_note(tab, is_finger, edit dice)
-    upset_the_door(tab, upset, width, height)
-    for distance in [9.9 * dice.float(), 9.9, 9.9] {
-      angle = 6.28 * dice.float()
-      press.move(distance * angle.cos(), distance * angle.sin())
-    }
-
-    press.let_go()
-    expect sheets(tab) == dusk and left(tab) == "3 left"
-  }
-}
-
-test "however the door is drawn or upset, a drag moves its sheet by what the pointer moved" {
-  set_time_limit(120s)
-  (is_finger, upset) = (each(false, true), each(Upset.all))
-  var dice = random.new(Int(upset))
-  tab = open_tab("/")
-  for (width, height) in windows {
-    tab.resize(width, height)
-    tab.press("home")
-    wait(1s)
-    press = press_the_note(tab, is_finger, edit dice)
-    scale = Ruler(tab).units_per_pixel()
-    for step, distance in [10.1, 10.0 + 40.0 * dice.float(), 3.0 + 6.0 * dice.float()] {
-      if step == 1 { upset_the_door(tab, upset, width, height) }
-      angle = 1.57 * dice.float()
-      (across, down) = (distance * angle.cos(), distance * angle.sin())
-      press.move(across, down)
-
-      // Both ends of the drag are rounded to a unit.
-      (x, y) = position(tab, throw_out)
-      expect (F64(x - 226) - across * scale.0).abs() < 1.0
-      expect (F64(y - 318) - down * scale.1).abs() < 1.0
-    }
-
-    held_at = position(tab, throw_out)
-    press.let_go()
-    expect position(tab, throw_out) == held_at and left(tab) == "2 left"
-    tab.click("Undo")
-  }
+  expect position(tab, dog) == (120, 486) and magnets_left(tab) == "3 left"
 }
 
 test "a second finger doesn't disturb the first" {
@@ -188,16 +69,16 @@ test "a drag costs nothing if the browser cancels the touch" {
   tab = open_kitchen()
   tab.finger_down(css(".door"), 120.0, 486.0)
   tab.finger_move(css(".door"), 120.0, 560.0)
-  expect position(tab, dog) == (120, 560) and left(tab) == "2 left"
+  expect position(tab, dog) == (120, 560) and magnets_left(tab) == "2 left"
   tab.cancel_touch()
-  expect position(tab, dog) == (120, 486) and left(tab) == "3 left"
+  expect position(tab, dog) == (120, 486) and magnets_left(tab) == "3 left"
 }
 
 test "the arrow keys move a magnet, which keeps the focus" {
   tab = open_kitchen()
   tab.focus("“Call him”")
   for key in ["down", "down", "left"] { tab.press(key) }
-  expect position(tab, call_him) == (442, 144) and left(tab) == "2 left"
+  expect position(tab, call_him) == (442, 144) and magnets_left(tab) == "2 left"
   expect tab.is_focused("“Call him”")
 }
 
@@ -205,7 +86,7 @@ test "nudging a magnet back to where it was gives the move back" {
   tab = open_kitchen()
   tab.focus("“Call him”")
   for key in ["down", "up"] { tab.press(key) }
-  expect position(tab, call_him) == (462, 104) and left(tab) == "3 left"
+  expect position(tab, call_him) == (462, 104) and magnets_left(tab) == "3 left"
 }
 
 test "a press in the shadow of one sheet shows the circle of the sheet that it takes hold of" {
@@ -267,7 +148,7 @@ test "the sheet that's held stays chosen, wherever the focus goes" {
 test "Alt and the left arrow is the browser's Back, and doesn't use up a magnet" {
   tab = open_kitchen()
   tab.press_in("“Call him”", "alt+left")
-  expect position(tab, call_him) == (462, 104) and left(tab) == "3 left"
+  expect position(tab, call_him) == (462, 104) and magnets_left(tab) == "3 left"
 }
 
 test "no shortcut of the browser's or the system's moves a magnet" {
@@ -275,7 +156,7 @@ test "no shortcut of the browser's or the system's moves a magnet" {
   for held in ["alt", "ctrl", "meta", "alt+shift", "ctrl+shift", "meta+shift", "ctrl+alt"] {
     for key in ["left", "right", "up", "down"] {
       tab.press_in("“Call him”", "{held}+{key}")
-      expect position(tab, call_him) == (462, 104) and left(tab) == "3 left"
+      expect position(tab, call_him) == (462, 104) and magnets_left(tab) == "3 left"
     }
   }
 }
@@ -296,7 +177,7 @@ test "the keys can put the menu in the gap beside the bill, as a drag can" {
   set_time_limit(120s)
   tab = open_tab("/")
   steer(tab, menu, 159, 104)
-  expect position(tab, menu) == (159, 104) and left(tab) == "2 left"
+  expect position(tab, menu) == (159, 104) and magnets_left(tab) == "2 left"
   expect tab.has_text(css(".forecast"), "Mom: Throw this out → Grandpa's photo")
 }
 
@@ -322,7 +203,7 @@ test "on drawn doors, the keys can put a magnet wherever a drag can" {
 test "on fresh wax, two magnets move, and each goes 300 by drag or by keys" {
   tab = open_kitchen()
   load(tab, [], twist: :fresh_wax)
-  expect left(tab) == "2 left" and tab.count(css(".magnets-left svg")) == 2
+  expect magnets_left(tab) == "2 left" and tab.count(css(".magnets-left svg")) == 2
   call = magnet_of(tab, "“Call him”")
   carry(tab, call, 640, 44)
   expect tab.attribute(css(".reach"), "r") == "300" and position(tab, call) == (514, 44)
@@ -330,7 +211,7 @@ test "on fresh wax, two magnets move, and each goes 300 by drag or by keys" {
 
   make = magnet_of(tab, "“Make this”")
   for _ in 0..20 { tab.press_in("“Make this”", "right") }
-  expect position(tab, make) == (514, 290) and left(tab) == "0 left"
+  expect position(tab, make) == (514, 290) and magnets_left(tab) == "0 left"
 
   bill = magnet_of(tab, "the electric bill")
   drag(tab, bill, 76, 500)

@@ -82,6 +82,8 @@ pub fn tap(tab: BrowserTab, magnet: Int) {
   tab.pointer_up()
 }
 
+pub fn magnets_left(tab: BrowserTab) -> Text { tab.texts(css(".magnets-left")).join("") }
+
 pub fn magnet_of(tab: BrowserTab, title: Str) -> Int {
   id = tab.attribute(title, "id") else panic("no such sheet")
   id.replace("magnet-", "").to_int() else panic("not a magnet")
