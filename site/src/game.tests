@@ -159,7 +159,7 @@ test "the notice of an unread save stays in view, through all that doesn't chang
   expect_the_notice_in_view(tab)
 }
 
-test "a change or Dismiss ends the notice in every tab, and the old text is kept" {
+test "a change or Dismiss ends the notice of an unread save in every tab, and keeps its text" {
   (step, is_full) = (each("Dismiss", "Let morning come", "down", "week"), each(false, true))
   (tab, other) = (open_an_unreadable_save(), open_tab("/"))
   expect tab.is_visible(unread_notice) and other.is_visible(unread_notice)

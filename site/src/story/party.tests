@@ -10,7 +10,7 @@ expect party_after([:guest(:grandpa), :dish(:salt_cake)]).ending() == :dinner
 expect party_after([:guest(:grandpa), :dish(:lemon_cake)]).ending() == :accident
 expect party_after([:guest(:grandpa), :remembered]).ending() == :party
 
-test "a thing done twice counts once" {
+test "a deed that is done twice counts once toward the party" {
   party =
     party_after([:gift(:tubes), :gift(:binoculars), :gift(:tubes), :dish(:kale), :guest(:dog)])
   expect party.gifts() == [:tubes, :binoculars] and party.dishes() == [:kale]

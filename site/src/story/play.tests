@@ -56,7 +56,7 @@ fn tangle() -> Play {
   play
 }
 
-test "Undo also takes back a step that would be left standing on the sheet that it returns" {
+test "Undo takes back a second step that would be left standing on the sheet that it returns" {
   var play = tangle()
   play.undo(four_notes(), :dull)
   expect play == Play {}

@@ -122,7 +122,7 @@ test "a saved week has the doors, errands, goals, ending and scrapbook that it a
     == "cd3867e424a14162ce844ff3b16caeb59437b53a420703177d9f17a07daa643f"
 }
 
-test "the three later weeks also go on playing as they did when they were first saved" {
+test "weeks 2 to 4 go on playing as they did when they were first saved" {
   played = [Twist.mom_away, :step_stool, :fresh_wax].flat_map(twist => {
     first_door(twist).pins.map(place)
       + [transcript(twist, idle_nights(7)), transcript(twist, winning_nights(twist))]

@@ -77,7 +77,7 @@ test "Backspace or Delete puts back all of a sheet's moves, and it keeps the foc
   expect tab.is_visible("3 left")
 }
 
-test "the button works on a sheet that was reached by Tab" {
+test "“Put it back” works on a sheet that was reached by Tab" {
   tab = open_kitchen()
   drag(tab, call_him, 440, 250)
   drag(tab, dog, 120, 560)
@@ -171,7 +171,7 @@ test "a slide that needed a dropped step stays, through a reload and into the mo
   expect sheets(tab) == door
 }
 
-test "the three buttons fit in one row, on a phone or beside the door" {
+test "the night's three buttons fit in one row, on a phone or beside the door" {
   tab = open_kitchen()
   for width in [320, 360, 390, 420, 900, 1400] {
     tab.resize(width, 800)

@@ -32,7 +32,7 @@ test "a new player is in week 1, and all four weeks are listed with their twists
   expect listed(tab, "[aria-current=true] b") == ["Week 1: An ordinary week"]
 }
 
-test "the list says how far each week has got" {
+test "the list of weeks says how far each has got" {
   tab = open_tab("/")
   load(tab, idle_nights(7))
   choose_week(tab, 2)
@@ -102,7 +102,7 @@ test "starting again and going back touch only the week that's showing" {
     == ["Wednesday, 3 a.m.", "Tuesday, 3 a.m.", "At the start", "At the start"]
 }
 
-test "the list also opens from beside “Haunt the week again”" {
+test "the list of weeks opens from beside “Haunt the week again”" {
   tab = open_tab("/")
   load(tab, idle_nights(7))
   expect tab.texts(css(".desk footer button")) == ["Haunt the week again", "Other weeks"]
