@@ -3,7 +3,8 @@ import json { Json }
 import ./door { Door, without }
 import ./geometry { Spot }
 import ./outcome {
-  are_playable, is_outcome, landed, moves, none_is_lost, one_more, one_lands_for_each, unmoved,
+  are_playable, is_outcome, landed, moves, no_sheet_is_lost, a_slide_moves_just_its_sheet,
+  one_sheet_lands_for_each_magnet, unmoved,
 }
 import ./pin { Pin }
 
@@ -75,7 +76,7 @@ pub fn replay(dusk: Door, surface: Surface, slides: [Slide]) -> Replay {
     }
 
     if night.slide(slide) {
-      proof one_more(dusk, surface, played, slide)
+      proof a_slide_moves_just_its_sheet(dusk, surface, played, slide)
       played.push(slide)
     }
 
@@ -100,7 +101,7 @@ fn Night.at_once(dusk: Door, surface: Surface, slides: [Slide]) -> Night? {
     invariant moved.size == landed(dusk, slides[..i]).size
     invariant every magnet: Int { moved.has(magnet) == moves(slides[..i], magnet) }
 
-    proof one_more(dusk, surface, slides[..i], slide)
+    proof a_slide_moves_just_its_sheet(dusk, surface, slides[..i], slide)
 
     start = try dusk.pin(slide.magnet)
     pin = start.moved_to(slide.to)
@@ -111,8 +112,8 @@ fn Night.at_once(dusk: Door, surface: Surface, slides: [Slide]) -> Night? {
     if not moved.has(slide.magnet) { moved.push(slide.magnet) }
   }
 
-  proof one_lands_for_each(dusk, surface, slides)
-  proof none_is_lost(dusk, surface, slides)
+  proof one_sheet_lands_for_each_magnet(dusk, surface, slides)
+  proof no_sheet_is_lost(dusk, surface, slides)
   if moved.size > surface.magnets_a_night { return none }
   Night { surface, dusk: copy dusk, door: try dusk.rearranged(pins), moved }
 }

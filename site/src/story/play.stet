@@ -2,7 +2,8 @@
 import json { Json }
 import ../rules/door { Door, without }
 import ../rules/night { Night, Replay, Slide, Surface, replay }
-import ../rules/outcome { are_playable, is_outcome, moves, the_rest_still_play }
+import ../rules/outcome { are_playable, is_outcome, moves }
+import ../rules/putting_back { the_rest_still_play }
 import ./twist { Weekday }
 
 pub data Play {
