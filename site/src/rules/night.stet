@@ -3,8 +3,8 @@ import json { Json }
 import ./door { Door, without }
 import ./geometry { Spot }
 import ./outcome {
-  are_playable, is_outcome, landed, moves, no_sheet_is_lost, a_slide_moves_just_its_sheet,
-  one_sheet_lands_for_each_magnet, unmoved,
+  a_slide_moves_just_its_sheet, are_playable, is_outcome, landed, later_slides_free_no_magnet,
+  moves, no_sheet_is_lost, one_sheet_lands_for_each_magnet, unmoved,
 }
 import ./pin { Pin }
 
@@ -67,28 +67,31 @@ pub fn replay(dusk: Door, surface: Surface, slides: [Slide]) -> Replay {
   claim every slide in result.played { slides.has(slide) }
   claim if are_playable(dusk, surface, slides) { result.played == slides }
 
-  var night = Night(dusk, surface), played = List<Slide>()
+  var night = Night(dusk, surface), played = List<Slide>(), has_skipped = false
   for i, slide in slides {
     invariant night.dusk == dusk and night.surface == surface and is_outcome(night, played)
-    invariant played.size <= i and every kept in played { slides.has(kept) }
-    invariant if played.size == i or are_playable(dusk, surface, slides[..i]) {
+    invariant every kept in played { slides.has(kept) }
+    invariant if not has_skipped or are_playable(dusk, surface, slides[..i]) {
       played == slides[..i]
     }
 
     if night.slide(slide) {
       proof a_slide_moves_just_its_sheet(dusk, surface, played, slide)
       played.push(slide)
+    } else {
+      has_skipped = true
     }
 
-    if played.size <= i and Night.at_once(dusk, surface, slides[..i + 1]) is some(whole) {
-      (night, played) = (whole, slides[..i + 1])
+    so_far = slides[..i + 1]
+    if has_skipped and Night.at_once(dusk, surface, so_far) is some(whole) {
+      (night, played, has_skipped) = (whole, so_far, false)
     }
   }
 
   Replay { night, played }
 }
 
-// This only asks that each magnet grips where it ends up.
+// Each slide has to keep to the night's limits, but a magnet only has to grip where it ends up.
 fn Night.at_once(dusk: Door, surface: Surface, slides: [Slide]) -> Night? {
   claim (result is not none) == are_playable(dusk, surface, slides)
   claim if result is some(night) {
@@ -98,15 +101,13 @@ fn Night.at_once(dusk: Door, surface: Surface, slides: [Slide]) -> Night? {
   var pins = copy dusk.pins, moved = List<Int>()
   for i, slide in slides {
     invariant pins == unmoved(dusk, slides[..i]) + landed(dusk, slides[..i])
-    invariant moved.size == landed(dusk, slides[..i]).size
+    invariant moved.size == landed(dusk, slides[..i]).size <= surface.magnets_a_night
     invariant every magnet: Int { moved.has(magnet) == moves(slides[..i], magnet) }
 
     proof a_slide_moves_just_its_sheet(dusk, surface, slides[..i], slide)
+    proof later_slides_free_no_magnet(dusk, surface, slides, i + 1)
 
-    start = try dusk.pin(slide.magnet)
-    pin = start.moved_to(slide.to)
-    if not pin.is_within_door() { return none }
-    if start.at.squared_distance(slide.to) > surface.reach * surface.reach { return none }
+    pin = try landing_within_limits(dusk, surface, moved, slide)
     pins.retain(other => other.magnet != slide.magnet)
     pins.push(pin)
     if not moved.has(slide.magnet) { moved.push(slide.magnet) }
@@ -114,20 +115,31 @@ fn Night.at_once(dusk: Door, surface: Surface, slides: [Slide]) -> Night? {
 
   proof one_sheet_lands_for_each_magnet(dusk, surface, slides)
   proof no_sheet_is_lost(dusk, surface, slides)
-  if moved.size > surface.magnets_a_night { return none }
   Night { surface, dusk: copy dusk, door: try dusk.rearranged(pins), moved }
+}
+
+// Where the slide would leave its sheet, or none if that takes one magnet too many, is off the door
+// or is out of reach. Whether another sheet is there is left to the caller.
+fn landing_within_limits(dusk: Door, surface: Surface, moved: [Int], slide: Slide) -> Pin? {
+  start = try dusk.pin(slide.magnet)
+  pin = start.moved_to(slide.to)
+  is_within_limits = can_creep(surface, moved, slide.magnet)
+    and pin.is_within_door()
+    and start.at.squared_distance(slide.to) <= surface.reach * surface.reach
+  if is_within_limits { pin } else { none }
+}
+
+// A magnet that has already crept tonight can be adjusted for free.
+fn can_creep(surface: Surface, moved: [Int], magnet: Int) -> Bool {
+  moved.has(magnet) or moved.size < surface.magnets_a_night
 }
 
 pub fn Night.magnets_left(self) -> Int { @surface.magnets_a_night - @moved.size }
 
-// A magnet that has already crept tonight can be adjusted for free.
-pub fn Night.can_move(self, magnet: Int) -> Bool { @moved.has(magnet) or @magnets_left() > 0 }
+pub fn Night.can_move(self, magnet: Int) -> Bool { can_creep(@surface, @moved, magnet) }
 
 pub fn Night.allows(self, slide: Slide) -> Bool {
-  start = @dusk.pin(slide.magnet) else return false
-  @can_move(slide.magnet)
-    and @door.grips(start.moved_to(slide.to))
-    and start.at.squared_distance(slide.to) <= @surface.reach * @surface.reach
+  landing_within_limits(@dusk, @surface, @moved, slide) is some(pin) and @door.grips(pin)
 }
 
 // Whether the slide would stand its magnet where another magnet's sheet hung at dusk.

@@ -95,6 +95,26 @@ pub proof fn a_slide_moves_just_its_sheet(
   without_shrinks_by_the_count(landed(dusk, slides), slide.magnet)
 }
 
+// So a night that moves too many magnets can be refused at the first slide that does.
+pub proof fn later_slides_free_no_magnet(
+  dusk: Door,
+  surface: Surface,
+  slides: [Slide],
+  count: Size,
+) {
+  require count <= slides.size
+
+  spec are_in_reach = every slide in slides { is_in_reach(dusk, surface, slide) }
+  claim if are_in_reach {
+    landed(dusk, slides[..count]).size <= landed(dusk, slides).size
+  }
+
+  if count == slides.size or not are_in_reach { return }
+  earlier = slides[..slides.size - 1]
+  later_slides_free_no_magnet(dusk, surface, earlier, count)
+  a_slide_moves_just_its_sheet(dusk, surface, earlier, slides[slides.size - 1])
+}
+
 pub proof fn no_sheet_is_lost(dusk: Door, surface: Surface, slides: [Slide]) {
   require every slide in slides { is_in_reach(dusk, surface, slide) }
   claim unmoved(dusk, slides).size + landed(dusk, slides).size == dusk.pins.size

@@ -22,10 +22,11 @@ fn Play.tonight_with(self, slide: Slide, dusk: Door, surface: Surface) -> List<S
   var slides = copy @tonight
   if slides.last()?.magnet == slide.magnet { _ = slides.pop() }
   before = replay(dusk, surface, slides)
-  is_cancelled = before.night.door.pin(slide.magnet)?.at == slide.to
-    and before.played.size + 1 >= replay(dusk, surface, @tonight).played.size
-  if not is_cancelled { slides.push(slide) }
-  slides
+  if before.night.door.pin(slide.magnet)?.at != slide.to { return slides + [slide] }
+
+  // The others need the step if some are skipped without it, and none with it.
+  is_needed = before.played != slides and replay(dusk, surface, @tonight).played == @tonight
+  if is_needed { slides + [slide] } else { slides }
 }
 
 // The night as it would be if this slide were added.
