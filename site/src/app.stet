@@ -1,5 +1,6 @@
 import ./game
 import ./hand
+import ./save
 import ./views/daytime { DayDesk, DayDoor }
 import ./views/drawer { Drawer }
 import ./views/finale { Finale, Reckoning }
@@ -11,7 +12,7 @@ import ./views/night_door { NightDoor }
 import ./views/unread_save { UnreadSave }
 
 view Page() {
-  if game.warns_of_unread_save { <UnreadSave/> }
+  if save.shows_unread_notice { <UnreadSave/> }
   <main
     id="kitchen"
     class="kitchen light"

@@ -1,8 +1,8 @@
 import random
-import test_tabs { BrowserTab, css, open_tab, wait }
+import test_tabs { BrowserTab, css, open_tab }
 import ./helpers {
-  Ruler, call_him, carry, dog, drag, grandpa, load, magnet_of, magnets_left, menu, open_kitchen,
-  point, position, sheets, throw_out,
+  call_him, carry, dog, drag, grandpa, load, magnet_of, magnets_left, menu, open_kitchen, point,
+  position, throw_out,
 }
 import ./rules/door { Door }
 import ./rules/helpers as doors { slide }

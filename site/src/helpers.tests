@@ -1,7 +1,7 @@
 import json
 import test_tabs { BoundingBox, BrowserTab, css, open_tab }
-import ./rules/pin { door_height, door_width }
 import ./rules/night { Slide }
+import ./rules/pin { door_height, door_width }
 import ./story/play { Play }
 import ./story/progress { Progress }
 import ./story/twist { Twist }

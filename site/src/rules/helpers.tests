@@ -1,8 +1,8 @@
-import ./reading { Errand }
 import ./aiming
 import ./door { Door }
 import ./geometry { Spot }
 import ./night { Night, Slide }
+import ./reading { Errand }
 import ./sheets { Note, Sheet, Verb }
 
 pub fn note(verb: Verb) -> Sheet { :note(Note { verb }) }

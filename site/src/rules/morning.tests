@@ -1,8 +1,8 @@
 import ../story/schedule { first_door }
-import ./night { Night }
 import ./geometry { Spot }
 import ./helpers { door_with, note, slide, summary }
-import ./sheets { Paper, Sheet, Verb }
+import ./night { Night }
+import ./sheets { Sheet, Verb }
 
 fn errands_on(door: Door, household: Household = :usual) -> List<Text> {
   forecast(door, household).map(summary)

@@ -1,6 +1,6 @@
 import ../story/schedule { first_door }
-import ./morning { forecast }
 import ./helpers { door_with, note, slide, summary }
+import ./morning { forecast }
 
 fn four_notes() -> Door {
   door_with([

@@ -1,5 +1,5 @@
 // What a night's slides come to, whatever happened on the way. Only claims use this.
-import ./door { Door, are_apart, is_clear_of, without }
+import ./door { Door, are_apart, without }
 import ./night { Night, Slide, Surface }
 import ./pin { Pin }
 import ./pin_lists {

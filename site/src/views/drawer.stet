@@ -2,6 +2,7 @@
 import icons { Icon }
 import widgets/dialog
 import ../game
+import ../save
 import ../story/twist { Twist, Weekday }
 import ../story/wording { capitalized, magnets_in_words }
 import ./back_issues { BackIssues }
@@ -57,7 +58,7 @@ pub view Drawer() {
         :comics => <BackIssues days={game.this_week.days} on.return_to={return_to(value)}/>
         :scrapbook => <Scrapbook found={game.scrapbook}/>
         :rules => <HouseRules twist={game.twist}/>
-        :weeks => <OtherWeeks progress={game.progress} on.choose={choose(value)}/>
+        :weeks => <OtherWeeks progress={save.progress} on.choose={choose(value)}/>
       }
     </dialog.Dialog>
   }

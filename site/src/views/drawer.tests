@@ -1,5 +1,5 @@
-import test_tabs { BrowserTab, css, open_tab, wait }
-import ../helpers { load, wake_up }
+import test_tabs { css, open_tab, wait }
+import ../helpers { load }
 import ../story/helpers as weeks { idle_nights }
 
 with test_tabs

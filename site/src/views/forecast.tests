@@ -1,5 +1,5 @@
 import test_tabs { BrowserTab, css, open_tab }
-import ../helpers { call_him, carry, drag, load, open_kitchen, point, say_yes, throw_out }
+import ../helpers { call_him, carry, drag, load, open_kitchen, say_yes, throw_out }
 import ../rules/family { Household, Reader }
 import ../rules/geometry { Area }
 import ../rules/night { Night, Slide }

@@ -5,7 +5,7 @@ import ../art/lettering { pen_width }
 import ../helpers { Ruler, load, open_kitchen }
 import ../rules/door { Door }
 import ../rules/geometry { Area }
-import ../rules/pin { Pin, door_width }
+import ../rules/pin { Pin }
 import ../rules/sheets { Paper, Verb, letter_width_percent }
 import ../story/helpers as weeks { idle_nights }
 import ../story/tours { weeks_with_every_scene }

@@ -1,7 +1,5 @@
 import test_tabs { BrowserTab, css, open_tab }
-import ../helpers {
-  call_him, drag, magnet_of, open_kitchen, pass_nights, point, position, throw_out, wake_up,
-}
+import ../helpers { call_him, drag, magnet_of, open_kitchen, pass_nights, throw_out, wake_up }
 
 with test_tabs
 

@@ -1,9 +1,9 @@
 import test_tabs { BrowserTab, css, open_tab }
-import ../story/helpers as weeks { idle_nights }
 import ../helpers {
   bill, call_him, carry, choose_week, dog, drag, expect_the_forecast_to_come_true, grandpa, load,
-  magnet_of, menu, open_kitchen, pass_nights, point, position, sheets, tap, throw_out, wake_up,
+  magnet_of, menu, open_kitchen, pass_nights, position, sheets, tap, throw_out, wake_up,
 }
+import ../story/helpers as weeks { idle_nights }
 
 with test_tabs
 

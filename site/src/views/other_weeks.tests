@@ -2,7 +2,7 @@ import json
 import test_tabs { BrowserTab, css, open_tab, wait }
 import ../helpers {
   call_him, carry, choose_week, dog, drag, load, open_kitchen, open_the_weeks, pass_nights,
-  play_by_dragging, point, position, save_text, wake_up,
+  play_by_dragging, position, save_text, wake_up,
 }
 import ../story/helpers as weeks { idle_nights, perfect_nights }
 import ../story/tours { winning_nights }

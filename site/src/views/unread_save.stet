@@ -1,11 +1,11 @@
 // Says why the game that's showing isn't the one that was saved.
-import ../game
+import ../save
 import ../story/progress { Progress }
 import ./daytime { look_at_the_door }
 
 pub view UnreadSave() {
   // A tab that was already open keeps its game.
-  instead = if game.progress == Progress {} { "a new one" } else { "the one that was open here" }
+  instead = if save.progress == Progress {} { "a new one" } else { "the one that was open here" }
 
   <div class="unread-save light" role="alert">
     <p>"Your saved game couldn't be read, so this is {instead}."</p>
@@ -14,6 +14,6 @@ pub view UnreadSave() {
 }
 
 fn dismiss() {
-  game.set_unread_save_aside()
+  save.set_unread_save_aside()
   look_at_the_door()
 }
