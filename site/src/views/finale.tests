@@ -39,7 +39,7 @@ test "a week with no creeping is forgotten, and can be tried again" {
   expect drawn(tab, [".banner", ".empty-chair", ".flood", ".darkness"]) == [0, 1, 0, 0]
   tab.click("Haunt the week again")
   expect tab.is_visible("Monday, 3 a.m.") and tab.texts(css(".score")) == ["0 of 7"]
-  expect tab.is_focused(css("#tonight"))
+  expect tab.is_focused(css("h2", text: "Monday, 3 a.m."))
   tab.click("Scrapbook")
   expect tab.has_text(css(".tally"), "caused 28 of")
 }

@@ -50,7 +50,9 @@ test "a week comes back with tonight's moves and Undo, after a morning and a rel
   drag(tab, call_him, 440, 250)
   drag(tab, dog, 120, 560)
   choose_week(tab, 4)
-  expect tab.is_visible("2 left") and tab.is_disabled("Undo") and tab.is_focused(css("#tonight"))
+  expect tab.is_visible("2 left")
+    and tab.is_disabled("Undo")
+    and tab.is_focused(css("h2", text: "Monday, 3 a.m."))
   drag(tab, 1, 480, 44)
   tab.click("Let morning come")
   tab.reload()

@@ -119,7 +119,7 @@ test "a change or Dismiss ends the notice of an unread save in every tab, and ke
 test "Dismiss doesn't hide a later unread save, or replace a game that another tab has saved" {
   tab = open_an_unreadable_save()
   tab.click("Dismiss")
-  expect tab.is_focused(css("#tonight"))
+  expect tab.is_focused(css("h2", text: "Monday, 3 a.m."))
   save_text(tab, "more nonsense")
   save_game(tab, Progress { nights: idle_nights(2) }, is_heard: false)
   tab.click("Dismiss")
