@@ -4,12 +4,13 @@ import ../art/thread { Threads }
 import ../game
 import ../playback
 import ../rules/pin { door_height, door_width }
-import ../story/twist { Weekday }
+import ../story/twist
 import ../story/week { Day }
 import ../story/wording { listed }
 import ./comic { Comic }
 import ./fridge { Pinned }
 import ./heights { Blinkers }
+import ./navigation { heading_id, look_at_the_door, redo_night_before, unless_second_click }
 
 pub view DayDoor() {
   live visit = if playback.current is some(errand) {
@@ -41,7 +42,7 @@ pub view DayDesk(day: Day) {
 
   <section class="pad" aria-label="Today's comic">
     <header>
-      <h2 id="today" tabindex="-1">"The Daily Door"</h2>
+      <h2 id={heading_id} tabindex="-1">"The Daily Door"</h2>
       <b>{day.weekday.title}</b>
     </header>
     <Comic panels={day.panels} shown={(playback.current else day.panels.size) + 1}/>
@@ -54,7 +55,7 @@ pub view DayDesk(day: Day) {
       <button class="ghost" on.click={redo_night_before(day.weekday)}>
         <Icon name={icons.undo_2}/>"Redo last night"
       </button>
-      <button class.primary={is_over} on.click={go_on(event)}>
+      <button class.primary={is_over} on.click={unless_second_click(event, go_on)}>
         if not is_over {
           <Icon name={icons.fast_forward}/>"Skip ahead"
         } else if day.weekday == :sunday {
@@ -67,21 +68,8 @@ pub view DayDesk(day: Day) {
   </section>
 }
 
-pub fn redo_night_before(weekday: Weekday) {
-  game.return_to_night(Int(weekday))
-  look_at_the_door()
-}
-
-fn go_on(click: PointerEvent) {
-  // The second half of a double click would put the comic away unread.
-  if click.click_count > 1 { return }
+fn go_on() {
   if playback.current is not none { return playback.skip() }
   game.end_day()
   look_at_the_door()
-}
-
-// On a phone, the comic has left the door far above the top of the window.
-pub fn look_at_the_door() {
-  Window.focus(if game.today is none { "tonight" } else { "today" })
-  Window.scroll_to("kitchen")
 }

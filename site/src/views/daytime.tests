@@ -34,13 +34,6 @@ test "a note that has crept gets a different panel, which says what it meant" {
   expect tab.is_visible("Nana's recipe") and tab.is_visible("3 left") and tab.is_disabled("Undo")
 }
 
-test "a double click on Skip ahead doesn't also skip the comic" {
-  tab = open_tab("/")
-  tab.click("Let morning come")
-  tab.double_click("Skip ahead")
-  expect tab.count(css("figure")) == 4
-}
-
 test "one morning's playback doesn't run on into the next" {
   tab = open_tab("/")
   wake_up(tab)

@@ -6,8 +6,8 @@ import ../save
 import ../story/twist { Twist, Weekday }
 import ../story/wording { capitalized, magnets_in_words }
 import ./back_issues { BackIssues }
-import ./daytime { look_at_the_door, redo_night_before }
 import ./heights
+import ./navigation { look_at_the_door, redo_night_before }
 import ./other_weeks { OtherWeeks }
 import ./scrapbook { Scrapbook }
 

@@ -3,15 +3,15 @@ import ../game
 import ../story/scene { Figure }
 import ../story/week { Week }
 import ../story/wording { capitalized, listed }
-import ./daytime { look_at_the_door }
 import ./drawer { show_other_weeks }
+import ./navigation { heading_id, look_at_the_door, unless_second_click }
 
 pub view Finale(week: Week) {
   party = week.party
 
   <section class="pad finale" aria-label="Sunday evening">
     <header>
-      <h2 id="tonight" tabindex="-1">{party.ending().title}</h2>
+      <h2 id={heading_id} tabindex="-1">{party.ending().title}</h2>
       <b>"Sunday, 6 p.m."</b>
     </header>
     <div class="picture"><Dinner party={party}/></div>
@@ -29,22 +29,15 @@ pub view Reckoning(week: Week) {
       <dd>"{week.mix_ups()} in {week.panels().size.with_noun("errand", "errands")}"</dd>
     </dl>
     <footer>
-      <button class="primary" on.click={start_over(event)}>"Haunt the week again"</button>
-      <button on.click={open_the_list(event)}>"Other weeks"</button>
+      <button class="primary" on.click={unless_second_click(event, start_over)}>"Haunt the week again"</button>
+      <button on.click={unless_second_click(event, show_other_weeks)}>"Other weeks"</button>
     </footer>
   </section>
 }
 
-fn start_over(click: PointerEvent) {
-  // A double click on Dinner time can land here, and would throw the ending away unseen.
-  if click.click_count > 1 { return }
+fn start_over() {
   game.start_over()
   look_at_the_door()
-}
-
-fn open_the_list(click: PointerEvent) {
-  // That double click can land here too, and would hide the ending.
-  if click.click_count <= 1 { show_other_weeks() }
 }
 
 fn names(figures: [Figure], if_empty: Str) -> Text {

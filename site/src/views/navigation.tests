@@ -39,3 +39,10 @@ test "the focus stays on “Let morning come” if it only brings a sleeping tab
   tab.click("Let morning come")
   expect tab.is_visible("Wednesday, 3 a.m.") and tab.is_focused("Let morning come")
 }
+
+test "a double click on Skip ahead doesn't also skip the comic" {
+  tab = open_tab("/")
+  tab.click("Let morning come")
+  tab.double_click("Skip ahead")
+  expect tab.count(css("figure")) == 4
+}

@@ -7,11 +7,12 @@ import ../story/hints { first_advice }
 import ../story/twist { Weekday }
 import ../story/wording { capitalized, magnets_in_words, what_it_goes_with, who_can_read }
 import ./forecast { Forecast }
+import ./navigation { focus_the_heading, heading_id, unless_second_click }
 
 pub view NightDesk(tomorrow: Weekday) {
   <section class="pad" aria-label="Tonight">
     <header>
-      <h2 id="tonight" tabindex="-1">"{tomorrow.title}, 3 a.m."</h2>
+      <h2 id={heading_id} tabindex="-1">"{tomorrow.title}, 3 a.m."</h2>
       <MagnetsLeft/>
     </header>
     <p class="advice" id="how-to-move" role="status"><Advice/></p>
@@ -21,7 +22,7 @@ pub view NightDesk(tomorrow: Weekday) {
         <Icon name={icons.undo_2}/>"Undo"
       </button>
       <PutBack/>
-      <button class="primary" on.click={wake_the_family(event)}>
+      <button class="primary" on.click={unless_second_click(event, wake_the_family)}>
         <Icon name={icons.sunrise}/>"Let morning come"
       </button>
     </footer>
@@ -61,11 +62,11 @@ view Advice() {
   }
 }
 
-fn wake_the_family(click: PointerEvent) {
-  // A double click on Lights out can land here, and would waste the night.
-  if click.click_count > 1 { return }
+fn wake_the_family() {
   game.end_night()
-  Window.focus("today")
+
+  // In a tab that was asleep, the press may only have brought up another night.
+  if game.today is not none { focus_the_heading() }
 }
 
 view MagnetsLeft() {

@@ -1,7 +1,7 @@
 // Says why the game that's showing isn't the one that was saved.
 import ../save
 import ../story/progress { Progress }
-import ./daytime { look_at_the_door }
+import ./navigation { look_at_the_door }
 
 pub view UnreadSave() {
   // A tab that was already open keeps its game.
