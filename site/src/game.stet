@@ -1,4 +1,5 @@
 // The game that's showing, and the player's moves in it.
+import ./eyes
 import ./hand
 import ./playback
 import ./rules/door { Door }
@@ -74,7 +75,9 @@ pub fn start_over() {
   save.change(game => game.start_over())
 }
 
+// The week comes back as it would after a reload, even if it's the one that's already showing.
 pub fn choose(chosen: Twist) {
   settle()
+  eyes.give_back()
   save.change(game => game.choose(chosen))
 }

@@ -1,6 +1,7 @@
 // The morning, when the player can only watch.
 import icons { Icon }
 import ../art/thread { Threads }
+import ../eyes
 import ../game
 import ../playback
 import ../rules/pin { door_height, door_width }
@@ -31,7 +32,7 @@ pub view DayDoor() {
     if @visit is some(visit) {
       <Blinkers reader={visit.errand.reader}/>
       <Threads door={visit.door} errands={[visit.errand]}/>
-    } else if heights.borrowed is some(reader) {
+    } else if eyes.borrowed is some(reader) {
       <Blinkers reader={reader}/>
     }
   </svg>

@@ -6,7 +6,6 @@ import ../save
 import ../story/twist { Twist, Weekday }
 import ../story/wording { capitalized, magnets_in_words }
 import ./back_issues { BackIssues }
-import ./heights
 import ./navigation { look_at_the_door, redo_night_before }
 import ./other_weeks { OtherWeeks }
 import ./scrapbook { Scrapbook }
@@ -31,7 +30,6 @@ pub view Drawer() {
   fn choose(twist: Twist) {
     @open = none
     game.choose(twist)
-    heights.give_back()
     look_at_the_door()
   }
 

@@ -1,26 +1,9 @@
 // The height chart on the wall, which shows the band of the door that each person sees.
 import ../art/people { Portrait, character_of }
+import ../eyes
 import ../game
 import ../rules/family { Household, Reader }
 import ../rules/pin { door_height, door_width }
-
-// The person whose eyes the player is looking through.
-pub var borrowed: Reader? = none
-
-// Nobody's eyes are kept for another week, or once their owner has left.
-task give_back_for_another_week {
-  restart on game.twist
-
-  give_back()
-}
-
-task give_back_on_leaving {
-  run while @borrowed is some(reader) and not game.household.is_home(reader)
-
-  give_back()
-}
-
-pub fn give_back() { @borrowed = none }
 
 pub view HeightChart(is_night: Bool) {
   household = game.household
@@ -55,13 +38,13 @@ view FaceButton(household: Household, reader: Reader, is_night: Bool) {
     class="plain"
     style.top="{percent(face_height(household, reader))}%"
     aria-label={if is_home { "See what {reader.title} sees" } else { "{reader.title} is away" }}
-    aria-pressed={@borrowed == reader}
+    aria-pressed={eyes.borrowed == reader}
     disabled={not is_home}
-    on.click={@borrowed = if @borrowed == reader { none } else { reader }}
+    on.click={eyes.borrow_or_give_back(reader)}
   >
     <Portrait
       reader={reader}
-      mood={if is_night and @borrowed != reader { :asleep } else { :calm }}
+      mood={if is_night and eyes.borrowed != reader { :asleep } else { :calm }}
     />
     if household.is_on_stool(reader) { <Stool/> }
     {reader.title}

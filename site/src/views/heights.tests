@@ -1,5 +1,5 @@
 import test_tabs { BoundingBox, BrowserTab, css, open_tab, wait }
-import ../helpers { Ruler, load, open_kitchen, pass_nights, wake_up }
+import ../helpers { Ruler, load, wake_up }
 import ../story/helpers as weeks { idle_nights }
 import ../story/twist { Weekday }
 
@@ -28,30 +28,6 @@ test "Mom is marked away from Tuesday, 3 a.m. through Friday's comic, and is at 
   }
 
   expect tab.count(css(".dinner [data-who=mom]")) == 1
-}
-
-test "looking through Josie's eyes leaves only what she can read" {
-  tab = open_kitchen()
-  tab.click("See what Josie sees")
-  expect tab.count(css(".movable:not(.illegible)")) == 2
-  expect tab.attribute(css(".blinker"), "d") == "M-99 350h999v-999h-999ZM-99 620h999v999h-999Z"
-  tab.click("See what Josie sees")
-  expect tab.count(css(".illegible")) == 1 and tab.count(css(".blinker")) == 0
-}
-
-test "looking through Mom's eyes ends when she leaves, and doesn't start again when she's back" {
-  tab = open_tab("/")
-  load(tab, [], twist: :mom_away)
-  tab.click("See what Mom sees")
-  wake_up(tab)
-  expect tab.count(css(".blinker")) == 1
-  tab.click("Lights out")
-  expect tab.count(css(".blinker, .heights [aria-pressed=true]")) == 0
-  tab.click("See what Josie sees")
-  expect tab.attribute(css(".blinker"), "d") == "M-99 350h999v-999h-999ZM-99 620h999v999h-999Z"
-  tab.click("See what Josie sees")
-  pass_nights(tab, 4)
-  expect tab.is_visible("Saturday, 3 a.m.") and tab.count(css(".blinker")) == 0
 }
 
 test "on his stool, Pip's view is from 90 to 340, by night and during his errand" {

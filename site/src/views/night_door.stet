@@ -1,5 +1,6 @@
 // The door at night, when its magnets can be moved.
 import ../art/thread { Threads }
+import ../eyes
 import ../game
 import ../hand
 import ../rules/pin { Pin, door_height, door_width }
@@ -25,13 +26,13 @@ pub view NightDoor() {
       <Movable pin={pin} is_legible={is_legible(position)}/>
     }
     <Threads door={hand.preview.door} errands={hand.errands}/>
-    if heights.borrowed is some(reader) { <Blinkers reader={reader}/> }
+    if eyes.borrowed is some(reader) { <Blinkers reader={reader}/> }
   </svg>
 }
 
 fn is_legible(position: Size) -> Bool {
   door = hand.preview.door
-  if heights.borrowed is some(reader) {
+  if eyes.borrowed is some(reader) {
     can_read(door, game.household, reader, position)
   } else {
     not is_covered(door, position)

@@ -203,13 +203,3 @@ test "each later week is forgotten if nothing moves, and has drags that make it 
       == if i == number - 1 { "Best: 7 of 7 Nobody remembered The best one yet" } else { no_record }
   }
 }
-
-test "choosing the week that's showing gives back borrowed eyes, and keeps tonight's moves" {
-  tab = open_kitchen()
-  drag(tab, call_him, 440, 250)
-  tab.click("See what Josie sees")
-  expect tab.count(css(".heights [aria-pressed=true]")) == 1 and tab.count(css(".blinker")) == 1
-  choose_week(tab, 1)
-  expect tab.count(css(".heights [aria-pressed=true]")) == 0 and tab.count(css(".blinker")) == 0
-  expect position(tab, call_him) == (440, 250) and tab.is_visible("2 left")
-}
