@@ -29,7 +29,9 @@ pub view Reckoning(week: Week) {
       <dd>"{week.mix_ups()} in {week.panels().size.with_noun("errand", "errands")}"</dd>
     </dl>
     <footer>
-      <button class="primary" on.click={unless_second_click(event, start_over)}>"Haunt the week again"</button>
+      <button class="primary" on.click={unless_second_click(event, start_over)}>
+        "Haunt the week again"
+      </button>
       <button on.click={unless_second_click(event, show_other_weeks)}>"Other weeks"</button>
     </footer>
   </section>
