@@ -59,11 +59,6 @@ pub fn Door.slide(edit self, magnet: Int, to: Spot) -> Bool {
   claim result
     == any pin in old @pins { pin.magnet == magnet and (old self).grips(pin.moved_to(to)) }
   claim if not result { identical(self, old self) }
-  claim @pins.size == old @pins.size
-  claim every pin in old @pins {
-    @pins.has(if result and pin.magnet == magnet { pin.moved_to(to) } else { pin })
-  }
-
   claim every pin in old @pins {
     if result and pin.magnet == magnet { @pins == without(old @pins, magnet) + [pin.moved_to(to)] }
   }
@@ -94,8 +89,6 @@ pub fn Door.rearranged(self, pins: [Pin]) -> Door? {
 }
 
 pub fn Door.take_down(edit self, magnet: Int) {
-  claim every pin in old @pins { @pins.has(pin) == (pin.magnet != magnet) }
-  claim every pin in @pins { (old @pins).has(pin) }
   claim @pins == without(old @pins, magnet)
 
   position = @pins.find_where(pin => pin.magnet == magnet) else return

@@ -16,11 +16,14 @@ pub type Visit {
 
 pub fn run_errands(edit door: Door, household: Household) -> List<Visit> {
   claim is_whole_morning(old door, household, result, door)
+  claim door.next_magnet == old door.next_magnet
+  claim terminates
+
+  // These three follow from the first, but only a visit at a time. Week.live_through needs each of
+  // them to prove a Day's claims about which sheets are still up.
   claim keeps_the_rest(old door, door, result)
   claim clears_away(door, result)
   claim every pin in door.pins { (old door).pins.has(pin) }
-  claim door.next_magnet == old door.next_magnet
-  claim terminates
 
   var visits = List<Visit>()
   readers = household.tallest_first()
