@@ -5,13 +5,12 @@ import ../eyes
 import ../game
 import ../playback
 import ../rules/pin { door_height, door_width }
-import ../story/twist
 import ../story/week { Day }
 import ../story/wording { listed }
 import ./comic { Comic }
 import ./fridge { Pinned }
 import ./heights { Blinkers }
-import ./navigation { heading_id, look_at_the_door, redo_night_before, unless_second_click }
+import ./navigation { heading_by_day, look_at_the_door, redo_night_before, unless_second_click }
 
 pub view DayDoor() {
   live visit = if playback.current is some(errand) {
@@ -43,7 +42,7 @@ pub view DayDesk(day: Day) {
 
   <section class="pad" aria-label="Today's comic">
     <header>
-      <h2 id={heading_id} tabindex="-1">"The Daily Door"</h2>
+      <h2 id={heading_by_day} tabindex="-1">"The Daily Door"</h2>
       <b>{day.weekday.title}</b>
     </header>
     <Comic panels={day.panels} shown={(playback.current else day.panels.size) + 1}/>

@@ -4,14 +4,14 @@ import ../story/scene { Figure }
 import ../story/week { Week }
 import ../story/wording { capitalized, listed }
 import ./drawer { show_other_weeks }
-import ./navigation { heading_id, look_at_the_door, unless_second_click }
+import ./navigation { heading_after_dark, look_at_the_door, unless_second_click }
 
 pub view Finale(week: Week) {
   party = week.party
 
   <section class="pad finale" aria-label="Sunday evening">
     <header>
-      <h2 id={heading_id} tabindex="-1">{party.ending().title}</h2>
+      <h2 id={heading_after_dark} tabindex="-1">{party.ending().title}</h2>
       <b>"Sunday, 6 p.m."</b>
     </header>
     <div class="picture"><Dinner party={party}/></div>

@@ -2,14 +2,14 @@
 import ../game
 import ../story/twist { Weekday }
 
-// Each screen gives this id to its heading, which takes the focus when the player gets there.
-pub const heading_id = "screen-heading"
-
-pub fn focus_the_heading() { Window.focus(heading_id) }
+// Each screen gives its heading one of these ids, so that it can take the focus when the player
+// gets there. A night and Sunday dinner are both after dark.
+pub const heading_by_day = "heading-by-day"
+pub const heading_after_dark = "heading-after-dark"
 
 // On a phone, the comic has left the door far above the top of the window.
 pub fn look_at_the_door() {
-  focus_the_heading()
+  Window.focus(if game.today is none { heading_after_dark } else { heading_by_day })
   Window.scroll_to("kitchen")
 }
 

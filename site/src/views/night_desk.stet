@@ -7,12 +7,12 @@ import ../story/hints { first_advice }
 import ../story/twist { Weekday }
 import ../story/wording { capitalized, magnets_in_words, what_it_goes_with, who_can_read }
 import ./forecast { Forecast }
-import ./navigation { focus_the_heading, heading_id, unless_second_click }
+import ./navigation { heading_after_dark, heading_by_day, unless_second_click }
 
 pub view NightDesk(tomorrow: Weekday) {
   <section class="pad" aria-label="Tonight">
     <header>
-      <h2 id={heading_id} tabindex="-1">"{tomorrow.title}, 3 a.m."</h2>
+      <h2 id={heading_after_dark} tabindex="-1">"{tomorrow.title}, 3 a.m."</h2>
       <MagnetsLeft/>
     </header>
     <p class="advice" id="how-to-move" role="status"><Advice/></p>
@@ -64,9 +64,7 @@ view Advice() {
 
 fn wake_the_family() {
   game.end_night()
-
-  // In a tab that was asleep, the press may only have brought up another night.
-  if game.today is not none { focus_the_heading() }
+  Window.focus(heading_by_day)
 }
 
 view MagnetsLeft() {
